@@ -1,0 +1,218 @@
+// One run of the bus, from Ojota to CMS. Every note that changes hands goes through this file, and
+// the claims on Trip hold after each step.
+import ./cast { Person }
+import ./money { Count, Note, Wad }
+import ./route { Stop }
+
+pub type Refusal =
+  | not_aboard
+  | fare_already_paid
+  | fares_uncollected
+  | nothing_owed
+  | too_much
+  | notes_not_in_hand
+  | too_few
+  | different_stops
+  | wrong_sum
+  | end_of_the_line
+
+// A passenger's journey. `old_debt` is change that they never got on an earlier day.
+pub data Ticket {
+  person: Person,
+  from: Stop,
+  to: Stop,
+  fare: Count,
+  offer: Wad,
+  old_debt: Count = 0,
+} where from.is_before(to) and fare <= offer.value()
+
+// All the change that the passenger has coming, once their fare has been taken.
+pub fn Ticket.change(self) -> Int { @offer.value() - @fare + @old_debt }
+
+// A passenger's part of a shared note. `group` is that note's place in `Trip.shared_notes`.
+pub data Share { group: Int, amount: Count }
+
+pub data Seat { ticket: Ticket, has_paid: Bool = false, received: Count = 0, share: Share? = none }
+
+pub fn Seat.owed(self) -> Int {
+  if @has_paid { @ticket.change() - @received - @shared_amount() } else { 0 }
+}
+
+pub fn Seat.shared_amount(self) -> Int { @share?.amount else 0 }
+
+pub fn Seat.is_in_group(self, group: Int) -> Bool { @share?.group == group }
+
+pub fn Seat.is_aboard_at(self, stop: Stop) -> Bool {
+  not stop.is_before(@ticket.from) and stop.is_before(@ticket.to)
+}
+
+// The notes in the conductor's hand, and where all the others came from and went.
+pub type Till {
+  pub readonly float: Wad,
+  pub readonly collected: Wad = Wad {},
+  pub readonly paid_out: Wad = Wad {},
+  pub readonly shared: Wad = Wad {},
+  pub readonly hand: Wad,
+}
+  // Every note is accounted for, one denomination at a time.
+  claim every note: Note {
+    @float.count(note) + @collected.count(note)
+      == @paid_out.count(note) + @shared.count(note) + @hand.count(note)
+  }
+
+pub data SharedNote { note: Note, stop: Stop }
+
+pub type Trip {
+  pub readonly stop: Stop = :ojota,
+  pub readonly seats: List<Seat>,
+  pub readonly till: Till,
+  pub readonly shared_notes: List<SharedNote> = [],
+}
+  // What went in and out of the hand is what the passengers gave and got.
+  claim @till.collected.value()
+    == @seats.sum(seat => if seat.has_paid { seat.ticket.offer.value() } else { 0 })
+  claim @till.paid_out.value() == @seats.sum(seat => seat.received)
+  claim @till.shared.value() == @shared_notes.sum(shared => shared.note.value)
+  // Nobody gets more than their change, or gets anything before paying.
+  claim every seat in @seats {
+    seat.owed() >= 0 and (seat.has_paid or (seat.received == 0 and seat.share is none))
+  }
+  // A shared note is held by two or more people, and their parts add up to it exactly.
+  claim every group, shared in @shared_notes {
+    headcount(@seats, group) >= 2 and total_parts(@seats, group) == shared.note.value
+  }
+  // Each of them leaves at that note's stop, and their part is all the change they had left.
+  claim every seat in @seats {
+    if seat.share is some(share) {
+      0 <= share.group < @shared_notes.size
+        and @shared_notes[share.group].stop == seat.ticket.to
+        and seat.owed() == 0
+    }
+  }
+
+pub fn Trip.new(float: Wad, tickets: [Ticket]) -> Trip {
+  Trip { seats: tickets.map(ticket => Seat { ticket }), till: Till { float, hand: float } }
+}
+
+pub fn Trip.aboard(self) -> List<Seat> { @seats.filter(seat => seat.is_aboard_at(@stop)) }
+
+// Lists the passengers who hold a shared note.
+pub fn Trip.group(self, group: Int) -> List<Seat> { @seats.filter(seat => seat.is_in_group(group)) }
+
+pub fn Trip.is_over(self) -> Bool { @stop.next() is none }
+
+fn Trip.place_of(self, person: Person) -> Size {
+  @seats.find_where(seat => seat.ticket.person == person and seat.is_aboard_at(@stop))
+    else fail Refusal.not_aboard
+}
+
+pub fn Trip.collect(edit self, person: Person) {
+  claim if fails { identical(self, old self) }
+
+  place = @place_of(person)
+  if @seats[place].has_paid { fail Refusal.fare_already_paid }
+  offer = @seats[place].ticket.offer
+  @till = Till { ..@till, collected: @till.collected.plus(offer), hand: @till.hand.plus(offer) }
+  @seats[place].has_paid = true
+}
+
+// Hands a passenger some or all of their change.
+pub fn Trip.give(edit self, person: Person, notes: Wad) {
+  claim if fails { identical(self, old self) }
+
+  place = @place_of(person)
+  if @seats[place].owed() == 0 { fail Refusal.nothing_owed }
+  if notes.value() > @seats[place].owed() { fail Refusal.too_much }
+  if not @till.hand.covers(notes) { fail Refusal.notes_not_in_hand }
+  @till = Till { ..@till, paid_out: @till.paid_out.plus(notes), hand: @till.hand.minus(notes) }
+  @seats[place].received += notes.value()
+}
+
+// Moves on to the next stop. Anyone who gets off there without their change is still owed it.
+pub fn Trip.drive(edit self) {
+  claim if fails { identical(self, old self) }
+
+  next = @stop.next() else fail Refusal.end_of_the_line
+  if @aboard().any(seat => not seat.has_paid) { fail Refusal.fares_uncollected }
+  @stop = next
+}
+
+// Hands several passengers one note, in place of all the change that they're owed.
+pub fn Trip.join(edit self, people: [Person], note: Note) {
+  claim if fails { identical(self, old self) }
+  claim succeeds == (old self).may_join(people, note)
+
+  members = @seats.filter(seat => is_chosen(seat, people))
+  if members.size < 2 { fail Refusal.too_few }
+  stop = members[0].ticket.to
+  if members.any(seat => not seat.is_aboard_at(@stop)) { fail Refusal.not_aboard }
+  if members.any(seat => seat.ticket.to != stop) { fail Refusal.different_stops }
+  if members.any(seat => seat.owed() == 0) { fail Refusal.nothing_owed }
+  if members.sum(seat => seat.owed()) != note.value { fail Refusal.wrong_sum }
+  notes = Wad.single(note)
+  if not @till.hand.covers(notes) { fail Refusal.notes_not_in_hand }
+
+  group = @shared_notes.size
+  @till = Till { ..@till, shared: @till.shared.plus(notes), hand: @till.hand.minus(notes) }
+  @seats = with_group(@seats, people, group)
+  @shared_notes.push(SharedNote { note, stop })
+}
+
+// Puts these people in a new group, and leaves the other groups as they were.
+fn with_group(seats: [Seat], people: [Person], group: Int) -> List<Seat> {
+  proved require every seat in seats {
+    not seat.is_in_group(group) and (seat.share is none or not is_chosen(seat, people))
+  }
+
+  claim result == seats.map(seat => if is_chosen(seat, people) { seat.joined(group) } else { seat })
+  claim every other: Int { is_regrouped(seats, result, people, group, other) }
+
+  var after = List<Seat>()
+  for at, seat in seats {
+    invariant every other: Int { is_regrouped(seats[..at], after, people, group, other) }
+
+    after.push(if is_chosen(seat, people) { seat.joined(group) } else { seat })
+  }
+
+  after
+}
+
+spec fn is_regrouped(
+  before: [Seat],
+  after: [Seat],
+  people: [Person],
+  group: Int,
+  other: Int,
+) -> Bool {
+  members = before.filter(seat => is_chosen(seat, people))
+  if other == group {
+    headcount(after, other) == members.size
+      and total_parts(after, other) == members.sum(seat => seat.owed())
+  } else {
+    headcount(after, other) == headcount(before, other)
+      and total_parts(after, other) == total_parts(before, other)
+  }
+}
+
+spec fn headcount(seats: [Seat], group: Int) -> Int { seats.count(seat => seat.is_in_group(group)) }
+
+spec fn total_parts(seats: [Seat], group: Int) -> Int {
+  seats.sum(seat => if seat.is_in_group(group) { seat.shared_amount() } else { 0 })
+}
+
+fn is_chosen(seat: Seat, people: [Person]) -> Bool { people.has(seat.ticket.person) }
+
+fn Seat.joined(self, group: Int) -> Seat {
+  Seat { ..self, share: Share { group, amount: @owed() } }
+}
+
+// The brief's rule for joining, which `join` follows in both what it accepts and what it refuses.
+spec fn Trip.may_join(self, people: [Person], note: Note) -> Bool {
+  members = @seats.filter(seat => is_chosen(seat, people))
+  members.size >= 2
+    and @till.hand.count(note) >= 1
+    and members.sum(seat => seat.owed()) == note.value
+    and every seat in members {
+      seat.is_aboard_at(@stop) and seat.owed() > 0 and seat.ticket.to == members[0].ticket.to
+    }
+}
