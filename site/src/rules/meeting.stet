@@ -1,0 +1,91 @@
+// What ten minutes of looking for change does to two people. There's no luck in it. It follows from
+// their needs, their temperaments and where their earlier meetings left them.
+import ./cast { Need, Temper, Trade }
+
+pub type Tone = neutral | friendship | work | love | trouble
+
+// Where two people stand with each other. A stage is lasting if no later meeting can undo it.
+pub table Stage | label: Str         | tone: Tone  | is_lasting: Bool {
+  strangers     | "Strangers"        | :neutral    | false
+  nodding       | "On nodding terms" | :neutral    | false
+  friendly      | "Friendly"         | :friendship | false
+  friends       | "Friends"          | :friendship | true
+  on_trial      | "Job trial"        | :work       | false
+  hired         | "Hired"            | :work       | true
+  smitten       | "Smitten"          | :love       | false
+  courting      | "Courting"         | :love       | false
+  engaged       | "Engaged"          | :love       | true
+  quarrel       | "Quarrel"          | :trouble    | false
+  feud          | "Feud"             | :trouble    | false
+  truce         | "Truce"            | :neutral    | false
+}
+
+// Whether two people at this stage have promised each other what only one person can be given.
+pub fn Stage.is_commitment(self) -> Bool { self is :hired | :courting | :engaged }
+
+// What two people could be to each other, going by their needs.
+pub type Prospect = job | romance | nothing
+
+pub fn prospect(a: Need, b: Need) -> Prospect {
+  claim (result == :job) == any trade: Trade {
+    (a == :work(trade) and b == :worker(trade)) or (b == :work(trade) and a == :worker(trade))
+  }
+
+  claim (result == :romance) == ((a == :husband and b == :wife) or (a == :wife and b == :husband))
+
+  match (a, b) {
+    (:work(offered), :worker(wanted)) | (:worker(wanted), :work(offered)) if offered == wanted =>
+      :job
+    (:husband, :wife) | (:wife, :husband) => :romance
+    else => :nothing
+  }
+}
+
+// How two temperaments get on. A clash is `calmed` when a gentle third person shares the note.
+pub type Chemistry = easy | awkward | clash | calmed
+
+pub table chemistry(a: Temper, b: Temper) -> Chemistry {
+  :proud or :fiery | :proud or :fiery => :clash
+  :fiery           | :shy             => :clash
+  :shy             | :fiery           => :clash
+  :proud           | :chatty          => :clash
+  :chatty          | :proud           => :clash
+  :shy or :proud   | :shy or :proud   => :awkward
+  _                | _                => :easy
+}
+
+claim every a: Temper {
+  every b: Temper { chemistry(a, b) == chemistry(b, a) }
+}
+
+claim every other: Temper { chemistry(:gentle, other) == :easy }
+
+pub table next_stage(stage: Stage, mood: Chemistry, hope: Prospect) -> Stage {
+  // Temperaments decide how a first meeting goes.
+  :strangers                       | :clash   | _        => :quarrel
+  :strangers                       | :awkward | _        => :nodding
+
+  // A quarrel hardens, unless someone keeps the peace or the two of them need each other.
+  :quarrel                         | :clash   | :nothing => :feud
+  :feud                            | :clash   | _        => :feud
+  :quarrel or :feud                | _        | _        => :truce
+
+  // Once they're talking, their needs decide where it leads.
+  :strangers or :nodding or :truce | _        | :job     => :on_trial
+  :strangers or :nodding or :truce | _        | :romance => :smitten
+  :strangers or :nodding or :truce | _        | :nothing => :friendly
+  :on_trial                        | _        | :job     => :hired
+  :smitten                         | _        | :romance => :courting
+  :courting                        | _        | _        => :engaged
+  :hired                           | _        | _        => :hired
+  :engaged                         | _        | _        => :engaged
+  _                                | _        | _        => :friends
+}
+
+// These say what must never happen, whatever the rows above are changed to.
+pub proof fn meetings_make_sense(stage: Stage, mood: Chemistry, hope: Prospect) {
+  claim if stage.is_lasting { next_stage(stage, mood, hope) == stage }
+  claim if stage == :strangers { not next_stage(stage, mood, hope).is_lasting }
+  claim if mood != :clash { next_stage(stage, mood, hope).tone != :trouble }
+  claim if next_stage(stage, mood, hope) == :feud { stage.tone == :trouble }
+}

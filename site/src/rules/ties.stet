@@ -1,0 +1,73 @@
+// Where every pair of regulars stands, and how a shared note changes that.
+import ./cast { Person }
+import ./meeting { Chemistry, Prospect, Stage }
+
+// Two different people, in the cast's order, so that there's just one way to write each pair.
+pub data Pair { first: Person, second: Person } where Int(first) < Int(second)
+
+pub fn pair(a: Person, b: Person) -> Pair {
+  require a != b
+
+  if Int(a) < Int(b) { Pair { first: a, second: b } } else { Pair { first: b, second: a } }
+}
+
+// Lists every pair among these people. The order in which they were given makes no difference.
+pub fn pairs_among(people: [Person]) -> List<Pair> {
+  present = Person.all.filter(person => people.has(person))
+  present.flat_map(a => present.filter(b => Int(a) < Int(b)).map(b => pair(a, b)))
+}
+
+pub fn Pair.has(self, person: Person) -> Bool { @first == person or @second == person }
+
+pub fn Pair.overlaps(self, other: Pair) -> Bool { @has(other.first) or @has(other.second) }
+
+pub fn Pair.other(self, person: Person) -> Person {
+  if person == @first { @second } else { @first }
+}
+
+pub fn Pair.prospect(self) -> Prospect { meeting.prospect(@first.need, @second.need) }
+
+// How the two get on when they're part of this group.
+pub fn Pair.chemistry_in(self, group: [Person]) -> Chemistry {
+  alone = meeting.chemistry(@first.temper, @second.temper)
+  if alone == :clash and peacemaker(group) is not none { :calmed } else { alone }
+}
+
+pub fn peacemaker(group: [Person]) -> Person? {
+  Person.all.first_where(person => person.temper == :gentle and group.has(person))
+}
+
+pub type Ties { stages: Map<Pair, Stage> = Map() }
+  // Work and romance only ever come between people who were looking for them in each other.
+  claim every couple, stage in @stages {
+    (stage.tone != :work or couple.prospect() == :job)
+      and (stage.tone != :love or couple.prospect() == :romance)
+  }
+  // Nobody is courting, engaged to, hired by or the employer of two people at once.
+  claim every one, its in @stages {
+    every another, theirs in @stages {
+      if its.is_commitment() and theirs.is_commitment() and one.overlaps(another) { one == another }
+    }
+  }
+
+pub fn Ties.new() -> Ties { Ties {} }
+
+pub fn Ties.stage(self, couple: Pair) -> Stage { @stages.get(couple) else :strangers }
+
+// What the two could still be to each other, given that either may have found someone else.
+pub fn Ties.prospect(self, couple: Pair) -> Prospect {
+  is_taken = @stages.any(
+    (other, stage) => other != couple and other.overlaps(couple) and stage.is_commitment()
+  )
+  if is_taken { :nothing } else { couple.prospect() }
+}
+
+// Sends two members of a group off to find change together.
+pub fn Ties.meet(edit self, couple: Pair, group: [Person]) {
+  claim @stage(couple)
+    == meeting.next_stage(old @stage(couple), couple.chemistry_in(group), old @prospect(couple))
+  claim every other: Pair { other == couple or @stage(other) == old @stage(other) }
+
+  @stages[couple] =
+    meeting.next_stage(@stage(couple), couple.chemistry_in(group), @prospect(couple))
+}
