@@ -13,10 +13,11 @@ pub fn Stop.next(self) -> Stop? { Stop.all.get(Int(self) + 1) }
 
 pub fn Stop.is_before(self, other: Stop) -> Bool { Int(self) < Int(other) }
 
+// The legs to CMS cost more, because of the bridge.
 pub table fare(from: Stop, to: Stop) -> Int {
-  :ojota    | :maryland => 200
-  :ojota    | :yaba     => 400
-  :ojota    | :cms      => 700
-  :maryland | :cms      => 500
-  _         | _         => 300
+  :ojota    | :cms  => 500
+  :maryland | :cms  => 400
+  :yaba     | :cms  => 300
+  :ojota    | :yaba => 300
+  _         | _     => 200
 }

@@ -71,3 +71,9 @@ pub fn Ties.meet(edit self, couple: Pair, group: [Person]) {
   @stages[couple] =
     meeting.next_stage(@stage(couple), couple.chemistry_in(group), @prospect(couple))
 }
+
+// Whether this person wants company, and has yet to make a friend.
+pub fn Ties.is_lonely(self, person: Person) -> Bool {
+  person.need == :company
+    and not @stages.any((couple, stage) => couple.has(person) and stage == :friends)
+}

@@ -1,0 +1,120 @@
+// Decides who rides on each day, where to, and with what money. Luck comes in here and nowhere
+// else, and the same seed always gives the same luck.
+import random { Rng }
+import ./cast { Person }
+import ./days { Day }
+import ./money { Count, Note, Wad }
+import ./route { Stop }
+import ./ties { Pair, Ties }
+import ./trip { Ticket }
+
+// How many promising pairs are sent to the same stop each day, on top of any that chance sends.
+const leads_a_day = 2
+
+// What the days so far have left behind. `with_news` are those who have a story to tell.
+pub data Past { ties: Ties, debts: Map<Person, Count> = Map(), with_news: List<Person> = [] }
+
+// There's one passenger for each of these boarding stops.
+table boarding_stops(to: Stop) -> List<Stop> {
+  :maryland => [:ojota, :ojota, :ojota]
+  :yaba     => [:ojota, :ojota, :maryland, :maryland]
+  else      => [:ojota, :ojota, :maryland, :yaba]
+}
+
+// The first day is always the same. It has someone to pay, someone to delay and a pair to join.
+pub fn first_day() -> List<Ticket> {
+  [
+    plain_ticket(:pa_coker, :ojota, :maryland, Wad.single(:five_hundred)),
+    plain_ticket(:sergeant, :ojota, :maryland, Wad { hundreds: 2 }),
+    plain_ticket(:blessing, :ojota, :yaba, Wad.single(:thousand)),
+    plain_ticket(:alhaja, :maryland, :yaba, Wad.single(:five_hundred)),
+    plain_ticket(:musa, :maryland, :yaba, Wad.single(:two_hundred)),
+    plain_ticket(:femi, :ojota, :cms, Wad.single(:thousand)),
+    plain_ticket(:zainab, :ojota, :cms, Wad.single(:thousand)),
+    plain_ticket(:chief, :maryland, :cms, Wad.single(:five_hundred)),
+    plain_ticket(:ngozi, :yaba, :cms, Wad.single(:five_hundred)),
+  ]
+}
+
+fn plain_ticket(person: Person, from: Stop, to: Stop, offer: Wad) -> Ticket {
+  Ticket { person, from, to, fare: route.fare(from, to), offer }
+}
+
+pub fn later_day(seed: Int, day: Day, past: Past) -> List<Ticket> {
+  var rng = random.stream(seed, Int(day))
+  parties = choose_parties(past, edit rng)
+  invited = parties.flat_map(party => party)
+  var others = standby(past, invited, edit rng), tickets = List<Ticket>()
+
+  for i, to in route.destinations {
+    stops = boarding_stops(to)
+    var riders = copy parties[i]
+    while riders.size < stops.size { riders.push(others.remove(0)) }
+    rng.shuffle(edit riders)
+    for seat, person in riders {
+      from = stops[seat]
+      fare = route.fare(from, to) + day.surcharge
+      old_debt = past.debts.get(person) else 0
+      tickets.push(Ticket { person, from, to, fare, offer: large_note(fare, edit rng), old_debt })
+    }
+  }
+
+  // Someone who's owed nothing can't be joined, so those who were invited keep their large notes.
+  bystanders = tickets.map(ticket => ticket.person).filter(person => not invited.has(person))
+  exact = rng.sample(bystanders, day.exact)
+  tickets.map(ticket => if exact.has(ticket.person) {
+    Ticket { ..ticket, offer: exact_fare(ticket.fare) }
+  } else {
+    ticket
+  })
+}
+
+// Gives each destination a party of people who have business with each other. Some are empty.
+fn choose_parties(past: Past, edit rng: Rng) -> List<List<Person>> {
+  var leads = ties.pairs_among(Person.all).filter(couple => is_promising(past.ties, couple))
+  rng.shuffle(edit leads)
+
+  var parties = List<List<Person>>()
+  for couple in leads {
+    busy = parties.flat_map(party => party)
+    if parties.size == leads_a_day { break }
+    if busy.any(person => couple.has(person)) { continue }
+    parties.push(party_for(couple, past.ties, busy, edit rng))
+  }
+
+  parties.grow_by(route.destinations.size - parties.size, [])
+  rng.shuffle(edit parties)
+  parties
+}
+
+fn is_promising(known: Ties, couple: Pair) -> Bool {
+  stage = known.stage(couple)
+  is_lonely = known.is_lonely(couple.first) or known.is_lonely(couple.second)
+  not stage.is_lasting
+    and (known.prospect(couple) != :nothing or stage == :feud or (stage == :friendly and is_lonely))
+}
+
+// Two people who would fight are given someone gentle to ride with.
+fn party_for(couple: Pair, known: Ties, busy: [Person], edit rng: Rng) -> List<Person> {
+  var party: List<Person> = [couple.first, couple.second]
+  if couple.chemistry_in(party) == :clash and known.stage(couple) is :strangers | :quarrel | :feud {
+    party.extend(rng.sample(Person.all.filter(it => it.temper == :gentle and not busy.has(it)), 1))
+  }
+
+  party
+}
+
+// Lists who may fill the other seats. Those who are owed money come first, then those with news.
+fn standby(past: Past, invited: [Person], edit rng: Rng) -> List<Person> {
+  var people = Person.all.filter(person => not invited.has(person))
+  rng.shuffle(edit people)
+  people.sorted_by(person => (not past.debts.has(person), not past.with_news.has(person)))
+}
+
+fn large_note(fare: Int, edit rng: Rng) -> Wad {
+  Wad.single(
+    if fare < Note.five_hundred.value and rng.chance(0.55) { :five_hundred } else { :thousand }
+  )
+}
+
+fn exact_fare(fare: Count) -> Wad { Wad { two_hundreds: fare / 200, hundreds: fare % 200 / 100 } }
