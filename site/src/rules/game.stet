@@ -1,0 +1,159 @@
+// The whole fortnight. A game is its seed and its moves, so replaying those always rebuilds it.
+import json { Json }
+import ./cast { Person }
+import ./days { Day }
+import ./joining { Payment, Plan }
+import ./meeting { Chemistry, Prospect, Stage }
+import ./money { Count, Note }
+import ./reputation { Remark }
+import ./route { Stop }
+import ./ties { Pair, Ties }
+import ./timetable { Past }
+import ./trip { Trip }
+
+pub type Move = collect(List<Person>) | give(Payment) | join(Plan) | drive | close_day
+pub Move is Json
+
+pub type OutOfTurn = still_on_the_road | fortnight_is_over
+
+// What came of two people's ten minutes. The player learns of it only once it has a `teller`.
+pub data Story {
+  day: Day,
+  stop: Stop,
+  note: Note,
+  couple: Pair,
+  group: List<Person>,
+  chemistry: Chemistry,
+  prospect: Prospect,
+  before: Stage,
+  after: Stage,
+  teller: Person? = none,
+}
+
+pub type Game {
+  seed: Int,
+  ties: Ties = Ties(),
+  // The change that's owed from earlier days.
+  debts: Map<Person, Count> = Map(),
+  pub readonly day: Day = :first_day,
+  pub readonly trip: Trip,
+  pub readonly stories: List<Story> = [],
+  pub readonly remarks: List<Remark> = [],
+  pub readonly is_over: Bool = false,
+}
+
+pub fn Game.new(seed: Int) -> Game {
+  Game { seed, trip: Trip(Day.first_day.float(), timetable.first_day()) }
+}
+
+// A move that's refused is left out, which happens only if the saved moves were tampered with.
+pub fn replay(seed: Int, moves: [Move]) -> Game {
+  var game = Game(seed)
+  for move in moves {
+    game.play(move) catch _ { continue }
+  }
+
+  game
+}
+
+// A move that's refused changes nothing.
+pub fn Game.play(edit self, move: Move) {
+  claim if fails { identical(self, old self) }
+
+  if @is_over { fail OutOfTurn.fortnight_is_over }
+  match move {
+    :collect(people) => @collect(people)
+    :give(payment) => @trip.give(payment.person, payment.notes)
+    :join(plan) => @trip = plan.applied_to(copy @trip)
+    :drive => @drive()
+    :close_day => @close_day()
+  }
+}
+
+// Passengers tell their news as they pay.
+fn Game.collect(edit self, people: [Person]) {
+  var trip = @trip
+  for person in people { trip.collect(person) }
+  @trip = trip
+  for person in people { @hear_from(person) }
+}
+
+fn Game.hear_from(edit self, person: Person) {
+  for edit story in @stories {
+    if story.teller is not none or not story.couple.has(person) { continue }
+    story.teller = person
+    if story.after != story.before and reputation.deed_behind(story.after) is some(deed) {
+      @remarks.push(Remark { day: @day, person, deed })
+    }
+  }
+}
+
+fn Game.drive(edit self) {
+  remarks = reputation.remarks_on_driving(@day, @trip)
+  @trip.drive()
+  @remarks.append(remarks)
+  for group, shared in copy @trip.shared_notes {
+    if shared.stop == @trip.stop {
+      @send_off(@trip.group(group).map(seat => seat.ticket.person), shared.note)
+    }
+  }
+}
+
+fn Game.send_off(edit self, group: [Person], note: Note) {
+  for couple in ties.pairs_among(group) {
+    (before, prospect) = (@ties.stage(couple), @ties.prospect(couple))
+    @ties.meet(couple, group)
+    @stories.push(Story {
+      day: @day,
+      stop: @trip.stop,
+      note,
+      couple,
+      group,
+      chemistry: couple.chemistry_in(group),
+      prospect,
+      before,
+      after: @ties.stage(couple),
+    })
+  }
+}
+
+fn Game.close_day(edit self) {
+  if not @trip.is_over() { fail OutOfTurn.still_on_the_road }
+  for seat in @trip.seats { @debts[seat.ticket.person] = seat.owed() }
+  @debts.retain((_, amount) => amount > 0)
+
+  if @day.next() is some(tomorrow) {
+    @open_day(tomorrow)
+  } else {
+    // On the last Sunday, whatever hasn't been told comes out.
+    for person in Person.all { @hear_from(person) }
+    @is_over = true
+  }
+}
+
+fn Game.open_day(edit self, day: Day) {
+  past = Past {
+    ties: @ties,
+    debts: @debts,
+    with_news: Person.all.filter(person => @has_news(person)),
+  }
+
+  float = day.float().plus(reputation.favors(@good_name()))
+  @trip = Trip(float, timetable.later_day(@seed, day, past))
+  @day = day
+}
+
+pub fn Game.good_name(self) -> Int { @remarks.sum(remark => remark.deed.points) }
+
+pub fn Game.has_news(self, person: Person) -> Bool {
+  @stories.any(story => story.teller is none and story.couple.has(person))
+}
+
+// All that this person is owed right now, from today and from earlier days.
+pub fn Game.owed_to(self, person: Person) -> Int {
+  today = @trip.seats.first_where(seat => seat.ticket.person == person and seat.has_paid)
+  today.map(seat => seat.owed()) else (@debts.get(person) else 0)
+}
+
+// The stories that the player has heard, oldest first. Views go by these, and never by the ties.
+pub fn Game.heard(self) -> List<Story> { @stories.filter(story => story.teller is not none) }

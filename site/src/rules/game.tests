@@ -1,0 +1,109 @@
+import ./money { Wad }
+import ./trip { Refusal }
+
+fn Game.collect_all(edit self) {
+  @play(:collect(@trip.aboard().filter(seat => not seat.has_paid).map(seat => seat.ticket.person)))
+}
+
+fn Game.pay(edit self, person: Person, notes: Wad) { @play(:give(Payment { person, notes })) }
+
+fn Game.join(edit self, people: List<Person>, note: Note) {
+  @play(:join(Plan { people, top_ups: [], note }))
+}
+
+// Takes every fare, and gives no change at all.
+fn Game.pocket_the_day(edit self) {
+  while not @trip.is_over() {
+    @collect_all()
+    @play(:drive)
+  }
+
+  @play(:close_day)
+}
+
+fn model_first_day(seed: Int) -> Game {
+  var game = Game(seed)
+  game.collect_all()
+  game.pay(:pa_coker, Wad { hundreds: 1, two_hundreds: 1 })
+  game.join([:femi, :zainab], :thousand)
+  game.play(:drive)
+  game.collect_all()
+  game.join([:blessing, :alhaja], :thousand)
+  game.pay(:chief, Wad { hundreds: 1 })
+  game.play(:drive)
+  game.collect_all()
+  game.pay(:ngozi, Wad { two_hundreds: 1 })
+  game.play(:drive)
+  game
+}
+
+test "the first day can be played without owing anyone" {
+  game = model_first_day(1)
+  expect Person.all.all(person => game.owed_to(person) == 0)
+  expect game.remarks.map(remark => (remark.person, remark.deed)) == [
+    (:pa_coker, :paid_properly), (:alhaja, :made_to_share), (:chief, :paid_properly),
+    (:ngozi, :paid_properly),
+  ]
+  expect game.good_name() == 2
+}
+
+test "a story stays secret until one of the two pays a fare again" (seed: Int) {
+  var game = model_first_day(seed)
+  expect game.stories.map(story => story.after) == [:on_trial, :smitten]
+  expect game.heard().is_empty()
+
+  game.play(:close_day)
+  while not game.trip.is_over() {
+    game.collect_all()
+    paid = game.trip.seats.filter(seat => seat.has_paid).map(seat => seat.ticket.person)
+    expect game.heard()
+      == game.stories.filter(story => paid.any(person => story.couple.has(person)))
+    game.play(:drive)
+  }
+
+  expect game.heard().size == 2
+}
+
+test "waiting costs the conductor once a passenger's patience runs out" {
+  var game = Game(1)
+  game.pocket_the_day()
+
+  // Femi is chatty and waits one stop, Chief is proud and waits none, and shy Zainab waits two.
+  expect game.remarks.filter(it => it.deed == :kept_waiting).map(it => it.person) == [:femi, :chief]
+  expect game.good_name() == 7 * -4 + 2 * -2
+}
+
+test "unpaid change is added to what the passenger is owed next time" {
+  var game = Game(1)
+  game.pocket_the_day()
+  expect game.owed_to(:blessing) == 700
+  seat = game.trip.seats.first_where(it => it.ticket.person == :blessing) else panic("she rides")
+  expect seat.ticket.change() == seat.ticket.offer.value() - seat.ticket.fare + 700
+}
+
+test "a plan that fails partway takes back its top-ups" {
+  var game = Game(1)
+  game.collect_all()
+  before = game
+  top_ups: List<Payment> = [Payment { person: :femi, notes: Wad { hundreds: 1 } }]
+  expect game.play(:join(Plan {
+    people: [:femi, :zainab],
+    top_ups,
+    note: :thousand,
+  })) fails Refusal.wrong_sum
+
+  expect game == before
+}
+
+test "the game ends after twelve days, and a day only at CMS" {
+  var game = Game(1)
+  expect game.play(:close_day) fails OutOfTurn.still_on_the_road
+  for _ in 0..12 {
+    expect not game.is_over
+    game.pocket_the_day()
+  }
+
+  expect game.play(:drive) fails OutOfTurn.fortnight_is_over
+}
+
+expect [-20, 9, 10, 29, 80].map(name => reputation.favors(name).hundreds) == [0, 0, 1, 2, 3]

@@ -1,0 +1,56 @@
+// What the passengers make of the conductor, which adds up to a good name or a bad one.
+import ./cast { Person }
+import ./days { Day }
+import ./meeting { Stage }
+import ./money { Wad }
+import ./route { Stop }
+import ./trip { Seat, Trip }
+
+pub table Deed    | label: Str                 | points: Int {
+  paid_properly   | "Paid properly"            | 1
+  made_to_share   | "Cross at sharing"         | -1
+  kept_waiting    | "Waited too long"          | -2
+  left_unpaid     | "Left without change"      | -4
+  good_news       | "Good news"                | 3
+  started_quarrel | "Blames you for a quarrel" | -1
+  started_feud    | "Blames you for a feud"    | -3
+}
+
+pub data Remark { day: Day, person: Person, deed: Deed }
+
+// What this passenger would hold for or against the conductor if the bus drove on to `next` now.
+pub fn deed_on_reaching(seat: Seat, next: Stop) -> Deed? {
+  temper = seat.ticket.person.temper
+  if seat.ticket.to != next {
+    stops_waited = Int(next) - Int(seat.ticket.from)
+    return if seat.owed() > 0 and stops_waited > temper.patience { :kept_waiting } else { none }
+  }
+
+  if seat.owed() > 0 { return :left_unpaid }
+  if seat.share is not none {
+    return if temper.minds_sharing { :made_to_share } else { none }
+  }
+
+  if seat.received > 0 { :paid_properly } else { none }
+}
+
+pub fn remarks_on_driving(day: Day, trip: Trip) -> List<Remark> {
+  next = trip.stop.next() else return []
+  trip.aboard().filter_map(seat => deed_on_reaching(seat, next)
+    .map(deed => Remark { day, person: seat.ticket.person, deed }))
+}
+
+pub table deed_behind(news: Stage) -> Deed? {
+  :friends or :hired or :engaged => :good_news
+  :quarrel                       => :started_quarrel
+  :feud                          => :started_feud
+  else                           => none
+}
+
+pub const points_per_favor = 10
+pub const most_favors = 3
+
+// The akara seller at Ojota spares ₦100 notes for a conductor who's well spoken of.
+pub fn favors(good_name: Int) -> Wad {
+  Wad { hundreds: (good_name / points_per_favor).clamp(0, most_favors) }
+}
