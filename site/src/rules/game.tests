@@ -44,7 +44,7 @@ test "the first day can be played without owing anyone" {
     (:pa_coker, :paid_properly), (:alhaja, :made_to_share), (:chief, :paid_properly),
     (:ngozi, :paid_properly),
   ]
-  expect game.good_name() == 2
+  expect game.good_name() == 5
 }
 
 test "a story stays secret until one of the two pays a fare again" (seed: Int) {
@@ -70,7 +70,7 @@ test "waiting costs the conductor once a passenger's patience runs out" {
 
   // Femi is chatty and waits one stop, Chief is proud and waits none, and shy Zainab waits two.
   expect game.remarks.filter(it => it.deed == :kept_waiting).map(it => it.person) == [:femi, :chief]
-  expect game.good_name() == 7 * -4 + 2 * -2
+  expect game.good_name() == 7 * -4 + 2 * -1
 }
 
 test "unpaid change is added to what the passenger is owed next time" {

@@ -7,9 +7,9 @@ import ./route { Stop }
 import ./trip { Seat, Trip }
 
 pub table Deed    | label: Str                 | points: Int {
-  paid_properly   | "Paid properly"            | 1
+  paid_properly   | "Paid properly"            | 2
   made_to_share   | "Cross at sharing"         | -1
-  kept_waiting    | "Waited too long"          | -2
+  kept_waiting    | "Waited too long"          | -1
   left_unpaid     | "Left without change"      | -4
   good_news       | "Good news"                | 3
   started_quarrel | "Blames you for a quarrel" | -1

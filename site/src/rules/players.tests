@@ -1,0 +1,60 @@
+// A conductor who plays well, for tests that need a whole fortnight.
+import ./cast { Person }
+import ./game { Game, Move }
+import ./joining { Payment }
+import ./progress
+import ./ties
+import ./trip { Seat }
+
+// Takes fares, joins the most promising group, pays whoever is about to leave, and drives on.
+pub fn matchmaker(game: Game) -> Move {
+  if game.trip.is_over() { return :close_day }
+  aboard = game.trip.aboard()
+  unpaid = aboard.filter(seat => not seat.has_paid).map(seat => seat.ticket.person)
+  if not unpaid.is_empty() { return :collect(unpaid) }
+
+  hand = game.trip.till.hand
+  leaving = aboard.filter(seat => seat.owed() > 0 and seat.ticket.to == game.trip.stop.next())
+  for group in subsets(leaving).sorted_by(group => -promise(game, group)) {
+    if promise(game, group) > 0 and joining.plan_for(group, hand) is some(plan) {
+      return :join(plan)
+    }
+  }
+
+  for seat in leaving {
+    notes = hand.ways_to_make(seat.owed()).first() else continue
+    return :give(Payment { person: seat.ticket.person, notes })
+  }
+
+  if leaving.size >= 2 and joining.plan_for(leaving, hand) is some(plan) { return :join(plan) }
+  :drive
+}
+
+fn subsets(seats: [Seat]) -> List<List<Seat>> {
+  var found: List<List<Seat>> = [[]]
+  for seat in seats { found += found.map(subset => subset + [seat]) }
+  found
+}
+
+fn promise(game: Game, seats: [Seat]) -> Int {
+  group = seats.map(seat => seat.ticket.person)
+  ties.pairs_among(group).sum(couple => {
+    stage = progress.stage_of(game.heard(), couple)
+    if stage.is_lasting { return 0 }
+    if couple.chemistry_in(group) == :clash and stage is :strangers | :quarrel | :feud { return -3 }
+    if couple.prospect() != :nothing { return 10 }
+    if couple.first.need == :company or couple.second.need == :company { 1 } else { 0 }
+  })
+}
+
+// Lists the matchmaker's moves up to the point where `is_far_enough` says to stop.
+pub fn moves_until(seed: Int, is_far_enough: fn(Game) -> Bool) -> List<Move> {
+  var game = Game(seed), moves = List<Move>()
+  while not is_far_enough(game) {
+    move = matchmaker(game)
+    game.play(move) catch _ { panic("the matchmaker's move was refused") }
+    moves.push(move)
+  }
+
+  moves
+}

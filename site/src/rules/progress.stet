@@ -1,0 +1,41 @@
+// How the fortnight is going, as far as the player has heard.
+import ./cast { Need, Person }
+import ./game { Game, Story }
+import ./meeting { Stage }
+import ./ties { Pair }
+
+// The latest story about each pair that has one.
+pub fn latest(heard: [Story]) -> List<Story> {
+  Map.of(heard, story => (story.couple, story)).values()
+}
+
+pub fn stage_of(heard: [Story], couple: Pair) -> Stage {
+  heard.last_where(story => story.couple == couple)?.after else :strangers
+}
+
+table goal(need: Need) -> Stage {
+  :work(_) or :worker(_) => :hired
+  :husband or :wife      => :engaged
+  :company               => :friends
+}
+
+// Who gave this person what they were looking for, if anyone has.
+pub fn wish_granted_by(heard: [Story], person: Person) -> Person? {
+  story = try heard.first_where(it => it.couple.has(person) and it.after == goal(person.need))
+  story.couple.other(person)
+}
+
+pub data Tally { wishes: Int, jobs: Int, engagements: Int, friendships: Int, feuds: Int, owed: Int }
+
+pub fn tally(game: Game) -> Tally {
+  heard = game.heard()
+  stages = latest(heard).map(story => story.after)
+  Tally {
+    wishes: Person.all.count(person => wish_granted_by(heard, person) is not none),
+    jobs: stages.count(stage => stage == :hired),
+    engagements: stages.count(stage => stage == :engaged),
+    friendships: stages.count(stage => stage == :friends),
+    feuds: stages.count(stage => stage == :feud),
+    owed: Person.all.sum(person => game.owed_to(person)),
+  }
+}
