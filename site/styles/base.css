@@ -1,0 +1,41 @@
+/* The colors are a danfo's: yellow with black stripes, on dusty paper. */
+:root {
+  --yellow: #ffc20e;
+  --ink: #1b1714;
+  --paper: #f7efdc;
+  --sheet: #fffcf4;
+  --line: #ddcfae;
+  --faint: #6b5f4e;
+  --good: #17714a;
+  --bad: #b3261e;
+  --radius: 10px;
+  --font-heading: "Avenir Next Condensed", "Roboto Condensed", "Arial Narrow", "Liberation Sans Narrow", sans-serif;
+}
+
+body { background: var(--paper); color: var(--ink) }
+h1, h2, h3 { font-family: var(--font-heading); font-weight: 800; margin: 0 }
+p { margin: 0 }
+button.primary { background: var(--ink); color: var(--yellow); font-weight: 700 }
+
+.temper-gentle { --temper: #1d6f4a; --temper-wash: #cfe8d2 }
+.temper-chatty { --temper: #855500; --temper-wash: #ffe6a3 }
+.temper-shy { --temper: #27508f; --temper-wash: #d3e2f5 }
+.temper-proud { --temper: #6a3a86; --temper-wash: #e5d5f0 }
+.temper-fiery { --temper: #a82a1c; --temper-wash: #fbd0c2 }
+
+.portrait {
+  display: block;
+  flex: none;
+  width: var(--portrait, 3.5rem);
+  height: var(--portrait, 3.5rem);
+  border-radius: 50%;
+  background: var(--temper-wash);
+}
+
+.denomination { font: 800 30px var(--font-heading) }
+.notes { display: inline-flex; gap: 2px; vertical-align: middle }
+.notes svg { width: var(--note-width, 2.9rem); height: auto }
+
+@media (prefers-reduced-motion: reduce) {
+  *, ::before, ::after { animation: none !important; transition: none !important }
+}
