@@ -2,5 +2,8 @@
 @import "./styles/base.css";
 @import "./styles/street.css";
 @import "./styles/welcome.css";
+@import "./styles/frame.css";
+@import "./styles/riders.css";
+@import "./styles/pouch.css";
 
 @palette { color: #b97f00; gray: warm; buttons: ink }

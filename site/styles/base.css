@@ -23,6 +23,10 @@ button.primary { background: var(--ink); color: var(--yellow); font-weight: 700 
 .temper-proud { --temper: #6a3a86; --temper-wash: #e5d5f0 }
 .temper-fiery { --temper: #a82a1c; --temper-wash: #fbd0c2 }
 
+.temper { padding: 0 0.45rem; border-radius: 1rem; background: var(--temper-wash); color: var(--temper); font-size: 0.72rem; font-weight: 700 }
+.good { color: var(--good) }
+.bad { color: var(--bad) }
+
 .portrait {
   display: block;
   flex: none;

@@ -5,18 +5,27 @@ import ../rules/route { Stop }
 pub const stop_spacing = 1500
 
 const signs: List<Text> = [
-  "GOD'S TIME BARBING", "PURE WATER", "NO CREDIT TODAY", "AMALA JOINT", "VULCANIZER", "PHONE DOCTOR",
-  "LACE & ANKARA", "SURE BANKER", "PATENT MEDICINE", "COLD MINERALS", "PHOTOCOPY",
+  "GOD'S TIME BARBING", "PURE WATER", "NO CREDIT TODAY", "AMALA JOINT", "VULCANIZER",
+  "PHONE DOCTOR", "LACE & ANKARA", "SURE BANKER", "PATENT MEDICINE", "COLD MINERALS", "PHOTOCOPY",
 ]
 
-const walls: List<Literal> = ["#e7a977", "#8fbfb0", "#e9d6a3", "#d98c7c", "#a9b7d3", "#cdbf8d", "#e6c0b2"]
+const walls: List<Literal> = [
+  "#e7a977", "#8fbfb0", "#e9d6a3", "#d98c7c", "#a9b7d3", "#cdbf8d", "#e6c0b2",
+]
+
 const awnings: List<Literal> = ["#b8372b", "#1d6f63", "#27508f", "#6a3a86"]
 
 // The far towers differ by a fixed pattern, so the skyline is the same on every visit.
 pub view Skyline() {
   for i in -20..70 {
     height = 70 + (i * 37).floor_mod(11) * 9
-    <rect class="tower" x={i * 52} y={212 - height} width={38 + (i * 5).floor_mod(4) * 7} height={height}/>
+    <rect
+      class="tower"
+      x={i * 52}
+      y={212 - height}
+      width={38 + (i * 5).floor_mod(4) * 7}
+      height={height}
+    />
   }
 }
 
@@ -32,10 +41,22 @@ view Shop(number: Size) {
   <rect y={-@height} width="148" height={@height} fill={walls[number % walls.size]}/>
   <path d="M-5 {-@height} l12 -11 h134 l12 11Z" fill="#94553b"/>
   if number % 3 == 1 {
-    <path d="M18 -91 h112" stroke="#4a4a55" stroke-width="19" stroke-dasharray="26 17" opacity="0.7"/>
+    <path
+      d="M18 -91 h112"
+      stroke="#4a4a55"
+      stroke-width="19"
+      stroke-dasharray="26 17"
+      opacity="0.7"
+    />
     <rect x="104" y={-@height - 31} width="22" height="21" rx="5" fill="#2b2730"/>
   }
-  <path d="M14 -21 h120" stroke="#3b2f2c" stroke-width="42" stroke-dasharray="52 16" opacity="0.75"/>
+  <path
+    d="M14 -21 h120"
+    stroke="#3b2f2c"
+    stroke-width="42"
+    stroke-dasharray="52 16"
+    opacity="0.75"
+  />
   <rect x="5" y="-65" width="138" height="18" fill={awnings[number % awnings.size]}/>
   <text class="shop-sign" x="74" y="-52" text-anchor="middle">{signs[number % signs.size]}</text>
   if number % 4 == 2 { <Palm/> }
@@ -44,7 +65,11 @@ view Shop(number: Size) {
 view Palm() {
   <g transform="translate(156 0)" fill="none" stroke-linecap="round">
     <path d="M0 0 Q-6 -70 4 -132" stroke="#6d4c33" stroke-width="6"/>
-    <path d="M4 -132 q-24 -12 -40 12 M4 -132 q24 -14 42 10 M4 -132 q-14 -24 -34 -16 M4 -132 q14 -26 34 -18 M4 -132 q-20 4 -22 28 M4 -132 q20 4 22 28" stroke="#2f7d4a" stroke-width="7"/>
+    <path
+      d="M4 -132 q-24 -12 -40 12 M4 -132 q24 -14 42 10 M4 -132 q-14 -24 -34 -16 M4 -132 q14 -26 34 -18 M4 -132 q-20 4 -22 28 M4 -132 q20 4 22 28"
+      stroke="#2f7d4a"
+      stroke-width="7"
+    />
   </g>
 }
 
@@ -83,7 +108,18 @@ view Railway() {
 
 view Cathedral() {
   <path d="M870 212 V20 h70 V212 M960 212 V48 l80 -18 V212 M-150 212 V30 h76 V212" fill="#6f8fa8"/>
-  <path d="M905 30 V200 M1000 56 V200 M-112 40 V200" stroke="#d6e6ee" stroke-width="54" stroke-dasharray="4 8" opacity="0.6"/>
+  <path
+    d="M905 30 V200 M1000 56 V200 M-112 40 V200"
+    stroke="#d6e6ee"
+    stroke-width="54"
+    stroke-dasharray="4 8"
+    opacity="0.6"
+  />
   <path d="M40 212 V48 l5 -26 l7 20 h36 l7 -20 l5 26 V92 H190 l45 -44 l45 44 V212Z" fill="#c9c0ae"/>
-  <path d="M62 88 V62 q8 -14 16 0 V88Z M223 110 V84 q12 -22 24 0 V110Z M70 42 V12 M62 21 h16" fill="#5d566b" stroke="#5d566b" stroke-width="3"/>
+  <path
+    d="M62 88 V62 q8 -14 16 0 V88Z M223 110 V84 q12 -22 24 0 V110Z M70 42 V12 M62 21 h16"
+    fill="#5d566b"
+    stroke="#5d566b"
+    stroke-width="3"
+  />
 }

@@ -1,0 +1,17 @@
+// Steps and readings that the page's tests share.
+import test_tabs { BrowserTab, css, open_tab }
+
+pub fn start_work() -> BrowserTab {
+  tab = open_tab("/")
+  tab.click("Start work")
+  tab
+}
+
+// How many ₦100, ₦200, ₦500 and ₦1,000 notes the page shows in hand.
+pub fn hand(tab: BrowserTab) -> Text { tab.texts(css(".pile .count")).join(" ") }
+
+pub fn account(tab: BrowserTab, person: Str) -> Text {
+  tab.texts(css(".rider[data-person={person}] .account")).join("")
+}
+
+pub fn good_name(tab: BrowserTab) -> Text { tab.texts(css(".good-name dd")).join("") }

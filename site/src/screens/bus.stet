@@ -1,0 +1,47 @@
+// The working day: the passengers, grouped by where they get off, and the notes in hand.
+import ../art/street { Street }
+import ../rules/game { Game }
+import ../rules/route { Stop }
+import ../rules/trip { Trip }
+import ../words/calendar
+import ./driving { Driving }
+import ./hand { Hand }
+import ./rider_card { RiderCard }
+
+pub view Bus(game: Game) {
+  <Street key={game.day} trip={game.trip} sky={game.day.sky}/>
+  <p class="headline">{calendar.headline(game.day)}</p>
+  if game.trip.stop.next() is some(next) {
+    <div class="workday">
+      <div class="stops">
+        for stop in route.destinations { <Destination trip={game.trip} stop={stop}/> }
+      </div>
+      <aside class="pouch" aria-label="Your hand">
+        <Hand trip={game.trip}/>
+        <Driving trip={game.trip} next={next}/>
+      </aside>
+    </div>
+  }
+}
+
+view Destination(trip: Trip, stop: Stop) {
+  live is_next = trip.stop.next() == stop
+  live is_passed = not trip.stop.is_before(stop)
+
+  <section
+    class="destination"
+    class.is-next={@is_next}
+    class.is-passed={@is_passed}
+    data-stop={stop.name}
+  >
+    <h2>
+      if @is_passed { "Got off at {stop.label}" } else { "Off at {stop.label}" }
+      if @is_next { <small>"Next stop"</small> }
+    </h2>
+    <ul tabindex="-1">
+      for seat in trip.seats.filter(it => it.ticket.to == stop) key seat.ticket.person {
+        <RiderCard seat={seat} trip={trip}/>
+      }
+    </ul>
+  </section>
+}

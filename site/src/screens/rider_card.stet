@@ -1,0 +1,97 @@
+// One passenger on today's trip, with their money and the next thing to do about it.
+import ../art/banknote { Notes }
+import ../art/portrait { Portrait }
+import ../art/street
+import ../rules/cast { Temper }
+import ../rules/joining { Payment }
+import ../rules/money { naira }
+import ../rules/trip { Seat, Trip }
+import ../session
+import ../words/people
+
+type Status = waiting_ahead | fare_due | owed | joined | settled | left_unpaid
+
+fn status_of(seat: Seat, trip: Trip) -> Status {
+  if trip.stop.is_before(seat.ticket.from) { return :waiting_ahead }
+  if not seat.has_paid { return :fare_due }
+  if seat.share is not none { return :joined }
+  if seat.owed() == 0 { return :settled }
+  if seat.is_aboard_at(trip.stop) { :owed } else { :left_unpaid }
+}
+
+pub view RiderCard(seat: Seat, trip: Trip) {
+  live person = seat.ticket.person
+  live status = status_of(seat, trip)
+
+  <li class="rider is-{@status.name}" data-person={@person.name}>
+    <div class="who">
+      <Portrait person={@person} mood={street.mood_of(seat, trip.stop)}/>
+      <span class="about">
+        <span class="name-line"><b>{@person.label}</b> <TemperTag temper={@person.temper}/></span>
+        <span class="wish">{people.wish(@person.need)}</span>
+      </span>
+    </div>
+    <div class="money">
+      match @status {
+        :waiting_ahead => {
+          <span class="account">
+            "Boards at {seat.ticket.from.label}, due {naira(seat.ticket.change())}"
+          </span>
+          <Notes wad={seat.ticket.offer}/>
+        }
+        :fare_due => <FareDue seat={seat}/>
+        :owed => <ChangeDue seat={seat} trip={trip}/>
+        :joined => <span class="account">"Has {naira(seat.shared_amount())} of a shared note"</span>
+        :settled => <span class="account">
+          if seat.received > 0 {
+            "Got {naira(seat.received)} change"
+          } else {
+            "Paid the exact fare"
+          }
+        </span>
+        :left_unpaid => <span class="account">"Left, still owed {naira(seat.owed())}"</span>
+      }
+    </div>
+  </li>
+}
+
+pub view TemperTag(temper: Temper) {
+  <span class="temper temper-{temper.name}" data-tip={people.nature(temper)}>{temper.label}</span>
+}
+
+// Take is on the left and Pay on the right, so that a double click can't do both.
+view FareDue(seat: Seat) {
+  live ticket = seat.ticket
+
+  <button
+    class="small take"
+    aria-label="Take {@ticket.person.label}'s fare"
+    on.click={session.play(:collect([@ticket.person]))}
+  >
+    "Take" <Notes wad={@ticket.offer}/>
+  </button>
+  <span class="account">
+    "Fare {naira(@ticket.fare)}"
+    if @ticket.old_debt > 0 {
+      <small class="bad">"You still owe {naira(@ticket.old_debt)}"</small>
+    }
+  </span>
+}
+
+view ChangeDue(seat: Seat, trip: Trip) {
+  live person = seat.ticket.person
+  live change = trip.till.hand.ways_to_make(seat.owed()).first()
+
+  <span class="account"><b>"Owed {naira(seat.owed())}"</b></span>
+  if @change is some(notes) {
+    <button
+      class="small pay"
+      aria-label="Pay {@person.label}"
+      on.click={session.play(:give(Payment { person: @person, notes }))}
+    >
+      "Pay" <Notes wad={notes}/>
+    </button>
+  } else {
+    <span class="no-change">"No change"</span>
+  }
+}

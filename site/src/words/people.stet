@@ -1,0 +1,41 @@
+// What the page says about the regulars.
+import ../rules/cast { Need, Person, Temper, Trade }
+
+table worker_in(trade: Trade) -> Str {
+  :accounts => "bookkeeper"
+  :sewing   => "tailor"
+  :driving  => "driver"
+  :cooking  => "cook"
+}
+
+pub fn wish(need: Need) -> Text {
+  match need {
+    :work(trade) => "Wants work as a {worker_in(trade)}"
+    :worker(trade) => "Needs a {worker_in(trade)}"
+    :husband => "Hopes for a husband"
+    :wife => "Hopes for a wife"
+    :company => "Needs a friend"
+  }
+}
+
+pub table nature(temper: Temper) -> Str {
+  :gentle => "Gets on with everyone, and keeps the peace between others."
+  :chatty => "Draws out the shy and amuses the fiery, but annoys the proud."
+  :shy    => "Slow to warm to the shy and the proud, and clashes with the fiery."
+  :proud  => "Clashes with the proud, the fiery and the chatty. Hates to wait or share."
+  :fiery  => "Clashes with the fiery, the proud and the shy. Hates to wait or share."
+}
+
+// Joins names as in "Femi, Zainab and Musa".
+pub fn names(people: [Person]) -> Text {
+  labels = people.map(person => person.label)
+  if labels.size < 2 { return labels.join("") }
+  "{labels[..labels.size - 1].join(", ")} and {labels[labels.size - 1]}"
+}
+
+expect names([:femi]) == "Femi"
+expect names([:femi, :zainab, :musa]) == "Femi, Zainab and Musa"
+
+pub fn signed(points: Int) -> Text {
+  if points > 0 { "+{points}" } else if points < 0 { "−{-points}" } else { "0" }
+}

@@ -1,0 +1,18 @@
+.top-bar { display: flex; flex-wrap: wrap; align-items: center; gap: 0.25rem 1.5rem; padding: 0.35rem 1.25rem; background: var(--ink); color: var(--paper) }
+.top-bar h1 { font-size: 1.35rem; text-transform: uppercase }
+.top-bar em { color: var(--yellow); font-style: normal }
+
+.scores { display: flex; gap: 1.5rem; margin: 0 0 0 auto }
+.scores div { display: block }
+.scores dt { color: #c9bda4; font-size: 0.7rem; line-height: 1.2 }
+.scores dd { margin: 0; font: 800 1.1rem/1.15 var(--font-heading) }
+
+.headline { padding: 0.3rem 1rem; border-block: 3px solid var(--ink); background: var(--yellow); font-size: 0.88rem; font-weight: 700; text-align: center }
+
+.toasts { --toasts-inset: 4rem 1rem auto auto }
+
+@media (max-width: 60rem) {
+  .top-bar { column-gap: 0.5rem; padding-inline: 0.75rem }
+  .top-bar h1 { display: none }
+  .scores { margin: 0 auto 0 0 }
+}

@@ -1,0 +1,36 @@
+.workday { display: grid; grid-template-columns: minmax(0, 1fr) 21rem; align-items: start; gap: 1rem; max-width: 92rem; margin: 0 auto; padding: 0.6rem 1.25rem 0.75rem }
+.stops { display: grid; grid-template-columns: repeat(auto-fit, minmax(16.5rem, 1fr)); align-items: start; gap: 0.75rem }
+
+.destination h2 { display: flex; align-items: center; gap: 0.5rem; margin-bottom: 0.3rem; font-size: 1.1rem; text-transform: uppercase }
+.destination h2 small { padding: 0 0.45rem; border-radius: 4px; background: var(--ink); color: var(--yellow); font-size: 0.75rem; letter-spacing: 0.04em }
+.destination ul { display: grid; gap: 0.4rem; margin: 0; padding: 0; list-style: none; outline: none }
+.destination.is-passed h2 { color: var(--faint) }
+
+.rider { --portrait: 3.1rem; position: relative; margin: 0; border: 2px solid var(--line); border-radius: 12px; background: var(--sheet) }
+.rider.is-owed, .rider.is-fare_due { border-color: var(--ink) }
+.rider.is-waiting_ahead { border-style: dashed; background: none }
+.rider.is-waiting_ahead .portrait, .is-passed .portrait { opacity: 0.6 }
+.is-passed .rider { border-color: transparent; background: #efe5cd }
+
+.rider .who { display: flex; align-items: center; gap: 0.6rem; width: 100%; padding: 0.35rem 0.6rem 0; text-align: left }
+.about { display: grid; min-width: 0; line-height: 1.35 }
+.name-line { display: flex; flex-wrap: wrap; align-items: center; gap: 0 0.4rem }
+.wish { color: var(--faint); font-size: 0.85rem }
+
+.money { display: flex; align-items: center; justify-content: space-between; gap: 0.5rem; min-height: 2.5rem; padding: 0 0.6rem 0.1rem; font-size: 0.85rem }
+.money button { --note-width: 2.5rem; gap: 0.4rem; min-width: 0; padding-inline: 0.5rem 0.3rem; font-weight: 700 }
+.money button .notes { flex-wrap: wrap }
+.money .take { border-color: var(--ink); background: var(--yellow); color: var(--ink) }
+.account { line-height: 1.15 }
+.account b { font: 800 1.15rem var(--font-heading); white-space: nowrap }
+.account small { display: block; font-size: 0.75rem; font-weight: 700 }
+.is-fare_due .account { text-align: right }
+.is-waiting_ahead .account { color: var(--faint) }
+.is-settled .account { color: var(--good) }
+.is-left_unpaid .account, .no-change { color: var(--bad); font-weight: 700 }
+
+@media (max-width: 60rem) {
+  .workday { display: block; padding: 0 }
+  .stops { padding: 0.75rem }
+  .destination.is-passed { order: 1 }
+}
