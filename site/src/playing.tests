@@ -15,3 +15,7 @@ pub fn account(tab: BrowserTab, person: Str) -> Text {
 }
 
 pub fn good_name(tab: BrowserTab) -> Text { tab.texts(css(".good-name dd")).join("") }
+
+pub fn pick(tab: BrowserTab, names: [Str]) {
+  for name in names { tab.click("Pick {name}") }
+}

@@ -14,6 +14,15 @@ live store = storage.slot("fortnight", Saved {})
 pub live has_started = @store.found is not none
 pub live current = game.replay(@store.value.seed, @store.value.moves)
 
+// Notes can be taken back until the bus moves or another fare comes in.
+pub live can_undo = ends_in_handover(@store.value.moves)
+
+fn ends_in_handover(moves: [Move]) -> Bool { moves.last() is some(:give(_) | :join(_)) }
+
+pub fn undo() {
+  @store.change(saved => if ends_in_handover(saved.moves) { _ = saved.moves.pop() })
+}
+
 pub fn start() { @store.set(Saved { seed: Random.below(1_000_000) }) }
 
 // Makes a move, or tells the player why it can't be made. It's tried on the newest saved game,

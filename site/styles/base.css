@@ -12,7 +12,8 @@
   --font-heading: "Avenir Next Condensed", "Roboto Condensed", "Arial Narrow", "Liberation Sans Narrow", sans-serif;
 }
 
-body { background: var(--paper); color: var(--ink) }
+body, .app { background: var(--paper); color: var(--ink) }
+.app { min-height: 100dvh }
 h1, h2, h3 { font-family: var(--font-heading); font-weight: 800; margin: 0 }
 p { margin: 0 }
 button.primary { background: var(--ink); color: var(--yellow); font-weight: 700 }

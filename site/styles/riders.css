@@ -9,10 +9,21 @@
 .rider { --portrait: 3.1rem; position: relative; margin: 0; border: 2px solid var(--line); border-radius: 12px; background: var(--sheet) }
 .rider.is-owed, .rider.is-fare_due { border-color: var(--ink) }
 .rider.is-waiting_ahead { border-style: dashed; background: none }
-.rider.is-waiting_ahead .portrait, .is-passed .portrait { opacity: 0.6 }
+.rider.is-waiting_ahead .portrait, .is-passed .portrait { background: #e6dabd }
 .is-passed .rider { border-color: transparent; background: #efe5cd }
 
-.rider .who { display: flex; align-items: center; gap: 0.6rem; width: 100%; padding: 0.35rem 0.6rem 0; text-align: left }
+.rider .who { display: flex; justify-content: start; align-items: center; gap: 0.6rem; width: 100%; padding: 0.35rem 0.6rem 0; text-align: left }
+.rider .who:hover { background: none }
+.rider .who[aria-disabled="true"] { opacity: 1; cursor: default }
+.rider.is-owed:has([aria-pressed="false"]:hover) { background: #fff5d1 }
+.rider.is-owed:has([aria-pressed="true"]) { background: #ffdf75; box-shadow: 3px 3px 0 var(--ink) }
+.rider .who[aria-pressed="true"] { background: none; color: inherit }
+.rider.is-joined { border-color: #d9a200; background: #fff5d1 }
+
+/* An empty ring marks the passengers who can be picked, and it's ticked once they are. */
+.is-owed .who::after { content: ""; flex: none; align-self: start; width: 1.25rem; height: 1.25rem; margin: 0.25rem 0 0 auto; border: 2px solid var(--ink); border-radius: 50%; color: var(--yellow); font-size: 0.75rem; line-height: 1rem; text-align: center }
+.is-owed .who[aria-pressed="true"]::after { content: "✓"; background: var(--ink) }
+
 .about { display: grid; min-width: 0; line-height: 1.35 }
 .name-line { display: flex; flex-wrap: wrap; align-items: center; gap: 0 0.4rem }
 .wish { color: var(--faint); font-size: 0.85rem }
@@ -20,6 +31,8 @@
 .money { display: flex; align-items: center; justify-content: space-between; gap: 0.5rem; min-height: 2.5rem; padding: 0 0.6rem 0.1rem; font-size: 0.85rem }
 .money button { --note-width: 2.5rem; gap: 0.4rem; min-width: 0; padding-inline: 0.5rem 0.3rem; font-weight: 700 }
 .money button .notes { flex-wrap: wrap }
+.money .pay { border: 1px solid var(--ink); background: #fff }
+.money .pay:hover { background: var(--yellow) }
 .money .take { border-color: var(--ink); background: var(--yellow); color: var(--ink) }
 .account { line-height: 1.15 }
 .account b { font: 800 1.15rem var(--font-heading); white-space: nowrap }

@@ -1,5 +1,4 @@
 // A conductor who plays well, for tests that need a whole fortnight.
-import ./cast { Person }
 import ./game { Game, Move }
 import ./joining { Payment }
 import ./progress

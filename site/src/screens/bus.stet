@@ -6,6 +6,7 @@ import ../rules/trip { Trip }
 import ../words/calendar
 import ./driving { Driving }
 import ./hand { Hand }
+import ./proposal { Proposal }
 import ./rider_card { RiderCard }
 
 pub view Bus(game: Game) {
@@ -19,6 +20,7 @@ pub view Bus(game: Game) {
       <aside class="pouch" aria-label="Your hand">
         <Hand trip={game.trip}/>
         <Driving trip={game.trip} next={next}/>
+        <Proposal game={game}/>
       </aside>
     </div>
   }

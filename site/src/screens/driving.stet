@@ -1,5 +1,7 @@
 // The controls that move the trip along, and what driving on would cost.
+import icons { Icon }
 import widgets/dialog
+import ../picking
 import ../rules/money { naira }
 import ../rules/reputation { Deed }
 import ../rules/route { Stop }
@@ -40,19 +42,21 @@ pub action drive() {
     if not is_sure or session.current.trip != trip { return }
   }
 
-  session.play(:drive)
+  if session.play(:drive) { picking.clear() }
 }
 
 pub view Driving(trip: Trip, next: Stop) {
   <div class="driving">
-    if @unpaid.is_empty() {
-      <ul class="outlook">
-        <Outlook seats={facing(trip, none)} fate="can wait"/>
-        <Outlook seats={facing(trip, :kept_waiting)} fate="will complain" deed={:kept_waiting}/>
-        <Outlook seats={facing(trip, :left_unpaid)} fate="will get off unpaid" deed={:left_unpaid}/>
-      </ul>
-    }
     <div class="controls">
+      <button
+        class="icon"
+        aria-label="Take it back"
+        data-tip="Take back the last notes"
+        disabled={not session.can_undo}
+        on.click={session.undo()}
+      >
+        <Icon name={icons.undo_2}/>
+      </button>
       <button
         class.primary={not @unpaid.is_empty()}
         disabled={@unpaid.is_empty()}
@@ -68,6 +72,13 @@ pub view Driving(trip: Trip, next: Stop) {
         "Drive to {next.label}"
       </button>
     </div>
+    if @unpaid.is_empty() {
+      <ul class="outlook">
+        <Outlook seats={facing(trip, none)} fate="can wait"/>
+        <Outlook seats={facing(trip, :kept_waiting)} fate="will complain" deed={:kept_waiting}/>
+        <Outlook seats={facing(trip, :left_unpaid)} fate="will get off unpaid" deed={:left_unpaid}/>
+      </ul>
+    }
   </div>
 }
 

@@ -1,10 +1,12 @@
 // One passenger on today's trip, with their money and the next thing to do about it.
+import widgets/toasts
 import ../art/banknote { Notes }
 import ../art/portrait { Portrait }
 import ../art/street
+import ../picking
 import ../rules/cast { Temper }
 import ../rules/joining { Payment }
-import ../rules/money { naira }
+import ../rules/money { Wad, naira }
 import ../rules/trip { Seat, Trip }
 import ../session
 import ../words/people
@@ -23,14 +25,31 @@ pub view RiderCard(seat: Seat, trip: Trip) {
   live person = seat.ticket.person
   live status = status_of(seat, trip)
 
+  fn pick() {
+    match @status {
+      :owed => picking.toggle(seat)
+      :waiting_ahead => toasts.show("{@person.label} doesn't board until {seat.ticket.from.label}.")
+      :fare_due => toasts.show("Take {@person.label}'s fare first.")
+      :left_unpaid => toasts.show("{@person.label} has already got off.")
+      :joined | :settled => toasts.show("{@person.label} has no change left to collect.")
+    }
+  }
+
   <li class="rider is-{@status.name}" data-person={@person.name}>
-    <div class="who">
+    <button
+      class="who plain"
+      aria-label="Pick {@person.label}"
+      aria-description="{@person.temper.label}. {people.wish(@person.need)}"
+      aria-pressed={picking.people.has(@person)}
+      aria-disabled={@status != :owed}
+      on.click={pick()}
+    >
       <Portrait person={@person} mood={street.mood_of(seat, trip.stop)}/>
       <span class="about">
         <span class="name-line"><b>{@person.label}</b> <TemperTag temper={@person.temper}/></span>
         <span class="wish">{people.wish(@person.need)}</span>
       </span>
-    </div>
+    </button>
     <div class="money">
       match @status {
         :waiting_ahead => {
@@ -41,7 +60,7 @@ pub view RiderCard(seat: Seat, trip: Trip) {
         }
         :fare_due => <FareDue seat={seat}/>
         :owed => <ChangeDue seat={seat} trip={trip}/>
-        :joined => <span class="account">"Has {naira(seat.shared_amount())} of a shared note"</span>
+        :joined => <SharedPart seat={seat} trip={trip}/>
         :settled => <span class="account">
           if seat.received > 0 {
             "Got {naira(seat.received)} change"
@@ -94,4 +113,13 @@ view ChangeDue(seat: Seat, trip: Trip) {
   } else {
     <span class="no-change">"No change"</span>
   }
+}
+
+view SharedPart(seat: Seat, trip: Trip) {
+  share = seat.share else return
+  others =
+    trip.group(share.group).map(it => it.ticket.person).filter(it => it != seat.ticket.person)
+
+  <span class="account">"Has {naira(share.amount)} of this, with {people.names(others)}"</span>
+  <Notes wad={Wad.single(trip.shared_notes[share.group].note)}/>
 }

@@ -1,0 +1,96 @@
+import test_tabs { BrowserTab, css }
+import ../playing { account, hand, pick, start_work }
+
+with test_tabs
+
+fn with_fares_in() -> BrowserTab {
+  tab = start_work()
+  tab.click("Take all fares")
+  tab
+}
+
+fn picked(tab: BrowserTab) -> List<Text> { tab.texts(css(".who[aria-pressed=true] b")) }
+
+test "two people owed ₦500 each share ₦1,000, and get off holding it" {
+  tab = with_fares_in()
+  pick(tab, ["Femi", "Zainab"])
+  expect tab.texts(css(".sum")) == ["₦500 + ₦500 = ₦1,000"]
+  expect tab.texts(css(".hunches li")) == ["Femi and Zainab should get on."]
+  tab.click("Join them with ₦1,000")
+  expect hand(tab) == "3 1 1 2" and picked(tab).is_empty()
+  expect account(tab, "femi") == "Has ₦500 of this, with Zainab"
+
+  for stop in ["Maryland", "Yaba", "CMS"] {
+    if stop != "Maryland" { tab.click("Take all fares") }
+    expect tab.count(css(".shared-note")) == 0
+    tab.click("Drive to {stop}")
+    tab.click("Drive anyway")
+  }
+
+  expect tab.texts(css(".shared-note text")) == ["1000"]
+}
+
+test "the odd part is paid first, and all of it can be taken back" {
+  tab = with_fares_in()
+  tab.click("Pay Pa Coker")
+  tab.click("Drive to Maryland")
+  tab.click("Take all fares")
+  expect tab.is_disabled("Take it back") and hand(tab) == "2 1 3 3"
+  pick(tab, ["Femi", "Chief Okafor"])
+  expect tab.texts(css(".hunches .bad")) == ["Chief Okafor and Femi will clash."]
+  expect tab.has_text(css(".top-up"), "First pay Femi ₦100")
+  tab.click("Join them with ₦500")
+  expect hand(tab) == "1 1 2 3" and account(tab, "femi") == "Has ₦400 of this, with Chief Okafor"
+  tab.click("Take it back")
+  expect hand(tab) == "2 1 3 3" and account(tab, "femi") == "Owed ₦500"
+  expect tab.is_disabled("Take it back")
+}
+
+test "a group that no note fits isn't offered a join" {
+  tab = with_fares_in()
+  tab.click("Pay Blessing")
+  tab.click("Pay Pa Coker")
+  tab.click("Drive to Maryland")
+  tab.click("Take all fares")
+  pick(tab, ["Femi", "Chief Okafor"])
+  expect tab.is_visible(css(".no-fit")) and not tab.is_visible(css(".join"))
+}
+
+test "picking someone for another stop starts a new group" {
+  tab = with_fares_in()
+  pick(tab, ["Pa Coker", "Blessing"])
+  expect picked(tab) == ["Blessing"] and not tab.is_visible(css(".join"))
+  pick(tab, ["Femi", "Zainab", "Femi"])
+  expect picked(tab) == ["Zainab"]
+}
+
+test "notes can be handed over one at a time, and a wrong one is refused with the reason" {
+  tab = with_fares_in()
+  tab.click("Hand over ₦100")
+  expect tab.is_visible("First pick a passenger who is owed change.")
+  pick(tab, ["Blessing"])
+  tab.click("Hand over ₦1,000")
+  expect tab.is_visible("That note is more than they're owed.")
+  tab.click("Hand over ₦200")
+  expect account(tab, "blessing") == "Owed ₦500" and tab.is_disabled("Hand over ₦200")
+
+  pick(tab, ["Femi", "Zainab"])
+  tab.click("Hand over ₦500")
+  expect tab.is_visible("A shared note has to equal their change exactly.")
+  expect hand(tab) == "3 0 1 3"
+  tab.click("Hand over ₦1,000")
+  expect hand(tab) == "3 0 1 2"
+}
+
+test "only someone who is owed change can be picked" {
+  tab = start_work()
+  pick(tab, ["Femi", "Musa"])
+  expect tab.is_visible("Take Femi's fare first.")
+    and tab.is_visible("Musa doesn't board until Maryland.")
+  tab.click("Take all fares")
+  pick(tab, ["Sergeant Bassey"])
+  expect picked(tab).is_empty()
+  pick(tab, ["Femi", "Zainab"])
+  tab.click("Pay Femi")
+  expect picked(tab) == ["Zainab"]
+}

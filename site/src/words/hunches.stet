@@ -1,0 +1,28 @@
+// What the conductor can guess about two people before joining them.
+import ../rules/cast { Person }
+import ../rules/meeting { Stage }
+import ../rules/ties { Pair }
+
+pub data Hunch { text: Text, is_trouble: Bool = false }
+
+pub fn hunch(couple: Pair, stage: Stage, group: [Person]) -> Hunch {
+  both = "{couple.first.label} and {couple.second.label}"
+  chemistry = couple.chemistry_in(group)
+  if stage != :strangers and stage.tone != :trouble {
+    return Hunch { text: "{both} have met before: {stage.label.lower_ascii()}." }
+  }
+
+  if chemistry == :calmed and ties.peacemaker(group) is some(keeper) {
+    return Hunch { text: "{keeper.label} will keep the peace between {both}." }
+  }
+
+  if stage.tone == :trouble {
+    return Hunch { text: "{both} are still at odds.", is_trouble: true }
+  }
+
+  match chemistry {
+    :clash => Hunch { text: "{both} will clash.", is_trouble: true }
+    :awkward => Hunch { text: "{both} will be slow to talk." }
+    else => Hunch { text: "{both} should get on." }
+  }
+}
