@@ -5,5 +5,6 @@
 @import "./styles/frame.css";
 @import "./styles/riders.css";
 @import "./styles/pouch.css";
+@import "./styles/evening.css";
 
 @palette { color: #b97f00; gray: warm; buttons: ink }

@@ -19,3 +19,20 @@ pub fn good_name(tab: BrowserTab) -> Text { tab.texts(css(".good-name dd")).join
 pub fn pick(tab: BrowserTab, names: [Str]) {
   for name in names { tab.click("Pick {name}") }
 }
+
+// Joins Femi to Zainab and Blessing to Alhaja, and pays everyone else.
+pub fn work_the_first_day(tab: BrowserTab) {
+  tab.click("Take all fares")
+  tab.click("Pay Pa Coker")
+  pick(tab, ["Femi", "Zainab"])
+  tab.click("Join them with ₦1,000")
+  tab.click("Drive to Maryland")
+  tab.click("Take all fares")
+  pick(tab, ["Blessing", "Alhaja Risi"])
+  tab.click("Join them with ₦1,000")
+  tab.click("Pay Chief Okafor")
+  tab.click("Drive to Yaba")
+  tab.click("Take all fares")
+  tab.click("Pay Ngozi")
+  tab.click("Drive to CMS")
+}

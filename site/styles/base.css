@@ -28,6 +28,12 @@ button.primary { background: var(--ink); color: var(--yellow); font-weight: 700 
 .good { color: var(--good) }
 .bad { color: var(--bad) }
 
+.sheet { display: grid; align-content: start; gap: 0.6rem; min-width: 0; padding: 0.9rem 1.1rem; border: 2px solid var(--ink); border-radius: 14px; background: var(--sheet) }
+.sheet h3 { display: flex; justify-content: space-between; font-size: 1.15rem; text-transform: uppercase }
+.aside { color: var(--faint); font-size: 0.85rem }
+.faces { display: flex; align-items: center }
+.faces .portrait { margin-right: -0.5rem; outline: 2px solid var(--sheet) }
+
 .portrait {
   display: block;
   flex: none;

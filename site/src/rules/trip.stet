@@ -73,6 +73,9 @@ pub type Trip {
     == @seats.sum(seat => if seat.has_paid { seat.ticket.offer.value() } else { 0 })
   claim @till.paid_out.value() == @seats.sum(seat => seat.received)
   claim @till.shared.value() == @shared_notes.sum(shared => shared.note.value)
+  claim @till.shared.value() == @seats.sum(seat => seat.shared_amount())
+  // Nobody rides without paying.
+  claim every seat in @seats { seat.has_paid or not seat.ticket.from.is_before(@stop) }
   // Nobody gets more than their change, or gets anything before paying.
   claim every seat in @seats {
     seat.owed() >= 0 and (seat.has_paid or (seat.received == 0 and seat.share is none))
@@ -185,13 +188,16 @@ spec fn is_regrouped(
   other: Int,
 ) -> Bool {
   members = before.filter(seat => is_chosen(seat, people))
-  if other == group {
-    headcount(after, other) == members.size
-      and total_parts(after, other) == members.sum(seat => seat.owed())
-  } else {
-    headcount(after, other) == headcount(before, other)
-      and total_parts(after, other) == total_parts(before, other)
-  }
+  is_all_shared = after.sum(seat => seat.shared_amount())
+    == before.sum(seat => seat.shared_amount()) + members.sum(seat => seat.owed())
+  is_all_shared
+    and if other == group {
+      headcount(after, other) == members.size
+        and total_parts(after, other) == members.sum(seat => seat.owed())
+    } else {
+      headcount(after, other) == headcount(before, other)
+        and total_parts(after, other) == total_parts(before, other)
+    }
 }
 
 spec fn headcount(seats: [Seat], group: Int) -> Int { seats.count(seat => seat.is_in_group(group)) }

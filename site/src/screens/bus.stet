@@ -2,10 +2,11 @@
 import ../art/street { Street }
 import ../rules/game { Game }
 import ../rules/route { Stop }
-import ../rules/trip { Trip }
 import ../words/calendar
 import ./driving { Driving }
+import ./evening { Evening }
 import ./hand { Hand }
+import ./outings { Outings }
 import ./proposal { Proposal }
 import ./rider_card { RiderCard }
 
@@ -15,7 +16,7 @@ pub view Bus(game: Game) {
   if game.trip.stop.next() is some(next) {
     <div class="workday">
       <div class="stops">
-        for stop in route.destinations { <Destination trip={game.trip} stop={stop}/> }
+        for stop in route.destinations { <Destination game={game} stop={stop}/> }
       </div>
       <aside class="pouch" aria-label="Your hand">
         <Hand trip={game.trip}/>
@@ -23,12 +24,14 @@ pub view Bus(game: Game) {
         <Proposal game={game}/>
       </aside>
     </div>
+  } else {
+    <Evening game={game}/>
   }
 }
 
-view Destination(trip: Trip, stop: Stop) {
-  live is_next = trip.stop.next() == stop
-  live is_passed = not trip.stop.is_before(stop)
+view Destination(game: Game, stop: Stop) {
+  live is_next = game.trip.stop.next() == stop
+  live is_passed = not game.trip.stop.is_before(stop)
 
   <section
     class="destination"
@@ -40,9 +43,10 @@ view Destination(trip: Trip, stop: Stop) {
       if @is_passed { "Got off at {stop.label}" } else { "Off at {stop.label}" }
       if @is_next { <small>"Next stop"</small> }
     </h2>
+    if @is_passed { <Outings game={game} stop={stop}/> }
     <ul tabindex="-1">
-      for seat in trip.seats.filter(it => it.ticket.to == stop) key seat.ticket.person {
-        <RiderCard seat={seat} trip={trip}/>
+      for seat in game.trip.seats.filter(it => it.ticket.to == stop) key seat.ticket.person {
+        <RiderCard seat={seat} trip={game.trip}/>
       }
     </ul>
   </section>
