@@ -6,5 +6,6 @@
 @import "./styles/riders.css";
 @import "./styles/pouch.css";
 @import "./styles/evening.css";
+@import "./styles/stories.css";
 
 @palette { color: #b97f00; gray: warm; buttons: ink }

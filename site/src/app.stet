@@ -2,9 +2,12 @@
 import widgets/dialog
 import widgets/toasts
 import widgets/tooltips
+import ./rules/cast { Person }
 import ./rules/days { Day }
 import ./rules/game { Game }
+import ./rules/progress
 import ./screens/bus { Bus }
+import ./screens/news { NewsDialog }
 import ./screens/welcome { Welcome }
 import ./session
 import ./words/people
@@ -17,6 +20,7 @@ view Page() {
     } else {
       <Welcome on.start={session.start()}/>
     }
+    <NewsDialog/>
     <dialog.ConfirmDialog/>
     <toasts.ToastList/>
     <tooltips.Tooltips/>
@@ -29,6 +33,9 @@ view TopBar(game: Game) {
     <dl class="scores">
       <div class="day">
         <dt>{game.day.weekday}</dt><dd>"Day {game.day.number()} of {Day.all.size}"</dd>
+      </div>
+      <div class="wishes">
+        <dt>"Wishes granted"</dt><dd>"{progress.tally(game).wishes} of {Person.all.size}"</dd>
       </div>
       <div class="good-name"><dt>"Good name"</dt><dd>{people.signed(game.good_name())}</dd></div>
     </dl>

@@ -1,9 +1,21 @@
 // Steps and readings that the page's tests share.
+import json
 import test_tabs { BrowserTab, css, open_tab }
+import ./rules/game { Game }
+import ./rules/players
 
 pub fn start_work() -> BrowserTab {
   tab = open_tab("/")
   tab.click("Start work")
+  tab
+}
+
+// Opens a saved game, which the matchmaker has played until `is_far_enough` said to stop.
+pub fn open_saved(is_far_enough: fn(Game) -> Bool, seed: Int = 1) -> BrowserTab {
+  moves = json.encode(players.moves_until(seed, is_far_enough))
+  tab = open_tab("/")
+  tab.store(:local, "fortnight", "\{\"seed\":{seed},\"moves\":{moves}}")
+  tab.reload()
   tab
 }
 

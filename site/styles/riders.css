@@ -28,6 +28,11 @@
 .name-line { display: flex; flex-wrap: wrap; align-items: center; gap: 0 0.4rem }
 .wish { color: var(--faint); font-size: 0.85rem }
 
+.wish.is-granted { color: var(--good) }
+.wish.is-granted::before { content: "✓ " }
+.tie { color: var(--tone); font-size: 0.78rem; font-weight: 700; line-height: 1.2 }
+.has-news { position: absolute; top: -0.5rem; right: 0.5rem; padding: 0 0.45rem; border-radius: 1rem; background: #c2276b; color: #fff; font-size: 0.72rem; font-weight: 700; rotate: 3deg; pointer-events: none }
+
 .money { display: flex; align-items: center; justify-content: space-between; gap: 0.5rem; min-height: 2.5rem; padding: 0 0.6rem 0.1rem; font-size: 0.85rem }
 .money button { --note-width: 2.5rem; gap: 0.4rem; min-width: 0; padding-inline: 0.5rem 0.3rem; font-weight: 700 }
 .money button .notes { flex-wrap: wrap }

@@ -3,7 +3,7 @@ import json { Json }
 import ./cast { Person }
 import ./days { Day }
 import ./joining { Payment, Plan }
-import ./meeting { Chemistry, Prospect, Stage }
+import ./meeting { Chemistry, Stage }
 import ./money { Count, Note }
 import ./reputation { Remark }
 import ./route { Stop }
@@ -24,7 +24,6 @@ pub data Story {
   couple: Pair,
   group: List<Person>,
   chemistry: Chemistry,
-  prospect: Prospect,
   before: Stage,
   after: Stage,
   teller: Person? = none,
@@ -101,7 +100,7 @@ fn Game.drive(edit self) {
 
 fn Game.send_off(edit self, group: [Person], note: Note) {
   for couple in ties.pairs_among(group) {
-    (before, prospect) = (@ties.stage(couple), @ties.prospect(couple))
+    before = @ties.stage(couple)
     @ties.meet(couple, group)
     @stories.push(Story {
       day: @day,
@@ -110,7 +109,6 @@ fn Game.send_off(edit self, group: [Person], note: Note) {
       couple,
       group,
       chemistry: couple.chemistry_in(group),
-      prospect,
       before,
       after: @ties.stage(couple),
     })

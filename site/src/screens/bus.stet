@@ -46,7 +46,7 @@ view Destination(game: Game, stop: Stop) {
     if @is_passed { <Outings game={game} stop={stop}/> }
     <ul tabindex="-1">
       for seat in game.trip.seats.filter(it => it.ticket.to == stop) key seat.ticket.person {
-        <RiderCard seat={seat} trip={game.trip}/>
+        <RiderCard seat={seat} game={game}/>
       }
     </ul>
   </section>

@@ -8,13 +8,12 @@ import ../rules/route { Stop }
 import ../rules/trip { Seat, Trip }
 import ../session
 import ../words/people
+import ./news
 
 live unpaid = session.current.trip.aboard().filter(seat => not seat.has_paid)
 
 pub fn take_all_fares() {
-  if not @unpaid.is_empty() {
-    session.play(:collect(@unpaid.map(seat => seat.ticket.person)))
-  }
+  if not @unpaid.is_empty() { news.take_fares(@unpaid.map(seat => seat.ticket.person)) }
 }
 
 // Lists those who are owed change, and whom driving on would bring to this deed.

@@ -5,11 +5,15 @@ import ../art/portrait { Portrait }
 import ../art/street
 import ../picking
 import ../rules/cast { Temper }
+import ../rules/game { Game }
 import ../rules/joining { Payment }
 import ../rules/money { Wad, naira }
+import ../rules/progress
 import ../rules/trip { Seat, Trip }
 import ../session
 import ../words/people
+import ./news
+import ./wish { Wish }
 
 type Status = waiting_ahead | fare_due | owed | joined | settled | left_unpaid
 
@@ -21,9 +25,9 @@ fn status_of(seat: Seat, trip: Trip) -> Status {
   if seat.is_aboard_at(trip.stop) { :owed } else { :left_unpaid }
 }
 
-pub view RiderCard(seat: Seat, trip: Trip) {
+pub view RiderCard(seat: Seat, game: Game) {
   live person = seat.ticket.person
-  live status = status_of(seat, trip)
+  live status = status_of(seat, game.trip)
 
   fn pick() {
     match @status {
@@ -44,34 +48,50 @@ pub view RiderCard(seat: Seat, trip: Trip) {
       aria-disabled={@status != :owed}
       on.click={pick()}
     >
-      <Portrait person={@person} mood={street.mood_of(seat, trip.stop)}/>
+      <Portrait person={@person} mood={street.mood_of(seat, game.trip.stop)}/>
       <span class="about">
         <span class="name-line"><b>{@person.label}</b> <TemperTag temper={@person.temper}/></span>
-        <span class="wish">{people.wish(@person.need)}</span>
+        <Wish person={@person} heard={game.heard()}/>
+        <TiesAtStop seat={seat} game={game}/>
       </span>
     </button>
-    <div class="money">
-      match @status {
-        :waiting_ahead => {
-          <span class="account">
-            "Boards at {seat.ticket.from.label}, due {naira(seat.ticket.change())}"
-          </span>
-          <Notes wad={seat.ticket.offer}/>
-        }
-        :fare_due => <FareDue seat={seat}/>
-        :owed => <ChangeDue seat={seat} trip={trip}/>
-        :joined => <SharedPart seat={seat} trip={trip}/>
-        :settled => <span class="account">
-          if seat.received > 0 {
-            "Got {naira(seat.received)} change"
-          } else {
-            "Paid the exact fare"
-          }
-        </span>
-        :left_unpaid => <span class="account">"Left, still owed {naira(seat.owed())}"</span>
-      }
-    </div>
+    if @status == :fare_due and game.has_news(@person) { <span class="has-news">"Has news"</span> }
+    <Money seat={seat} trip={game.trip}/>
   </li>
+}
+
+// Recalls how this passenger stands with the others who get off at the same stop.
+view TiesAtStop(seat: Seat, game: Game) {
+  person = seat.ticket.person
+
+  for story in progress.latest(game.heard()) key story.couple {
+    other = story.couple.other(person)
+    is_near =
+      game.trip.seats.any(it => it.ticket.person == other and it.ticket.to == seat.ticket.to)
+    if story.couple.has(person) and is_near and not story.after.is_lasting {
+      <span class="tie tone-{story.after.tone.name}">"{story.after.label} · {other.label}"</span>
+    }
+  }
+}
+
+view Money(seat: Seat, trip: Trip) {
+  <div class="money">
+    match status_of(seat, trip) {
+      :waiting_ahead => {
+        <span class="account">
+          "Boards at {seat.ticket.from.label}, due {naira(seat.ticket.change())}"
+        </span>
+        <Notes wad={seat.ticket.offer}/>
+      }
+      :fare_due => <FareDue seat={seat}/>
+      :owed => <ChangeDue seat={seat} trip={trip}/>
+      :joined => <SharedPart seat={seat} trip={trip}/>
+      :settled => <span class="account">
+        if seat.received > 0 { "Got {naira(seat.received)} change" } else { "Paid the exact fare" }
+      </span>
+      :left_unpaid => <span class="account">"Left, still owed {naira(seat.owed())}"</span>
+    }
+  </div>
 }
 
 pub view TemperTag(temper: Temper) {
@@ -85,7 +105,7 @@ view FareDue(seat: Seat) {
   <button
     class="small take"
     aria-label="Take {@ticket.person.label}'s fare"
-    on.click={session.play(:collect([@ticket.person]))}
+    on.click={news.take_fares([@ticket.person])}
   >
     "Take" <Notes wad={@ticket.offer}/>
   </button>

@@ -18,6 +18,15 @@ pub fn wish(need: Need) -> Text {
   }
 }
 
+pub fn wish_granted(need: Need, by: Person) -> Text {
+  match need {
+    :work(_) => "Works for {by.label}"
+    :worker(_) => "Has hired {by.label}"
+    :husband | :wife => "Engaged to {by.label}"
+    :company => "Friends with {by.label}"
+  }
+}
+
 pub table nature(temper: Temper) -> Str {
   :gentle => "Gets on with everyone, and keeps the peace between others."
   :chatty => "Draws out the shy and amuses the fiery, but annoys the proud."

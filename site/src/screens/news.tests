@@ -1,0 +1,46 @@
+import test_tabs { BrowserTab, css }
+import ../playing { open_saved }
+import ../rules/cast { Person }
+import ../rules/game { Game }
+import ../rules/meeting { Stage }
+
+with test_tabs
+
+fn is_about_to_pay(played: Game, person: Person) -> Bool {
+  played.trip.aboard().any(seat => seat.ticket.person == person and not seat.has_paid)
+}
+
+// The matchmaker joins Blessing to Alhaja on the first day, and again when it can.
+fn open_as_blessing_returns(stage: Stage) -> BrowserTab {
+  open_saved(
+    played => is_about_to_pay(played, :blessing)
+      and played.stories.any(
+        it => it.after == stage and it.couple.has(:blessing) and it.teller is none
+      )
+  )
+}
+
+test "a returning rider tells what happened as they pay, and not before" {
+  tab = open_as_blessing_returns(:on_trial)
+  expect tab.is_visible(css("[data-person=blessing] .has-news"))
+  expect not tab.screen().contains("Job trial")
+
+  tab.click("Take Blessing's fare")
+  expect tab.texts(css(".news h3")) == ["Blessing on Alhaja Risi"]
+  expect tab.texts(css(".news small")) == ["Day 1, ₦1,000 at Yaba"]
+  expect tab.screen().contains("Job trial")
+  expect tab.has_text(css(".news blockquote"), "I just told Alhaja Risi that her sleeve")
+  tab.click("Back to work")
+  expect not tab.is_visible(css(".news"))
+    and not tab.is_visible(css("[data-person=blessing] .has-news"))
+}
+
+test "a job grants two wishes, once it has been heard of" {
+  tab = open_as_blessing_returns(:hired)
+  expect tab.texts(css("[data-person=blessing] .wish")) == ["Wants work as a tailor"]
+  before = tab.texts(css(".wishes dd"))
+  tab.click("Take Blessing's fare")
+  tab.press("escape")
+  expect tab.texts(css("[data-person=blessing] .wish")) == ["Works for Alhaja Risi"]
+  expect (before, tab.texts(css(".wishes dd"))) == (["0 of 16"], ["2 of 16"])
+}

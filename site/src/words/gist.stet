@@ -1,0 +1,115 @@
+// What a returning rider says came of their ten minutes. In these lines, @ stands for the other
+// person.
+import ../rules/cast { Person, Temper }
+import ../rules/game { Story }
+import ../rules/meeting { Stage }
+import ../rules/ties
+
+pub fn quote(story: Story, teller: Person) -> Text {
+  line = if story.after == story.before {
+    no_news(story.after)
+  } else if story.before == :smitten and story.after == :friends {
+    "@ and I had a long talk. Somebody's heart has gone elsewhere, so we'll be friends."
+  } else {
+    own_words(teller, story.after) else in_character(story.after, teller.temper)
+  }
+
+  line.replace("@", story.couple.other(teller).label)
+}
+
+// Work and love are told in each person's own words.
+table own_words(teller: Person, stage: Stage) -> Str? {
+  :tunde      | :on_trial => "I split the note in my head before @ found his calculator. He says I should come and look at his books."
+  :tunde      | :hired    => "Three years of applications, and it was your lack of change that did it. I resume with @ on Monday."
+  :chief      | :on_trial => "That @ noticed the seller had cheated us of ₦20. I have given him one ledger, to test him."
+  :chief      | :hired    => "@ has found two containers of shock absorbers that I did not know I owned. He has a desk now. With a fan."
+  :blessing   | :on_trial => "I just told @ that her sleeve was not sitting well. Now she has given me six yards of lace to prove myself!"
+  :blessing   | :hired    => "Conductor! @ gave me the machine by the window! Bring that your shirt, let me mend it for free."
+  :alhaja     | :on_trial => "That @ insulted my sleeve to my face. And she was right! Let me see what she does with six yards."
+  :alhaja     | :hired    => "Forty outfits for one wedding, and @ finished before I could shout. She's not going anywhere."
+  :musa       | :on_trial => "I mentioned a back way to the High Court. @ says I should show her, with her own car."
+  :musa       | :hired    => "I have the keys to @'s car now. I'll still take your bus when it's at the mechanic."
+  :funke      | :on_trial => "@ claims he can reach the High Court in forty minutes. I have asked him to produce evidence."
+  :funke      | :hired    => "Thirty-eight minutes, and he never once used the horn. I have put @ on a proper contract."
+  :ekaette    | :on_trial => "I told @ her stew has no sense. She said come and cook it yourself. So I'm going!"
+  :ekaette    | :hired    => "My afang finished by noon, and @ shouted that I should have cooked more. I have work, my brother!"
+  :mama_ejima | :on_trial => "That @ has a mouth like pepper. I've given her one pot. We'll see if her hand is the same."
+  :mama_ejima | :hired    => "The queue reaches the gutter since @ came. We fight every day. I've never been happier."
+  :ngozi      | :smitten  => "We found change in two minutes. I don't know why @ and I were still standing there at twenty."
+  :ngozi      | :courting => "@ waited outside the hospital until my night shift ended. With breakfast. I have allowed it to continue."
+  :ngozi      | :engaged  => "Look at my hand. No, look well. @'s people are coming to see my people."
+  :zainab     | :smitten  => "Conductor, does @ take this bus every day? I'm only asking."
+  :zainab     | :courting => "@ has come to my pharmacy four times for one headache. I've told my sister."
+  :zainab     | :engaged  => "I said yes to @. We never spent our half of that change, you know. It's in a frame."
+  :femi       | :smitten  => "Guy! I've written three songs since you gave me and @ that note. Three!"
+  :femi       | :courting => "@ came to hear me play, and stayed until they stacked the chairs. E don serious o."
+  :femi       | :engaged  => "@ said yes! You're sitting at the high table, and we're spraying you with nothing but ₦100s."
+  :ibrahim    | :smitten  => "@'s phone had a cracked screen. I said I could fix it. I may fix it slowly."
+  :ibrahim    | :courting => "There's nothing left to repair on that phone, and @ still comes by the stall."
+  :ibrahim    | :engaged  => "I practiced for a week, and forgot all of it. @ said yes anyway."
+  _           | _         => none
+}
+
+table in_character(stage: Stage, temper: Temper) -> Str {
+  :nodding  | :proud  => "@ and I concluded the transaction. There was no call for conversation. Pleasant enough."
+  :nodding  | _       => "I thought of something to say to @ about an hour afterward. Maybe next time."
+
+  :friendly | :gentle => "@ and I shared groundnuts while we waited. There's a good heart in there."
+  :friendly | :chatty => "Do you know that @ and I know the same people? We talked until the seller drove us away."
+  :friendly | :shy    => "@ asked how I was, and then waited for the answer. That was nice."
+  :friendly | :proud  => "@ is a sensible person. I don't say that about many on this bus."
+  :friendly | :fiery  => "I was ready to fight somebody, and @ made me laugh. It was very annoying."
+
+  :friends  | :gentle => "@ came to eat with me, and stayed until the light went. We're family now."
+  :friends  | :chatty => "@ and I talk every night. My airtime is finished, and it's your fault!"
+  :friends  | :shy    => "@ saves me a seat now. Lagos feels a little smaller."
+  :friends  | :proud  => "I have given @ my other number. The one that I answer."
+  :friends  | :fiery  => "Anybody who troubles @ will meet me first. Tell them!"
+
+  :quarrel  | :chatty => "I only asked @ a few questions. Fifteen at most. And I was told to lower my voice!"
+  :quarrel  | :shy    => "@ raised a voice at me in front of the whole street. I left without counting my part."
+  :quarrel  | :proud  => "@ insisted on holding the note. As if I would run away with it. Me!"
+  :quarrel  | _       => "@ tried to give me the torn one! People came out of their shops to separate us."
+
+  :feud     | :chatty => "I have told everybody from here to Ikorodu about @. I'm not finished, either."
+  :feud     | :shy    => "I cross the expressway now, so as not to pass @. Please don't do that again."
+  :feud     | :proud  => "You will not mention @ to me again. My family has been informed."
+  :feud     | _       => "You joined me with @ AGAIN? This matter will reach our grandchildren!"
+
+  _         | :chatty => "@ and I have settled it. I did most of the talking, but it's settled."
+  _         | :shy    => "@ said sorry. Quietly, but I heard it."
+  _         | :proud  => "@ and I have agreed that it was all the conductor's fault. It's a start."
+  _         | _       => "I've forgiven @. Small. We even shook hands."
+}
+
+table no_news(stage: Stage) -> Str {
+  :feud    => "Ten minutes with @, and not one word. The seller had to pass messages."
+  :hired   => "I see @ at work all day, and still you join us. We talked shop."
+  :engaged => "You needn't join me with @ any more, you know. But thank you for the walk."
+  else     => "@ and I didn't even look for change. We bought snacks and sat down."
+}
+
+// Says which needs, temperaments or earlier meetings led to this.
+pub fn reason(story: Story) -> Text {
+  (first, second) = (story.couple.first.temper, story.couple.second.temper)
+  tempers = "{first.label} and {second.name}"
+  if story.chemistry == :calmed
+      and story.before is :strangers | :quarrel | :feud
+      and ties.peacemaker(story.group) is some(keeper) {
+    return "{tempers} would have clashed, but {keeper.label} kept the peace."
+  }
+
+  match story.after {
+    :quarrel => "{tempers} clash, and nobody gentle was there."
+    :feud => "They had fallen out before, and nobody gentle was there."
+    :nodding => "{tempers} are slow to talk. Next time will be easier."
+    :truce => "They had quarreled, but each has what the other is looking for."
+    :friendly | :friends if story.couple.prospect() == :romance =>
+      "It might have been love, but one of them is spoken for."
+    :friendly => "They got talking. One more meeting would make them friends."
+    :on_trial => "One needs work and the other a worker. One more meeting would settle it."
+    :smitten => "They're both looking for love. Another meeting would make it serious."
+    :courting => "They picked up where they left off. One more meeting might bring a ring."
+    else => "They picked up where they left off."
+  }
+}
