@@ -7,5 +7,6 @@
 @import "./styles/pouch.css";
 @import "./styles/evening.css";
 @import "./styles/stories.css";
+@import "./styles/regulars.css";
 
 @palette { color: #b97f00; gray: warm; buttons: ink }

@@ -1,5 +1,6 @@
 // The page's frame, and which screen is showing in it.
 import widgets/dialog
+import widgets/tabs
 import widgets/toasts
 import widgets/tooltips
 import ./rules/cast { Person }
@@ -8,15 +9,22 @@ import ./rules/game { Game }
 import ./rules/progress
 import ./screens/bus { Bus }
 import ./screens/news { NewsDialog }
+import ./screens/regulars { Regulars }
 import ./screens/welcome { Welcome }
 import ./session
 import ./words/people
 
+table Screen | label: Str {
+  bus | "The bus"
+  regulars | "The regulars"
+}
+
+var screen = Screen.bus
+
 view Page() {
   <div class="app light">
     if session.has_started {
-      <TopBar game={session.current}/>
-      <main><Bus game={session.current}/></main>
+      <Fortnight game={session.current}/>
     } else {
       <Welcome on.start={session.start()}/>
     }
@@ -27,9 +35,24 @@ view Page() {
   </div>
 }
 
+view Fortnight(game: Game) {
+  <TopBar game={game}/>
+  <main>
+    <tabs.Panel id="screens">
+      match @screen {
+        :bus => <Bus game={game}/>
+        :regulars => <Regulars game={game}/>
+      }
+    </tabs.Panel>
+  </main>
+}
+
 view TopBar(game: Game) {
   <header class="top-bar">
     <h1>"No change, " <em>"go together"</em></h1>
+    <tabs.Tabs id="screens" aria-label="Screens" items={Screen.all} selected={@screen} on.select={@screen = value}>
+      view label(tab) { {tab.label} }
+    </tabs.Tabs>
     <dl class="scores">
       <div class="day">
         <dt>{game.day.weekday}</dt><dd>"Day {game.day.number()} of {Day.all.size}"</dd>

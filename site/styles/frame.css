@@ -2,6 +2,12 @@
 .top-bar h1 { font-size: 1.35rem; text-transform: uppercase }
 .top-bar em { color: var(--yellow); font-style: normal }
 
+.top-bar [role="tablist"] { gap: 0.25rem; margin: 0; border: 0; box-shadow: none }
+.top-bar [role="tab"] { height: 2rem; min-height: 0; margin: 0; padding: 0 0.8rem; border: 0; border-radius: 1rem; box-shadow: none; color: var(--paper); font-weight: 700 }
+.top-bar [role="tab"][aria-selected="true"] { background: var(--yellow); color: var(--ink) }
+.top-bar :focus-visible { outline-color: #fff }
+main [role="tabpanel"] { margin: 0; padding: 0 }
+
 .scores { display: flex; gap: 1.5rem; margin: 0 0 0 auto }
 .scores div { display: block }
 .scores dt { color: #c9bda4; font-size: 0.7rem; line-height: 1.2 }
@@ -14,5 +20,5 @@
 @media (max-width: 60rem) {
   .top-bar { column-gap: 0.5rem; padding-inline: 0.75rem }
   .top-bar h1 { display: none }
-  .scores { margin: 0 auto 0 0 }
+  .scores { order: 1; justify-content: space-between; width: 100%; margin: 0 }
 }
