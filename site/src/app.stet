@@ -15,8 +15,8 @@ import ./session
 import ./words/people
 
 table Screen | label: Str {
-  bus | "The bus"
-  regulars | "The regulars"
+  bus        | "The bus"
+  regulars   | "The regulars"
 }
 
 var screen = Screen.bus
@@ -50,7 +50,13 @@ view Fortnight(game: Game) {
 view TopBar(game: Game) {
   <header class="top-bar">
     <h1>"No change, " <em>"go together"</em></h1>
-    <tabs.Tabs id="screens" aria-label="Screens" items={Screen.all} selected={@screen} on.select={@screen = value}>
+    <tabs.Tabs
+      id="screens"
+      aria-label="Screens"
+      items={Screen.all}
+      selected={@screen}
+      on.select={@screen = value}
+    >
       view label(tab) { {tab.label} }
     </tabs.Tabs>
     <dl class="scores">

@@ -21,7 +21,7 @@ button.join { height: 2.6rem; border: 2px solid var(--ink); background: var(--ye
 
 .driving { display: contents }
 .outlook { margin: 0; padding: 0; color: var(--faint); font-size: 0.82rem; line-height: 1.3; list-style: none }
-.outlook:empty { display: none }
+.outlook:empty, .pouch:has(.sum) .outlook { display: none }
 .outlook li { margin: 0.1rem 0 }
 .controls { display: flex; gap: 0.4rem }
 .controls button:not(.icon) { flex: auto; padding-inline: 0.5rem; white-space: nowrap }

@@ -1,4 +1,4 @@
-.tone-neutral { --tone: #6b5f4e; --tone-wash: #f1e9d6 }
+.tone-neutral { --tone: #6b5f4e; --tone-wash: #ece3cc }
 .tone-friendship { --tone: #17714a; --tone-wash: #e0f1df }
 .tone-work { --tone: #27508f; --tone-wash: #e1ebf8 }
 .tone-love { --tone: #c2276b; --tone-wash: #fde4ee }

@@ -25,11 +25,11 @@ fn curve(couple: Pair) -> Text {
 fn bent(from: F64, to: F64) -> F64 { center + ((from + to) / 2.0 - center) * 0.25 }
 
 table legend(tone: Tone) -> Str {
-  :neutral => "Acquainted"
+  :neutral    => "Acquainted"
   :friendship => "Friendship"
-  :work => "Work"
-  :love => "Love"
-  :trouble => "Trouble"
+  :work       => "Work"
+  :love       => "Love"
+  :trouble    => "Trouble"
 }
 
 pub view Web(heard: [Story], selected: Person?, on.select: Person) {
@@ -37,13 +37,27 @@ pub view Web(heard: [Story], selected: Person?, on.select: Person) {
     <div class="ring">
       <svg viewBox="0 0 100 100" aria-hidden="true">
         for story in progress.latest(heard) key story.couple {
-          <path class="thread tone-{story.after.tone.name}" class.is-lasting={story.after.is_lasting} class.is-dimmed={selected is some(person) and not story.couple.has(person)} data-tie="{story.couple.first.name} {story.couple.second.name} {story.after.name}" d={curve(story.couple)}/>
+          <path
+            class="thread tone-{story.after.tone.name}"
+            class.is-lasting={story.after.is_lasting}
+            class.is-dimmed={selected is some(person) and not story.couple.has(person)}
+            data-tie="{story.couple.first.name} {story.couple.second.name} {story.after.name}"
+            d={curve(story.couple)}
+          />
         }
       </svg>
       for person in Person.all {
         (x, y) = place(person)
         is_granted = progress.wish_granted_by(heard, person) is not none
-        <button class="plain knot" class.is-granted={is_granted} style.left="{x}%" style.top="{y}%" aria-label="About {person.label}" aria-pressed={selected == person} on.click={on.select(person)}>
+        <button
+          class="plain knot"
+          class.is-granted={is_granted}
+          style.left="{x}%"
+          style.top="{y}%"
+          aria-label="About {person.label}"
+          aria-pressed={selected == person}
+          on.click={on.select(person)}
+        >
           <Portrait person={person} mood={if is_granted { :glad } else { :calm }}/>
           <span>{person.label}</span>
         </button>

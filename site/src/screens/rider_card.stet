@@ -52,7 +52,7 @@ pub view RiderCard(seat: Seat, game: Game) {
       <span class="about">
         <span class="name-line"><b>{@person.label}</b> <TemperTag temper={@person.temper}/></span>
         <Wish person={@person} heard={game.heard()}/>
-        <TiesAtStop seat={seat} game={game}/>
+        if @status is :waiting_ahead | :fare_due | :owed { <TiesAtStop seat={seat} game={game}/> }
       </span>
     </button>
     if @status == :fare_due and game.has_news(@person) { <span class="has-news">"Has news"</span> }

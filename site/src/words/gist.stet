@@ -6,15 +6,17 @@ import ../rules/meeting { Stage }
 import ../rules/ties
 
 pub fn quote(story: Story, teller: Person) -> Text {
+  other = story.couple.other(teller)
+  lines = in_character(story.after, teller.temper)
   line = if story.after == story.before {
     no_news(story.after)
   } else if story.before == :smitten and story.after == :friends {
     "@ and I had a long talk. Somebody's heart has gone elsewhere, so we'll be friends."
   } else {
-    own_words(teller, story.after) else in_character(story.after, teller.temper)
+    own_words(teller, story.after) else lines[(Int(teller) + Int(other)) % lines.size]
   }
 
-  line.replace("@", story.couple.other(teller).label)
+  line.replace("@", other.label)
 }
 
 // Work and love are told in each person's own words.
@@ -50,36 +52,37 @@ table own_words(teller: Person, stage: Stage) -> Str? {
   _           | _         => none
 }
 
-table in_character(stage: Stage, temper: Temper) -> Str {
-  :nodding  | :proud  => "@ and I concluded the transaction. There was no call for conversation. Pleasant enough."
-  :nodding  | _       => "I thought of something to say to @ about an hour afterward. Maybe next time."
+// The rest is told as the teller's temperament would tell it.
+table in_character(stage: Stage, temper: Temper) -> List<Text> {
+  :nodding  | :proud  => ["@ and I concluded the transaction. There was no call for conversation. Pleasant enough.", "I observed @ for ten minutes, and found nothing to object to. We did not speak.", "@ said good morning. I said it was. That was the whole of it."]
+  :nodding  | _       => ["I thought of something to say to @ about an hour afterward. Maybe next time.", "@ and I looked at the ground a lot. It was a comfortable sort of ground.", "We both said sorry at the same time, @ and I. Then the change came."]
 
-  :friendly | :gentle => "@ and I shared groundnuts while we waited. There's a good heart in there."
-  :friendly | :chatty => "Do you know that @ and I know the same people? We talked until the seller drove us away."
-  :friendly | :shy    => "@ asked how I was, and then waited for the answer. That was nice."
-  :friendly | :proud  => "@ is a sensible person. I don't say that about many on this bus."
-  :friendly | :fiery  => "I was ready to fight somebody, and @ made me laugh. It was very annoying."
+  :friendly | :gentle => ["@ and I shared groundnuts while we waited. There's a good heart in there.", "I let @ keep the cleaner notes, and heard a whole life story in return.", "Four sellers turned us away, and by the fourth @ and I were laughing too much to ask."]
+  :friendly | :chatty => ["Do you know that @ and I know the same people? We talked until the seller drove us away.", "I told @ everything. My landlord, my ex, everything. What a listener!", "@ and I have the same opinion of your driver. It brought us very close."]
+  :friendly | :shy    => ["@ asked how I was, and then waited for the answer. That was nice.", "I made a small joke, and @ heard it. Nobody ever hears them.", "@ walked me to my junction afterward. It was out of the way."]
+  :friendly | :proud  => ["@ is a sensible person. I don't say that about many on this bus.", "@ counted the change twice, as I would have. One notices these things.", "I permitted @ to buy me a malt. It was not unpleasant."]
+  :friendly | :fiery  => ["I was ready to fight somebody, and @ made me laugh. It was very annoying.", "The seller tried to charge us for change! @ held my bag while I dealt with it.", "@ says that I have a good heart under the noise. What noise?"]
 
-  :friends  | :gentle => "@ came to eat with me, and stayed until the light went. We're family now."
-  :friends  | :chatty => "@ and I talk every night. My airtime is finished, and it's your fault!"
-  :friends  | :shy    => "@ saves me a seat now. Lagos feels a little smaller."
-  :friends  | :proud  => "I have given @ my other number. The one that I answer."
-  :friends  | :fiery  => "Anybody who troubles @ will meet me first. Tell them!"
+  :friends  | :gentle => ["@ came to eat with me, and stayed until the light went. We're family now.", "I had a small fever, and who came with pepper soup? @."]
+  :friends  | :chatty => ["@ and I talk every night. My airtime is finished, and it's your fault!", "@ and I have bought matching cloth for Saturday. You'll see us from the bridge."]
+  :friends  | :shy    => ["@ saves me a seat now. Lagos feels a little smaller.", "@ rang me yesterday, for no reason. I had to sit down."]
+  :friends  | :proud  => ["I have given @ my other number. The one that I answer.", "@ has been to my house, and was given the good glass."]
+  :friends  | :fiery  => ["Anybody who troubles @ will meet me first. Tell them!", "I argued with @ until midnight, and we're doing it again on Friday. That's my person!"]
 
-  :quarrel  | :chatty => "I only asked @ a few questions. Fifteen at most. And I was told to lower my voice!"
-  :quarrel  | :shy    => "@ raised a voice at me in front of the whole street. I left without counting my part."
-  :quarrel  | :proud  => "@ insisted on holding the note. As if I would run away with it. Me!"
-  :quarrel  | _       => "@ tried to give me the torn one! People came out of their shops to separate us."
+  :quarrel  | :chatty => ["I only asked @ a few questions. Fifteen at most. And I was told to lower my voice!", "@ called me a radio. A radio! In front of the whole of the bus stop."]
+  :quarrel  | :shy    => ["@ raised a voice at me in front of the whole street. I left without counting my part.", "@ said that I was standing there like a pole. I thought of a reply in the night."]
+  :quarrel  | :proud  => ["@ insisted on holding the note. As if I would run away with it. Me!", "I asked @, do you know who I am? And do you know what the answer was? No!"]
+  :quarrel  | _       => ["@ tried to give me the torn one! People came out of their shops to separate us.", "Ten minutes with @! I had taken off my watch by the time that the traffic warden came."]
 
-  :feud     | :chatty => "I have told everybody from here to Ikorodu about @. I'm not finished, either."
-  :feud     | :shy    => "I cross the expressway now, so as not to pass @. Please don't do that again."
-  :feud     | :proud  => "You will not mention @ to me again. My family has been informed."
-  :feud     | _       => "You joined me with @ AGAIN? This matter will reach our grandchildren!"
+  :feud     | :chatty => ["I have told everybody from here to Ikorodu about @. I'm not finished, either."]
+  :feud     | :shy    => ["I cross the expressway now, so as not to pass @. Please don't do that again."]
+  :feud     | :proud  => ["You will not mention @ to me again. My family has been informed."]
+  :feud     | _       => ["You joined me with @ AGAIN? This matter will reach our grandchildren!"]
 
-  _         | :chatty => "@ and I have settled it. I did most of the talking, but it's settled."
-  _         | :shy    => "@ said sorry. Quietly, but I heard it."
-  _         | :proud  => "@ and I have agreed that it was all the conductor's fault. It's a start."
-  _         | _       => "I've forgiven @. Small. We even shook hands."
+  _         | :chatty => ["@ and I have settled it. I did most of the talking, but it's settled."]
+  _         | :shy    => ["@ said sorry. Quietly, but I heard it."]
+  _         | :proud  => ["@ and I have agreed that it was all the conductor's fault. It's a start."]
+  _         | _       => ["I've forgiven @. Small. We even shook hands."]
 }
 
 table no_news(stage: Stage) -> Str {
@@ -92,7 +95,12 @@ table no_news(stage: Stage) -> Str {
 // Says which needs, temperaments or earlier meetings led to this.
 pub fn reason(story: Story) -> Text {
   (first, second) = (story.couple.first.temper, story.couple.second.temper)
-  tempers = "{first.label} and {second.name}"
+  tempers = if first == second {
+    "Two {first.name} people"
+  } else {
+    "{first.label} and {second.name}"
+  }
+
   if story.chemistry == :calmed
       and story.before is :strangers | :quarrel | :feud
       and ties.peacemaker(story.group) is some(keeper) {
@@ -108,7 +116,7 @@ pub fn reason(story: Story) -> Text {
       "It might have been love, but one of them is spoken for."
     :friendly => "They got talking. One more meeting would make them friends."
     :on_trial => "One needs work and the other a worker. One more meeting would settle it."
-    :smitten => "They're both looking for love. Another meeting would make it serious."
+    :smitten => "They're both looking for love. Another meeting could make it serious."
     :courting => "They picked up where they left off. One more meeting might bring a ring."
     else => "They picked up where they left off."
   }

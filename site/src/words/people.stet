@@ -35,14 +35,22 @@ pub table nature(temper: Temper) -> Str {
   :fiery  => "Clashes with the fiery, the proud and the shy. Hates to wait or share."
 }
 
-// Joins names as in "Femi, Zainab and Musa".
+// Joins names as in "Femi, Zainab and Musa". Someone who's listed again is given a count.
 pub fn names(people: [Person]) -> Text {
-  labels = people.map(person => person.label)
+  var counts = Map<Person, Int>()
+  for person in people { counts.get_or_insert(person, 0) += 1 }
+  labels = counts.map((person, count) => if count > 1 {
+    "{person.label} (×{count})"
+  } else {
+    person.label
+  })
+
   if labels.size < 2 { return labels.join("") }
   "{labels[..labels.size - 1].join(", ")} and {labels[labels.size - 1]}"
 }
 
 expect names([:femi]) == "Femi"
+expect names([:femi, :musa, :femi]) == "Femi (×2) and Musa"
 expect names([:femi, :zainab, :musa]) == "Femi, Zainab and Musa"
 
 pub fn signed(points: Int) -> Text {
