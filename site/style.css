@@ -8,5 +8,6 @@
 @import "./styles/evening.css";
 @import "./styles/stories.css";
 @import "./styles/regulars.css";
+@import "./styles/ending.css";
 
 @palette { color: #b97f00; gray: warm; buttons: ink }

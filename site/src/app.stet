@@ -1,13 +1,16 @@
 // The page's frame, and which screen is showing in it.
+import icons { Icon }
 import widgets/dialog
 import widgets/tabs
 import widgets/toasts
 import widgets/tooltips
+import ./picking
 import ./rules/cast { Person }
 import ./rules/days { Day }
 import ./rules/game { Game }
 import ./rules/progress
 import ./screens/bus { Bus }
+import ./screens/ending { Ending }
 import ./screens/news { NewsDialog }
 import ./screens/regulars { Regulars }
 import ./screens/welcome { Welcome }
@@ -20,6 +23,21 @@ table Screen | label: Str {
 }
 
 var screen = Screen.bus
+
+action restart() {
+  skip if running
+
+  is_sure = await dialog.confirm(
+    "Start a new two weeks?",
+    detail: "Everything that has happened on this bus will be forgotten.",
+    accept: "Start over",
+    is_destructive: true,
+  )
+  if not is_sure { return }
+  session.start()
+  picking.clear()
+  @screen = :bus
+}
 
 view Page() {
   <div class="app light">
@@ -40,6 +58,11 @@ view Fortnight(game: Game) {
   <main>
     <tabs.Panel id="screens">
       match @screen {
+        :bus if game.is_over => <Ending
+          game={game}
+          on.browse={@screen = :regulars}
+          on.restart={restart()}
+        />
         :bus => <Bus game={game}/>
         :regulars => <Regulars game={game}/>
       }
@@ -61,12 +84,26 @@ view TopBar(game: Game) {
     </tabs.Tabs>
     <dl class="scores">
       <div class="day">
-        <dt>{game.day.weekday}</dt><dd>"Day {game.day.number()} of {Day.all.size}"</dd>
+        if game.is_over {
+          <dt>"Sunday"</dt><dd>"At rest"</dd>
+        } else {
+          <dt>{game.day.weekday}</dt><dd>"Day {game.day.number()} of {Day.all.size}"</dd>
+        }
       </div>
       <div class="wishes">
         <dt>"Wishes granted"</dt><dd>"{progress.tally(game).wishes} of {Person.all.size}"</dd>
       </div>
       <div class="good-name"><dt>"Good name"</dt><dd>{people.signed(game.good_name())}</dd></div>
     </dl>
+    <div class="tools">
+      <button
+        class="icon ghost"
+        aria-label="Start again"
+        data-tip="Start again"
+        on.click={restart()}
+      >
+        <Icon name={icons.rotate_ccw}/>
+      </button>
+    </div>
   </header>
 }

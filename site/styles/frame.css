@@ -13,6 +13,10 @@ main [role="tabpanel"] { margin: 0; padding: 0 }
 .scores dt { color: #c9bda4; font-size: 0.7rem; line-height: 1.2 }
 .scores dd { margin: 0; font: 800 1.1rem/1.15 var(--font-heading) }
 
+.tools { display: flex }
+.tools button { color: var(--paper) }
+.tools button:hover { background: #ffffff26; color: var(--yellow) }
+
 .headline { padding: 0.3rem 1rem; border-block: 3px solid var(--ink); background: var(--yellow); font-size: 0.88rem; font-weight: 700; text-align: center }
 
 .toasts { --toasts-inset: 4rem 1rem auto auto }
@@ -20,5 +24,6 @@ main [role="tabpanel"] { margin: 0; padding: 0 }
 @media (max-width: 60rem) {
   .top-bar { column-gap: 0.5rem; padding-inline: 0.75rem }
   .top-bar h1 { display: none }
+  .tools { margin-left: auto }
   .scores { order: 1; justify-content: space-between; width: 100%; margin: 0 }
 }

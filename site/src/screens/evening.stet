@@ -23,6 +23,8 @@ pub view Evening(game: Game) {
       for stop in route.destinations { <Outings game={game} stop={stop}/> }
       if game.trip.shared_notes.is_empty() {
         <p class="aside">"You joined nobody today, so there will be nothing to hear about."</p>
+      } else if game.day.next() is none {
+        <p class="aside">"You'll hear what came of it on Sunday."</p>
       } else {
         <p class="aside">"You'll hear what came of it when one of them rides again."</p>
       }

@@ -1,0 +1,45 @@
+import test_tabs { css }
+import ../playing { hand, open_saved, start_work }
+import ../rules/cast { Person }
+import ../rules/game
+import ../rules/meeting { Stage }
+import ../rules/money
+import ../rules/players
+import ../rules/ties
+
+with test_tabs
+
+test "the last Sunday counts what happened, including what nobody had told yet" {
+  set_time_limit(60s)
+  last_evening =
+    game.replay(1, players.moves_until(1, it => it.day == :last_run and it.trip.is_over()))
+  expect last_evening.stories.any(story => story.teller is none and story.after == :friends)
+  friendships = ties.pairs_among(Person.all).count(
+    couple => last_evening.stories.any(
+      story => story.couple == couple and story.after == Stage.friends
+    )
+  )
+  owed = money.naira(Person.all.sum(person => last_evening.owed_to(person)))
+
+  tab = open_saved(it => it.day == :last_run and it.trip.is_over())
+  tab.click("On to the last Sunday")
+  expect tab.texts(css(".totals dd")) == ["4", "2", "{friendships}", "0", owed]
+
+  // In this game, the matchmaker finds something for everyone but the sergeant.
+  expect tab.texts(css(".fates li:not(.is-granted) b")) == ["Sergeant Bassey"]
+  expect tab.texts(css(".wishes dd")) == ["15 of 16"]
+  expect tab.texts(css("[data-person=zainab] .wish")) == ["Engaged to Ibrahim"]
+  expect tab.has_text(css("[data-person=sergeant]"), "both sides of the board")
+
+  tab.click("Work another two weeks")
+  tab.click("Start over")
+  expect tab.is_visible("Day 1 of 12") and hand(tab) == "1 1 0 0"
+}
+
+test "starting again can be called off" {
+  tab = start_work()
+  tab.click("Take all fares")
+  tab.click("Start again")
+  tab.press("escape")
+  expect hand(tab) == "3 1 1 3"
+}
