@@ -9,5 +9,6 @@
 @import "./styles/stories.css";
 @import "./styles/regulars.css";
 @import "./styles/ending.css";
+@import "./styles/dialogs.css";
 
 @palette { color: #b97f00; gray: warm; buttons: ink }

@@ -1,6 +1,7 @@
 // The page's frame, and which screen is showing in it.
 import icons { Icon }
 import widgets/dialog
+import widgets/shortcuts
 import widgets/tabs
 import widgets/toasts
 import widgets/tooltips
@@ -10,7 +11,10 @@ import ./rules/days { Day }
 import ./rules/game { Game }
 import ./rules/progress
 import ./screens/bus { Bus }
+import ./screens/driving
 import ./screens/ending { Ending }
+import ./screens/help { Help }
+import ./screens/keys { Shortcut }
 import ./screens/news { NewsDialog }
 import ./screens/regulars { Regulars }
 import ./screens/welcome { Welcome }
@@ -23,6 +27,27 @@ table Screen | label: Str {
 }
 
 var screen = Screen.bus
+var shows_help = false
+var listener = shortcuts.Listener()
+
+live is_on_the_road = session.has_started and @screen == :bus and not session.current.trip.is_over()
+
+fn run(shortcut: Shortcut) {
+  if shortcut != :help and not @is_on_the_road { return }
+  match shortcut {
+    :take_fares => driving.take_all_fares()
+    :drive => driving.drive()
+    :undo => session.undo()
+    :help => @shows_help = true
+  }
+}
+
+// On a small screen the player has scrolled down the passengers, and would miss the bus arriving.
+task show_each_arrival {
+  restart on session.current.trip.stop, session.current.is_over, session.has_started
+
+  Window.scroll_to("top")
+}
 
 action restart() {
   skip if running
@@ -40,12 +65,17 @@ action restart() {
 }
 
 view Page() {
-  <div class="app light">
+  <div
+    id="top"
+    class="app light"
+    on.keydown={if @listener.press(event, keys.commands) is some(shortcut) { run(shortcut) }}
+  >
     if session.has_started {
       <Fortnight game={session.current}/>
     } else {
       <Welcome on.start={session.start()}/>
     }
+    if @shows_help { <Help on.close={@shows_help = false}/> }
     <NewsDialog/>
     <dialog.ConfirmDialog/>
     <toasts.ToastList/>
@@ -96,6 +126,14 @@ view TopBar(game: Game) {
       <div class="good-name"><dt>"Good name"</dt><dd>{people.signed(game.good_name())}</dd></div>
     </dl>
     <div class="tools">
+      <button
+        class="icon ghost"
+        aria-label="How to play"
+        data-tip="How to play"
+        on.click={@shows_help = true}
+      >
+        <Icon name={icons.circle_question_mark}/>
+      </button>
       <button
         class="icon ghost"
         aria-label="Start again"

@@ -1,4 +1,5 @@
-import test_tabs { css, open_tab }
+import test_tabs { BrowserTab, css, open_tab }
+import ./playing { account, hand, open_saved, pick, start_work }
 
 with test_tabs
 
@@ -6,4 +7,76 @@ test "the first screen shows the bus and all of the regulars" {
   tab = open_tab("/")
   expect tab.attribute(css(".street"), "aria-label") == "The bus at Ojota, with 5 passengers"
   expect tab.count(css(".lineup li")) == 16
+}
+
+fn advises(tab: BrowserTab, words: Str) -> Bool { tab.has_text(css(".headline"), words) }
+
+test "the driver's advice follows the player through the first day" {
+  tab = start_work()
+  expect advises(tab, "taking everyone's fare")
+  tab.click("Take all fares")
+  expect advises(tab, "Pa Coker gets off first")
+  tab.click("Pay Pa Coker")
+  expect advises(tab, "Femi and Zainab")
+  pick(tab, ["Femi", "Zainab"])
+  tab.click("Join them with ₦1,000")
+  expect advises(tab, "Let Blessing wait")
+  tab.click("Drive to Maryland")
+  tab.click("Take all fares")
+  expect advises(tab, "Alhaja needs a tailor")
+}
+
+test "the keys take fares, take notes back and drive, but only on the bus" {
+  tab = start_work()
+  tab.press("d")
+  expect tab.is_visible("Take everyone's fare before you drive on.")
+  tab.press("t")
+  tab.click("Pay Pa Coker")
+  tab.press("u")
+  tab.press("u")
+  expect account(tab, "pa_coker") == "Owed ₦300"
+  tab.click("Pay Pa Coker")
+
+  tab.click("The regulars")
+  tab.press("d")
+  tab.click("The bus")
+  tab.press("?")
+  tab.press("d")
+  tab.click("Back to work")
+  expect tab.is_visible("Drive to Maryland")
+  tab.press("d")
+  expect tab.is_visible("Drive to Yaba")
+}
+
+test "a save that has been tampered with can't make money" {
+  tab = start_work()
+  tab.store(
+    :local,
+    "fortnight",
+    `{"seed":1,"moves":[{"collect":["femi"]},{"collect":["femi"]},"close_day"]}`,
+  )
+  tab.reload()
+  expect hand(tab) == "1 1 0 1"
+  tab.store(:local, "fortnight", "not a game")
+  tab.reload()
+  tab.click("Start work")
+  expect hand(tab) == "1 1 0 0"
+}
+
+test "every screen fits a phone" {
+  set_time_limit(60s)
+  tab = open_saved(played => played.day.number() == 5 and played.trip.is_over())
+  tab.resize(360, 740)
+  for step in ["The regulars", "The bus", "On to Saturday", "Take all fares"] {
+    expect not tab.overflows_horizontally(css("html"))
+    tab.click(step)
+  }
+
+  expect not tab.overflows_horizontally(css("html"))
+}
+
+test "pressing things at random never breaks the page" {
+  set_time_limit(120s)
+  tab = open_saved(played => played.day.number() == 3)
+  tab.run_random_steps(80)
 }

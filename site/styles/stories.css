@@ -12,12 +12,3 @@
 .story small { color: var(--faint) }
 .story .stage { margin-left: auto; rotate: -4deg }
 .story blockquote { margin: 0; padding: 0; border: 0; color: var(--ink); font: italic 1.08rem/1.4 Georgia, serif }
-
-dialog { border: 2px solid var(--ink); background: var(--sheet); color: var(--ink) }
-dialog.news { display: grid; gap: 0.7rem; width: 38rem; max-width: calc(100vw - 1.5rem) }
-dialog.news > * { margin: 0 }
-dialog.news h2 { font-size: 1.6rem; text-transform: uppercase; outline: none }
-dialog.news > button { position: sticky; bottom: 0 }
-dialog.news .stage { animation: stamp 0.35s 0.4s backwards }
-
-@keyframes stamp { from { opacity: 0; scale: 2.2 } }

@@ -3,6 +3,7 @@ import ../art/street { Street }
 import ../rules/game { Game }
 import ../rules/route { Stop }
 import ../words/calendar
+import ../words/coaching
 import ./driving { Driving }
 import ./evening { Evening }
 import ./hand { Hand }
@@ -12,7 +13,7 @@ import ./rider_card { RiderCard }
 
 pub view Bus(game: Game) {
   <Street key={game.day} trip={game.trip} sky={game.day.sky}/>
-  <p class="headline">{calendar.headline(game.day)}</p>
+  <Headline game={game}/>
   if game.trip.stop.next() is some(next) {
     <div class="workday">
       <div class="stops">
@@ -27,6 +28,16 @@ pub view Bus(game: Game) {
   } else {
     <Evening game={game}/>
   }
+}
+
+view Headline(game: Game) {
+  <p class="headline" role="status">
+    if game.day == :first_day and coaching.advice(game.trip) is some(advice) {
+      "Driver: “{advice}”"
+    } else {
+      {calendar.headline(game.day)}
+    }
+  </p>
 }
 
 view Destination(game: Game, stop: Stop) {

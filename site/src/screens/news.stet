@@ -7,8 +7,6 @@ import ../session
 
 var fresh: List<Story> = []
 
-pub live is_showing = not @fresh.is_empty()
-
 pub fn take_fares(take people: List<Person>) {
   heard_before = copy session.current.heard()
   if session.play(:collect(people)) {
@@ -17,7 +15,7 @@ pub fn take_fares(take people: List<Person>) {
 }
 
 pub view NewsDialog() {
-  if not @is_showing { return }
+  if @fresh.is_empty() { return }
   <dialog.Dialog class="news" aria-labelledby="news-title" on.close={@fresh = []}>
     <h2 id="news-title" tabindex="-1" autofocus>"Conductor, come and hear!"</h2>
     for i, story in @fresh key i { <StoryCard story={story}/> }

@@ -2,7 +2,7 @@
 import ../rules/days { Day }
 
 pub table headline(day: Day) -> Str {
-  :first_day     => "Your first morning. The owner has left you ₦300 and a blessing."
+  :first_day     => "One day down. From tomorrow, the driver keeps his advice to himself."
   :settling_in   => "The regulars are starting to know your face."
   :market        => "Market day. The traders have small notes, for once."
   :downpour      => "Rain since dawn, so every fare is up by ₦100."

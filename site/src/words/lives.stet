@@ -22,39 +22,39 @@ pub table biography(person: Person) -> Str {
 
 // How things stand on the last Sunday, for those whose wish was granted.
 pub table happy_ending(person: Person) -> Str {
-  :tunde => "He carries his lunch in the nylon bag now."
-  :chief => "It turns out that he has five shops."
-  :ngozi => "Her mother rang on Sunday, and had nothing to say."
-  :pa_coker => "He has begun to miss the bus, because of visitors."
-  :blessing => "She has sewn your face onto a cushion."
-  :alhaja => "She was seen, once, saying well done."
-  :femi => "All his songs are about one person now."
-  :terna => "He has asked to stay on in Lagos."
-  :musa => "He hoots twice whenever he passes your bus."
-  :funke => "She's early for everything, and unbearable about it."
-  :zainab => "She's reading this one in the right order."
-  :sergeant => "He lost at draughts on Saturday, and was delighted."
-  :ekaette => "Her name is on the signboard, in smaller letters."
+  :tunde      => "He carries his lunch in the nylon bag now."
+  :chief      => "It turns out that he has five shops."
+  :ngozi      => "Her mother rang on Sunday, and had nothing to say."
+  :pa_coker   => "He has begun to miss the bus, because of visitors."
+  :blessing   => "She has sewn your face onto a cushion."
+  :alhaja     => "She was seen, once, saying well done."
+  :femi       => "All his songs are about one person now."
+  :terna      => "He has asked to stay on in Lagos."
+  :musa       => "He hoots twice whenever he passes your bus."
+  :funke      => "She's early for everything, and unbearable about it."
+  :zainab     => "She's reading this one in the right order."
+  :sergeant   => "He lost at draughts on Saturday, and was delighted."
+  :ekaette    => "Her name is on the signboard, in smaller letters."
   :mama_ejima => "She sat down on Thursday, for the first time in years."
-  :ibrahim => "He has been heard to speak in whole paragraphs."
+  :ibrahim    => "He has been heard to speak in whole paragraphs."
   :sister_joy => "Somebody asked how she was. It took two hours."
 }
 
 pub table open_ending(person: Person) -> Str {
-  :tunde => "He has printed twenty more copies of his CV."
-  :chief => "The tax office has written again."
-  :ngozi => "She has taken Sunday shifts, to miss her mother's call."
-  :pa_coker => "He'll be at Ojota on Monday, with nowhere to go."
-  :blessing => "She's hemming trousers by hand, under the bridge."
-  :alhaja => "A bride's mother is threatening her."
-  :femi => "His new song is eleven minutes long, and very sad."
-  :terna => "He's counting the weeks until he can go home."
-  :musa => "He still polishes his driving shoes."
-  :funke => "She's drafting a suit against your bus."
-  :zainab => "She has started another novel."
-  :sergeant => "He plays both sides of the board, and suspects cheating."
-  :ekaette => "Her neighbors are eating far better than they deserve."
+  :tunde      => "He has printed twenty more copies of his CV."
+  :chief      => "The tax office has written again."
+  :ngozi      => "She has taken Sunday shifts, to miss her mother's call."
+  :pa_coker   => "He'll be at Ojota on Monday, with nowhere to go."
+  :blessing   => "She's hemming trousers by hand, under the bridge."
+  :alhaja     => "A bride's mother is threatening her."
+  :femi       => "His new song is eleven minutes long, and very sad."
+  :terna      => "He's counting the weeks until he can go home."
+  :musa       => "He still polishes his driving shoes."
+  :funke      => "She's drafting a suit against your bus."
+  :zainab     => "She has started another novel."
+  :sergeant   => "He plays both sides of the board, and suspects cheating."
+  :ekaette    => "Her neighbors are eating far better than they deserve."
   :mama_ejima => "She has tried the twins on the onions."
-  :ibrahim => "He has a sentence ready, for when he needs it."
+  :ibrahim    => "He has a sentence ready, for when he needs it."
   :sister_joy => "She says that she's fine, thank you."
 }

@@ -1,0 +1,46 @@
+// How to play.
+import widgets/dialog
+import widgets/shortcuts
+import ../rules/cast { Temper }
+import ../rules/reputation { Deed }
+import ../words/people
+import ./keys
+import ./rider_card { TemperTag }
+
+fn points(deed: Deed) -> Text { people.signed(deed.points) }
+
+pub view Help(on.close) {
+  <dialog.Dialog class="help" aria-labelledby="help-title" on.close={on.close()}>
+    <h2 id="help-title" tabindex="-1" autofocus>"How to play"</h2>
+    <p>
+      "Grant as many of the sixteen wishes as you can in twelve working days, and keep your good name. After you take a fare, you have three choices."
+    </p>
+    <ul>
+      <li>
+        <b>"Pay. "</b>"Give them their change, if you have the notes ({points(:paid_properly)})."
+      </li>
+      <li>
+        <b>"Delay. "</b>
+        "Drive on, and hope for small notes or the right companion. They complain at each stop once their patience runs out ({points(:kept_waiting)}). If they get off unpaid ({points(:left_unpaid)}), you'll still owe them."
+      </li>
+      <li>
+        <b>"Join. "</b>
+        "Pick two or more who get off at the same stop, and give them one note that equals their change. If it's a little over, pay off the odd part first."
+      </li>
+    </ul>
+    <h3>"What comes of it"</h3>
+    <p>
+      "Between people who get on, a job or a friendship takes two meetings, and an engagement three. A clash starts a quarrel, and a second makes it a feud, unless they need each other. Put someone gentle in the group to keep the peace."
+    </p>
+    <dl class="tempers">
+      for temper in Temper.all {
+        <dt><TemperTag temper={temper}/></dt><dd>{people.nature(temper)}</dd>
+      }
+    </dl>
+    <div class="wide-only">
+      <h3>"Keys"</h3>
+      <shortcuts.Sheet commands={keys.commands}/>
+    </div>
+    <button class="primary" on.click={on.close()}>"Back to work"</button>
+  </dialog.Dialog>
+}
