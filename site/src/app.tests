@@ -80,3 +80,12 @@ test "pressing things at random never breaks the page" {
   tab = open_saved(played => played.day.number() == 3)
   tab.run_random_steps(80)
 }
+
+test "the game can be played in a browser that can't save" {
+  tab = open_tab("/")
+  tab.set_storage_full(true)
+  tab.click("Start work")
+  tab.click("Take all fares")
+  tab.click("Pay Pa Coker")
+  expect hand(tab) == "2 0 1 3"
+}

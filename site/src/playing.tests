@@ -1,7 +1,7 @@
 // Steps and readings that the page's tests share.
 import json
 import test_tabs { BrowserTab, css, open_tab }
-import ./rules/game { Game }
+import ./rules/game { Game, Move }
 import ./rules/players
 
 pub fn start_work() -> BrowserTab {
@@ -10,9 +10,13 @@ pub fn start_work() -> BrowserTab {
   tab
 }
 
-// Opens a saved game, which the matchmaker has played until `is_far_enough` said to stop.
-pub fn open_saved(is_far_enough: fn(Game) -> Bool, seed: Int = 1) -> BrowserTab {
-  moves = json.encode(players.moves_until(seed, is_far_enough))
+// Opens a saved game, which `player` has played until `is_far_enough` said to stop.
+pub fn open_saved(
+  is_far_enough: fn(Game) -> Bool,
+  seed: Int = 1,
+  player: fn(Game) -> Move = players.matchmaker,
+) -> BrowserTab {
+  moves = json.encode(players.moves_until(seed, is_far_enough, player: player))
   tab = open_tab("/")
   tab.store(:local, "fortnight", "\{\"seed\":{seed},\"moves\":{moves}}")
   tab.reload()

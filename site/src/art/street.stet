@@ -65,9 +65,9 @@ pub view Street(trip: Trip, sky: Sky) {
 }
 
 view Roadside(trip: Trip, stop: Stop) {
-  <path d="M34 0 V-100" stroke="#1b1714" stroke-width="4"/>
+  <path d="M52 0 V-100" stroke="#1b1714" stroke-width="4"/>
   <rect
-    x="-6"
+    x="6"
     y="-122"
     width="92"
     height="28"
@@ -76,7 +76,7 @@ view Roadside(trip: Trip, stop: Stop) {
     stroke="#1b1714"
     stroke-width="2.5"
   />
-  <text class="stop-sign" x="40" y="-102" text-anchor="middle">{stop.label}</text>
+  <text class="stop-sign" x="52" y="-102" text-anchor="middle">{stop.label}</text>
   if not trip.stop.is_before(stop) { <Leavers trip={trip} stop={stop}/> }
 }
 
@@ -110,7 +110,7 @@ view Leavers(trip: Trip, stop: Stop) {
   }
 }
 
-fn leaver_x(place: Int) -> Int { 116 + place * 60 }
+fn leaver_x(place: Int) -> Int { 126 + place * 58 }
 
 view Rain() {
   <g class="rain">

@@ -7,11 +7,11 @@ pub type Sky = dawn | clear | haze | rain
 pub table Day | weekday: Str | sky: Sky | surcharge: Count | exact: Count | hundreds: Count
     | two_hundreds: Count {
   first_day     | "Monday"    | :dawn  | 0   | 2 | 1 | 1
-  settling_in   | "Tuesday"   | :clear | 0   | 3 | 3 | 2
-  market        | "Wednesday" | :clear | 0   | 4 | 2 | 1
+  settling_in   | "Tuesday"   | :clear | 0   | 2 | 3 | 2
+  market        | "Wednesday" | :clear | 0   | 3 | 2 | 1
   downpour      | "Thursday"  | :rain  | 100 | 3 | 2 | 2
   payday        | "Friday"    | :dawn  | 0   | 1 | 3 | 3
-  party         | "Saturday"  | :clear | 0   | 4 | 2 | 2
+  party         | "Saturday"  | :clear | 0   | 3 | 1 | 2
   bank_queues   | "Monday"    | :haze  | 0   | 3 | 1 | 1
   fuel_scarcity | "Tuesday"   | :haze  | 100 | 3 | 1 | 1
   network_down  | "Wednesday" | :dawn  | 0   | 2 | 2 | 1
@@ -23,8 +23,6 @@ pub table Day | weekday: Str | sky: Sky | surcharge: Count | exact: Count | hund
 pub fn Day.next(self) -> Day? { Day.all.get(Int(self) + 1) }
 
 pub fn Day.number(self) -> Int { Int(self) + 1 }
-
-pub fn Day.week(self) -> Int { Int(self) / 6 + 1 }
 
 // The small notes that the bus's owner provides in the morning.
 pub fn Day.float(self) -> Wad { Wad { hundreds: @hundreds, two_hundreds: @two_hundreds } }

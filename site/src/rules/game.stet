@@ -3,7 +3,7 @@ import json { Json }
 import ./cast { Person }
 import ./days { Day }
 import ./joining { Payment, Plan }
-import ./meeting { Chemistry, Stage }
+import ./meeting { Chemistry, Prospect, Stage }
 import ./money { Count, Note }
 import ./reputation { Remark }
 import ./route { Stop }
@@ -142,6 +142,8 @@ fn Game.open_day(edit self, day: Day) {
 }
 
 pub fn Game.good_name(self) -> Int { @remarks.sum(remark => remark.deed.points) }
+
+pub fn Game.prospect(self, couple: Pair) -> Prospect { @ties.prospect(couple) }
 
 pub fn Game.has_news(self, person: Person) -> Bool {
   @stories.any(story => story.teller is none and story.couple.has(person))

@@ -1,4 +1,4 @@
-// A conductor who plays well, for tests that need a whole fortnight.
+// Conductors who play by themselves, for tests that need a whole fortnight.
 import ./game { Game, Move }
 import ./joining { Payment }
 import ./progress
@@ -13,7 +13,7 @@ pub fn matchmaker(game: Game) -> Move {
   if not unpaid.is_empty() { return :collect(unpaid) }
 
   hand = game.trip.till.hand
-  leaving = aboard.filter(seat => seat.owed() > 0 and seat.ticket.to == game.trip.stop.next())
+  leaving = aboard.filter(seat => is_leaving_owed(game, seat))
   for group in subsets(leaving).sorted_by(group => -promise(game, group)) {
     if promise(game, group) > 0 and joining.plan_for(group, hand) is some(plan) {
       return :join(plan)
@@ -46,12 +46,49 @@ fn promise(game: Game, seats: [Seat]) -> Int {
   })
 }
 
-// Lists the matchmaker's moves up to the point where `is_far_enough` says to stop.
-pub fn moves_until(seed: Int, is_far_enough: fn(Game) -> Bool) -> List<Move> {
+// Never pays anyone alone, and joins whoever will fight.
+pub fn troublemaker(game: Game) -> Move {
+  if game.trip.is_over() or game.trip.aboard().any(seat => not seat.has_paid) {
+    return matchmaker(game)
+  }
+
+  for group in subsets(game.trip.aboard().filter(seat => is_leaving_owed(game, seat))) {
+    if promise(game, group) < 0 and joining.plan_for(group, game.trip.till.hand) is some(plan) {
+      return :join(plan)
+    }
+  }
+
+  :drive
+}
+
+// Pays whoever can be paid, and never joins anyone.
+pub fn cashier(game: Game) -> Move {
+  if game.trip.is_over() or game.trip.aboard().any(seat => not seat.has_paid) {
+    return matchmaker(game)
+  }
+
+  for seat in game.trip.aboard().filter(it => is_leaving_owed(game, it)) {
+    notes = game.trip.till.hand.ways_to_make(seat.owed()).first() else continue
+    return :give(Payment { person: seat.ticket.person, notes })
+  }
+
+  :drive
+}
+
+fn is_leaving_owed(game: Game, seat: Seat) -> Bool {
+  seat.owed() > 0 and seat.ticket.to == game.trip.stop.next()
+}
+
+// Lists a player's moves up to the point where `is_far_enough` says to stop.
+pub fn moves_until(
+  seed: Int,
+  is_far_enough: fn(Game) -> Bool,
+  player: fn(Game) -> Move = matchmaker,
+) -> List<Move> {
   var game = Game(seed), moves = List<Move>()
   while not is_far_enough(game) {
-    move = matchmaker(game)
-    game.play(move) catch _ { panic("the matchmaker's move was refused") }
+    move = player(game)
+    game.play(move) catch _ { panic("the player's move was refused") }
     moves.push(move)
   }
 

@@ -56,3 +56,10 @@ test "over a careless fortnight, each passenger is owed what they paid less fare
 
   expect tally(played).owed == balances.values().sum()
 }
+
+test "a conductor who never joins anyone runs out of change on most days" {
+  seed = each(0..5)
+  finished = game.replay(seed, players.moves_until(seed, it => it.is_over, player: players.cashier))
+  short_days = finished.remarks.filter(it => it.deed == :left_unpaid).map(it => it.day)
+  expect Set.of(short_days).size >= 9
+}

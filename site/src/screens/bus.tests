@@ -7,7 +7,9 @@ test "passengers are listed under their stop, with what they're holding" {
   tab = start_work()
   expect tab.texts(css("[data-stop=yaba] .name-line b")) == ["Blessing", "Alhaja Risi", "Musa"]
   expect account(tab, "blessing") == "Fare ₦300"
-  expect account(tab, "alhaja") == "Boards at Maryland, due ₦300"
+  expect tab.has_text(css("[data-person=alhaja] .account"), "Boards at Maryland")
+  expect tab.texts(css("[data-stop=yaba] .account small"))
+    == ["Will be owed ₦300", "Has the exact fare"]
   expect tab.attribute(css("[data-person=sergeant] .notes"), "aria-label") == "₦100 and ₦100"
   expect tab.texts(css("[data-person=alhaja] .wish")) == ["Needs a tailor"]
 }

@@ -12,7 +12,7 @@ with test_tabs
 test "the last Sunday counts what happened, including what nobody had told yet" {
   set_time_limit(60s)
   last_evening =
-    game.replay(1, players.moves_until(1, it => it.day == :last_run and it.trip.is_over()))
+    game.replay(2, players.moves_until(2, it => it.day == :last_run and it.trip.is_over()))
   expect last_evening.stories.any(story => story.teller is none and story.after == :friends)
   friendships = ties.pairs_among(Person.all).count(
     couple => last_evening.stories.any(
@@ -21,14 +21,14 @@ test "the last Sunday counts what happened, including what nobody had told yet" 
   )
   owed = money.naira(Person.all.sum(person => last_evening.owed_to(person)))
 
-  tab = open_saved(it => it.day == :last_run and it.trip.is_over())
+  tab = open_saved(it => it.day == :last_run and it.trip.is_over(), seed: 2)
   tab.click("On to the last Sunday")
   expect tab.texts(css(".totals dd")) == ["4", "2", "{friendships}", "0", owed]
 
   // In this game, the matchmaker finds something for everyone but the sergeant.
   expect tab.texts(css(".fates li:not(.is-granted) b")) == ["Sergeant Bassey"]
   expect tab.texts(css(".wishes dd")) == ["15 of 16"]
-  expect tab.texts(css("[data-person=zainab] .wish")) == ["Engaged to Ibrahim"]
+  expect tab.texts(css("[data-person=zainab] .wish")) == ["Engaged to Femi"]
   expect tab.has_text(css("[data-person=sergeant]"), "both sides of the board")
 
   tab.click("Work another two weeks")
@@ -42,4 +42,17 @@ test "starting again can be called off" {
   tab.click("Start again")
   tab.press("escape")
   expect hand(tab) == "3 1 1 3"
+}
+
+test "feuds and debts are counted too" {
+  set_time_limit(60s)
+  finished = game.replay(1, players.moves_until(1, it => it.is_over, player: players.troublemaker))
+  feuds = Set.of(finished.stories.filter(it => it.after == :feud).map(it => it.couple)).size
+  owed = Person.all.sum(person => finished.owed_to(person))
+  expect feuds > 0 and owed > 0
+
+  tab = open_saved(it => it.is_over, player: players.troublemaker)
+  expect tab.texts(css(".totals dd"))[3..] == ["{feuds}", money.naira(owed)]
+  tab.click("Read the last of the gist")
+  expect tab.count(css(`.thread[data-tie$=" feud"]`)) == feuds
 }

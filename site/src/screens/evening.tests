@@ -1,5 +1,6 @@
 import test_tabs { css }
-import ../playing { good_name, hand, start_work, work_the_first_day }
+import ../playing { good_name, hand, open_saved, start_work, work_the_first_day }
+import ../rules/players
 
 with test_tabs
 
@@ -33,4 +34,25 @@ test "change that was never given shows in the accounts, and on the next day's f
   expect tab.is_visible("You joined nobody today, so there will be nothing to hear about.")
   tab.click("On to Tuesday")
   expect tab.has_text(css(".rider[data-person=blessing]"), "You still owe ₦700")
+}
+
+fn amount(text: Str) -> Int {
+  text.replace("₦", "").replace(",", "").to_int() else panic("not an amount")
+}
+
+test "the balance still adds up when old debts have been carried in" {
+  tab = open_saved(it => it.day.number() == 3 and it.trip.is_over(), player: players.cashier)
+  [float, fares, owed_now, owed_before, handed_in] =
+    tab.texts(css(".balance dd")).map(it => amount(it)) else panic("a line is missing")
+  expect fares == 3 * 200 + (2 * 300 + 2 * 200) + (2 * 500 + 400 + 300)
+  expect float + fares + owed_now - owed_before == handed_in
+}
+
+test "the small notes that the akara seller promises are there in the morning" {
+  tab = open_saved(it => it.day == :flood and it.trip.is_over(), seed: 2)
+  expect good_name(tab) == "+16" and tab.has_text(css(".opinions"), "spare you ₦100")
+
+  // The owner provides nothing on that Friday.
+  tab.click("On to Friday")
+  expect hand(tab) == "1 0 0 0"
 }

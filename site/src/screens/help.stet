@@ -25,7 +25,7 @@ pub view Help(on.close) {
       </li>
       <li>
         <b>"Join. "</b>
-        "Pick two or more who get off at the same stop, and give them one note that equals their change. If it's a little over, pay off the odd part first."
+        "Pick two or more who get off at the same stop, and give them one note that equals their change. If it's a little over, pay off the odd part first. The proud and the fiery resent it ({points(:made_to_share)})."
       </li>
     </ul>
     <h3>"What comes of it"</h3>

@@ -44,3 +44,9 @@ test "a job grants two wishes, once it has been heard of" {
   expect tab.texts(css("[data-person=blessing] .wish")) == ["Works for Alhaja Risi"]
   expect (before, tab.texts(css(".wishes dd"))) == (["0 of 16"], ["2 of 16"])
 }
+
+test "a double click doesn't close the news unread" {
+  tab = open_as_blessing_returns(:on_trial)
+  tab.double_click("Take all fares")
+  expect tab.is_visible(css(".news"))
+}

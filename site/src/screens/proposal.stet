@@ -31,7 +31,12 @@ view GroupOffer(game: Game, group: [Seat]) {
   </p>
   <ul class="hunches">
     for couple in ties.pairs_among(@members) key couple {
-      hunch = hunches.hunch(couple, progress.stage_of(game.heard(), couple), @members)
+      hunch = hunches.hunch(
+        couple,
+        progress.stage_of(game.heard(), couple),
+        game.prospect(couple),
+        @members,
+      )
       <li class.bad={hunch.is_trouble}>{hunch.text}</li>
     }
   </ul>

@@ -79,7 +79,14 @@ view Money(seat: Seat, trip: Trip) {
     match status_of(seat, trip) {
       :waiting_ahead => {
         <span class="account">
-          "Boards at {seat.ticket.from.label}, due {naira(seat.ticket.change())}"
+          "Boards at {seat.ticket.from.label}"
+          <small>
+            if seat.ticket.change() == 0 {
+              "Has the exact fare"
+            } else {
+              "Will be owed {naira(seat.ticket.change())}"
+            }
+          </small>
         </span>
         <Notes wad={seat.ticket.offer}/>
       }

@@ -1,11 +1,11 @@
 // What the conductor can guess about two people before joining them.
 import ../rules/cast { Person }
-import ../rules/meeting { Stage }
+import ../rules/meeting { Prospect, Stage }
 import ../rules/ties { Pair }
 
 pub data Hunch { text: Text, is_trouble: Bool = false }
 
-pub fn hunch(couple: Pair, stage: Stage, group: [Person]) -> Hunch {
+pub fn hunch(couple: Pair, stage: Stage, prospect: Prospect, group: [Person]) -> Hunch {
   both = "{couple.first.label} and {couple.second.label}"
   chemistry = couple.chemistry_in(group)
   if stage != :strangers and stage.tone != :trouble {
@@ -16,13 +16,26 @@ pub fn hunch(couple: Pair, stage: Stage, group: [Person]) -> Hunch {
     return Hunch { text: "{keeper.label} will keep the peace between {both}." }
   }
 
-  if stage.tone == :trouble {
-    return Hunch { text: "{both} are still at odds.", is_trouble: true }
+  if stage == :quarrel and prospect != :nothing {
+    return Hunch { text: "{both} have quarreled, but they need each other." }
   }
 
   match chemistry {
+    :clash if stage != :strangers => Hunch { text: "{both} are still at odds.", is_trouble: true }
     :clash => Hunch { text: "{both} will clash.", is_trouble: true }
     :awkward => Hunch { text: "{both} will be slow to talk." }
     else => Hunch { text: "{both} should get on." }
   }
+}
+
+test "a hunch smells trouble just when the meeting will end in it" (
+  couple: Pair,
+  stage: Stage,
+  prospect: Prospect,
+  others: List<Person>,
+) {
+  group = others + [couple.first, couple.second]
+  chemistry = couple.chemistry_in(group)
+  expect hunch(couple, stage, prospect, group).is_trouble
+    == (meeting.next_stage(stage, chemistry, prospect).tone == :trouble)
 }
