@@ -107,3 +107,7 @@ test "the game ends after twelve days, and a day only at CMS" {
 }
 
 expect [-20, 9, 10, 29, 80].map(name => reputation.favors(name).hundreds) == [0, 0, 1, 2, 3]
+
+expect Stage.all.filter_map(
+  stage => reputation.deed_behind(stage).map(deed => (stage, deed.points))
+) == [(:friends, 3), (:hired, 3), (:engaged, 3), (:quarrel, -1), (:feud, -3)]

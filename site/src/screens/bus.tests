@@ -56,6 +56,8 @@ test "driving on costs what the page said it would" {
   expect good_name(tab) == "−8" and account(tab, "alhaja") == "Left, still owed ₦300"
   expect tab.texts(css(".protest")) == ["₦700!", "₦300!"]
   expect tab.count(css(".passenger")) == 4
+  expect tab.texts(css(".rider:has(.mood-cross) .name-line b"))
+    == ["Blessing", "Alhaja Risi", "Femi", "Chief Okafor"]
 }
 
 test "the conductor can think better of leaving someone unpaid" {

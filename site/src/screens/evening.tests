@@ -56,3 +56,10 @@ test "the small notes that the akara seller promises are there in the morning" {
   tab.click("On to Friday")
   expect hand(tab) == "1 0 0 0"
 }
+
+test "an evening counts only that day's remarks" {
+  tab = open_saved(it => it.day == :market and it.trip.is_over(), seed: 2)
+
+  // This conductor's name stood at +6 the evening before.
+  expect good_name(tab) == "0" and tab.is_visible("−6 today")
+}

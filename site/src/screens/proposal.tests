@@ -1,5 +1,5 @@
 import test_tabs { BrowserTab, css }
-import ../playing { account, hand, pick, start_work }
+import ../playing { account, hand, open_saved, pick, start_work }
 
 with test_tabs
 
@@ -93,4 +93,16 @@ test "only someone who is owed change can be picked" {
   pick(tab, ["Femi", "Zainab"])
   tab.click("Pay Femi")
   expect picked(tab) == ["Zainab"]
+}
+
+test "two who have met before are marked as such, on their cards and in the hunch" {
+  tab = open_saved(played => {
+    both =
+      played.trip.aboard().filter(it => it.ticket.person is :blessing | :alhaja and it.owed() > 0)
+    played.day != :first_day and both.size == 2 and both[0].ticket.to == both[1].ticket.to
+  })
+
+  expect tab.texts(css("[data-person=blessing] .tie")) == ["Job trial · Alhaja Risi"]
+  pick(tab, ["Blessing", "Alhaja Risi"])
+  expect tab.texts(css(".hunches li")) == ["Blessing and Alhaja Risi have met before: job trial."]
 }

@@ -21,8 +21,10 @@ test "each pair has one line, for the latest that was heard of them" {
   expect tab.count(css(`.tone-work.is-lasting`)) == 1
   expect tab.texts(css(".knot.is-granted span")) == ["Blessing", "Alhaja Risi"]
 
-  // Blessing is a quarter of the way round the ring.
-  expect (tab.attribute(job, "d") else "").starts_with("M92")
+  // Blessing is a quarter of the way round the ring, and Alhaja is a sixteenth further on.
+  points = (tab.attribute(job, "d") else "").replace("M", "").split(' ').list()
+  ends = [0, 1, 4, 5].map(at => points[at].to_float()?.round())
+  expect ends == [92.0, 50.0, 89.0, 66.0]
 
   tab.click("About Blessing")
   expect tab.texts(css(".story .stage")).map(it => it.lower_ascii()) == ["hired", "job trial"]
