@@ -12,6 +12,8 @@
   --font-heading: "Avenir Next Condensed", "Roboto Condensed", "Arial Narrow", "Liberation Sans Narrow", sans-serif;
 }
 
+/* On a large screen, everything grows to fill it. */
+html { font-size: max(1rem, min(1.05vw, 1.9vh)) }
 body, .app { background: var(--paper); color: var(--ink) }
 .app { min-height: 100dvh }
 h1, h2, h3 { font-family: var(--font-heading); font-weight: 800; margin: 0 }

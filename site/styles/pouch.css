@@ -26,8 +26,9 @@ button.join { height: 2.6rem; border: 2px solid var(--ink); background: var(--ye
 .controls { display: flex; gap: 0.4rem }
 .controls button:not(.icon) { flex: auto; padding-inline: 0.5rem; white-space: nowrap }
 
-@media (max-width: 60rem) {
-  .pouch { top: auto; bottom: 0; gap: 0.35rem; padding: 0.3rem 0.75rem 0.6rem; border-width: 2px 0 0; border-radius: 0; box-shadow: 0 -6px 14px #0002 }
+@media (max-width: 76rem) {
+  .pouch { top: auto; bottom: 0; gap: 0.35rem; padding: 0.3rem max(0.75rem, 50% - 17rem) 0.6rem; border-width: 2px 0 0; border-radius: 0; box-shadow: 0 -6px 14px #0002 }
+  html { scroll-padding-bottom: 12rem }
   .pouch h2 { display: none }
   .proposal { padding-block: 0.3rem; font-size: 0.8rem }
   .hunches { max-height: 3.2rem }

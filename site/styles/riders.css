@@ -34,7 +34,7 @@
 .has-news { position: absolute; top: -0.5rem; right: 0.5rem; padding: 0 0.45rem; border-radius: 1rem; background: #c2276b; color: #fff; font-size: 0.72rem; font-weight: 700; rotate: 3deg; pointer-events: none }
 
 .money { display: flex; align-items: center; justify-content: space-between; gap: 0.5rem; min-height: 2.5rem; padding: 0 0.6rem 0.1rem; font-size: 0.85rem }
-.money button { --note-width: 2.5rem; gap: 0.4rem; min-width: 0; padding-inline: 0.5rem 0.3rem; font-weight: 700 }
+.money button { --note-width: 2.5rem; flex: 0 1 auto; gap: 0.4rem; min-width: 0; height: auto; min-height: 1.8rem; margin-block: 0.2rem; padding: 0.15rem 0.4rem 0.15rem 0.5rem; font-weight: 700 }
 .money button .notes { flex-wrap: wrap }
 .money .pay { border: 1px solid var(--ink); background: #fff }
 .money .pay:hover { background: var(--yellow) }
@@ -47,8 +47,11 @@
 .is-settled .account { color: var(--good) }
 .is-left_unpaid .account, .no-change { color: var(--bad); font-weight: 700 }
 
-@media (max-width: 60rem) {
+@media (max-width: 76rem) {
   .workday { display: block; padding: 0 }
   .stops { padding: 0.75rem }
+}
+
+@media (max-width: 53rem) {
   .destination.is-passed { order: 1 }
 }

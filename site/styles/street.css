@@ -2,7 +2,7 @@
   --drive: 1.5s cubic-bezier(0.5, 0, 0.25, 1);
   display: block;
   width: 100%;
-  height: min(var(--street-height, clamp(170px, 25vh, 280px)), 100vw * 26 / 90);
+  height: min(var(--street-height, clamp(170px, 25vh, 18rem)), 100vw * 26 / 90);
   background: linear-gradient(var(--sky-top), var(--sky-bottom) 80%);
   font-family: var(--font-heading);
   font-weight: 800;

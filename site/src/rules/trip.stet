@@ -180,6 +180,7 @@ fn with_group(seats: [Seat], people: [Person], group: Int) -> List<Seat> {
   after
 }
 
+// Says what forming `group` does to the group numbered `other`, which may be that same group.
 spec fn is_regrouped(
   before: [Seat],
   after: [Seat],

@@ -1,5 +1,6 @@
 import test_tabs { css, open_tab }
-import ../playing { account, good_name, hand, start_work }
+import ../playing { account, good_name, hand, open_saved, start_work }
+import ../rules/players
 
 with test_tabs
 
@@ -81,4 +82,14 @@ test "the trip survives a reload, and two tabs share it" {
   other.click("Take all fares")
   tab.click("Drive anyway")
   expect tab.is_visible("Drive to Yaba") and hand(tab) == "2 1 3 3"
+}
+
+test "a large debt's notes stay inside the card" {
+  tab = open_saved(
+    it => it.day.number() == 9 and it.trip.stop == :maryland,
+    player: players.troublemaker,
+  )
+  tab.resize(1280, 720)
+  expect account(tab, "blessing") == "Owed ₦3,600" and tab.is_visible("Pay Blessing")
+  expect not tab.overflows_horizontally(css(".rider[data-person=blessing]"))
 }
