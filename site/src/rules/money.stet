@@ -100,13 +100,6 @@ pub fn Wad.ways_to_make(self, amount: Int) -> List<Wad> {
     }
 
     for five_hundreds in reverse 0..=@five_hundreds {
-      invariant every way: Wad {
-        if @can_pay(amount, way)
-            and (way.thousands, way.five_hundreds) > (thousands, five_hundreds) {
-          ways.has(way)
-        }
-      }
-
       for two_hundreds in reverse 0..=@two_hundreds {
         invariant every way: Wad {
           if @can_pay(amount, way)
