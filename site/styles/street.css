@@ -37,4 +37,6 @@
 @keyframes appear { from { opacity: 0 } }
 @keyframes idle { to { transform: translateY(0.8px) } }
 @keyframes wave { to { transform: rotate(9deg) } }
-@keyframes pour { to { stroke-dashoffset: -60 } }
+
+/* The rain slides along its own slant by one dash and gap, so that the loop has no seam. */
+@keyframes pour { to { transform: translate(-8.1px, 59.4px) } }
