@@ -64,6 +64,26 @@ test "a story stays secret until one of the two pays a fare again" (seed: Int) {
   expect game.heard().size == 2
 }
 
+test "two groups who get off at one stop each go with their own note" {
+  var game = Game(1)
+  for _ in 0..2 {
+    game.collect_all()
+    game.play(:drive)
+  }
+
+  game.collect_all()
+  game.pay(:ngozi, Wad { hundreds: 1 })
+  game.join([:chief, :ngozi], :two_hundred)
+  game.join([:femi, :zainab], :thousand)
+  expect game.stories.is_empty()
+
+  game.play(:drive)
+  expect game.stories.map(it => (it.couple, it.group, it.note, it.stop, it.after)) == [
+    (ties.pair(:chief, :ngozi), [:chief, :ngozi], :two_hundred, :cms, :quarrel),
+    (ties.pair(:femi, :zainab), [:femi, :zainab], :thousand, :cms, :smitten),
+  ]
+}
+
 test "waiting costs the conductor once a passenger's patience runs out" {
   var game = Game(1)
   game.pocket_the_day()

@@ -1,5 +1,5 @@
 import test_tabs { css }
-import ../playing { good_name, hand, open_saved, start_work, work_the_first_day }
+import ../playing { account, good_name, hand, open_saved, pick, start_work, work_the_first_day }
 import ../rules/players
 
 with test_tabs
@@ -20,6 +20,30 @@ test "the evening accounts for each note, and for each point of the good name" {
 
   tab.click("On to Tuesday")
   expect tab.is_visible("Day 2 of 12") and hand(tab) == "3 2 0 0"
+}
+
+test "two groups for one stop are shown apart, each with its own note" {
+  tab = start_work()
+  for stop in ["Maryland", "Yaba"] {
+    tab.click("Take all fares")
+    tab.click("Drive to {stop}")
+    tab.click("Drive anyway")
+  }
+
+  tab.click("Take all fares")
+  pick(tab, ["Chief Okafor", "Ngozi"])
+  tab.click("Join them with ₦200")
+  pick(tab, ["Femi", "Zainab"])
+  tab.click("Join them with ₦1,000")
+  expect account(tab, "ngozi") == "Has ₦100 of this, with Chief Okafor"
+  expect account(tab, "zainab") == "Has ₦500 of this, with Femi"
+
+  tab.click("Drive to CMS")
+  expect tab.texts(css(".outing p")).map(line => line.cut('.').0) == [
+    "Chief Okafor and Ngozi spend ten minutes at CMS breaking ₦200",
+    "Femi and Zainab spend ten minutes at CMS breaking ₦1,000",
+  ]
+  expect tab.texts(css(".shared-note text")) == ["200", "1000"]
 }
 
 test "change that was never given shows in the accounts, and on the next day's fare" {
