@@ -60,6 +60,17 @@ claim every a: Temper {
 
 claim every other: Temper { chemistry(:gentle, other) == :easy }
 
+// What the help says of each temperament, in words/people.stet.
+pub proof fn tempers_get_on_as_described(a: Temper, b: Temper) {
+  claim (chemistry(:proud, b) == :clash) == (b is :proud | :fiery | :chatty)
+  claim (chemistry(:fiery, b) == :clash) == (b is :fiery | :proud | :shy)
+  claim (chemistry(:shy, b) == :clash) == (b == :fiery)
+  claim (chemistry(:chatty, b) == :clash) == (b == :proud)
+  claim (chemistry(a, b) == :awkward)
+    == ((a == :shy and b is :shy | :proud) or (b == :shy and a is :shy | :proud))
+  claim chemistry(a, b) != :calmed
+}
+
 pub table next_stage(stage: Stage, mood: Chemistry, hope: Prospect) -> Stage {
   // Temperaments decide how a first meeting goes.
   :strangers                       | :clash   | _        => :quarrel
@@ -88,4 +99,39 @@ pub proof fn meetings_make_sense(stage: Stage, mood: Chemistry, hope: Prospect) 
   claim if stage == :strangers { not next_stage(stage, mood, hope).is_lasting }
   claim if mood != :clash { next_stage(stage, mood, hope).tone != :trouble }
   claim if next_stage(stage, mood, hope) == :feud { stage.tone == :trouble }
+}
+
+// The help says that between people who get on, a job or a friendship takes two meetings, and an
+// engagement three.
+pub proof fn good_things_take_as_long_as_described(mood: Chemistry) {
+  require mood is :easy | :calmed
+
+  claim next_stage(:strangers, mood, :job) == :on_trial
+  claim next_stage(:on_trial, mood, :job) == :hired
+  claim next_stage(:strangers, mood, :nothing) == :friendly
+  claim next_stage(:friendly, mood, :nothing) == :friends
+  claim next_stage(:strangers, mood, :romance) == :smitten
+  claim next_stage(:smitten, mood, :romance) == :courting
+  claim next_stage(:courting, mood, :romance) == :engaged
+}
+
+// It says that a clash starts a quarrel, and a second makes it a feud, unless the two need each
+// other. Someone gentle keeps the peace, and the shy are slow to warm.
+pub proof fn trouble_goes_as_described(stage: Stage, hope: Prospect) {
+  claim next_stage(:strangers, :clash, hope) == :quarrel
+  claim next_stage(:quarrel, :clash, hope) == (if hope == :nothing { :feud } else { :truce })
+  claim next_stage(:feud, :clash, hope) == :feud
+  claim if stage.tone == :trouble { next_stage(stage, :calmed, hope) == :truce }
+  claim next_stage(:strangers, :awkward, hope) == :nodding
+}
+
+// Once two people are on speaking terms, their temperaments no longer hold them back.
+pub proof fn the_ice_is_broken_once(stage: Stage, mood: Chemistry, hope: Prospect) {
+  claim if stage is :nodding | :truce {
+    next_stage(stage, mood, hope) == next_stage(:strangers, :easy, hope)
+  }
+
+  claim if stage != :strangers and stage.tone != :trouble {
+    next_stage(stage, mood, hope) == next_stage(stage, :easy, hope)
+  }
 }

@@ -1,5 +1,5 @@
 // What the passengers make of the conductor, which adds up to a good name or a bad one.
-import ./cast { Person }
+import ./cast { Person, Temper }
 import ./days { Day }
 import ./meeting { Stage }
 import ./money { Wad }
@@ -20,6 +20,22 @@ pub data Remark { day: Day, person: Person, deed: Deed }
 
 // What this passenger would hold for or against the conductor if the bus drove on to `next` now.
 pub fn deed_on_reaching(seat: Seat, next: Stop) -> Deed? {
+  spec is_leaving = seat.ticket.to == next
+  spec stops_ridden = Int(next) - Int(seat.ticket.from)
+  claim (result == :kept_waiting)
+    == (not is_leaving
+      and seat.owed() > 0
+      and stops_ridden > stops_borne(seat.ticket.person.temper))
+  claim (result == :left_unpaid) == (is_leaving and seat.owed() > 0)
+  claim (result == :made_to_share)
+    == (is_leaving
+      and seat.owed() <= 0
+      and seat.share is not none
+      and seat.ticket.person.temper is :proud | :fiery)
+  claim (result == :paid_properly)
+    == (is_leaving and seat.owed() <= 0 and seat.share is none and seat.received > 0)
+  claim result is none | some(:kept_waiting | :left_unpaid | :made_to_share | :paid_properly)
+
   temper = seat.ticket.person.temper
   if seat.ticket.to != next {
     stops_waited = Int(next) - Int(seat.ticket.from)
@@ -32,6 +48,16 @@ pub fn deed_on_reaching(seat: Seat, next: Stop) -> Deed? {
   }
 
   if seat.received > 0 { :paid_properly } else { none }
+}
+
+// How many stops each temperament rides without its change, and says nothing. This is the rule in
+// README.md, written out apart from the cast's table so that it checks that table.
+spec fn stops_borne(temper: Temper) -> Int {
+  match temper {
+    :proud | :fiery => 0
+    :chatty => 1
+    :gentle | :shy => 2
+  }
 }
 
 pub fn remarks_on_driving(day: Day, trip: Trip) -> List<Remark> {

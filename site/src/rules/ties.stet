@@ -29,11 +29,21 @@ pub fn Pair.prospect(self) -> Prospect { meeting.prospect(@first.need, @second.n
 
 // How the two get on when they're part of this group.
 pub fn Pair.chemistry_in(self, group: [Person]) -> Chemistry {
+  spec as_two = meeting.chemistry(@first.temper, @second.temper)
+  spec has_gentle = any person in group { person.temper == :gentle }
+  claim result == (if as_two == :clash and has_gentle { :calmed } else { as_two })
+
   alone = meeting.chemistry(@first.temper, @second.temper)
   if alone == :clash and peacemaker(group) is not none { :calmed } else { alone }
 }
 
 pub fn peacemaker(group: [Person]) -> Person? {
+  claim if result is some(keeper) {
+    keeper.temper == :gentle and group.has(keeper)
+  } else {
+    every person in group { person.temper != :gentle }
+  }
+
   Person.all.first_where(person => person.temper == :gentle and group.has(person))
 }
 
