@@ -6,7 +6,7 @@ import ./days { Day }
 import ./money { Count, Note, Wad }
 import ./route { Stop }
 import ./ties { Pair, Ties }
-import ./trip { Ticket }
+import ./trip { Ticket, seats_of }
 
 // How many promising pairs are sent to the same stop each day, on top of any that chance sends.
 const leads_a_day = 2
@@ -23,6 +23,9 @@ table boarding_stops(to: Stop) -> List<Stop> {
 
 // The first day is always the same. It has someone to pay, someone to delay and a pair to join.
 pub fn first_day() -> List<Ticket> {
+  claim every person: Person { seats_of(result, person) <= 1 }
+  claim every ticket in result { ticket.old_debt == 0 }
+
   [
     plain_ticket(:pa_coker, :ojota, :maryland, Wad.single(:five_hundred)),
     plain_ticket(:sergeant, :ojota, :maryland, Wad { hundreds: 2 }),
@@ -41,23 +44,57 @@ fn plain_ticket(person: Person, from: Stop, to: Stop, offer: Wad) -> Ticket {
 }
 
 pub fn later_day(seed: Int, day: Day, past: Past) -> List<Ticket> {
+  claim every person: Person { seats_of(result, person) <= 1 }
+  claim every ticket in result { ticket.old_debt == (past.debts.get(ticket.person) else 0) }
+
   var rng = random.stream(seed, Int(day))
   parties = choose_parties(past, edit rng)
   invited = parties.flat_map(party => party)
   var others = standby(past, invited, edit rng), tickets = List<Ticket>()
 
   for i, to in route.destinations {
+    invariant every it in tickets { it.old_debt == (past.debts.get(it.person) else 0) }
+    invariant every it: Person {
+      seats_of(tickets, it) + times(others, it) + invitations(parties[i..], it) <= 1
+    }
+
     stops = boarding_stops(to)
     var riders = copy parties[i]
-    while riders.size < stops.size { riders.push(others.remove(0)) }
+    while riders.size < stops.size {
+      invariant every it: Person {
+        seats_of(tickets, it)
+            + times(riders, it)
+            + times(others, it)
+            + invitations(parties[i + 1..], it)
+          <= 1
+      }
+
+      riders.push(others.remove(0))
+    }
+
     rng.shuffle(edit riders)
     for seat, person in riders {
+      invariant every it in tickets { it.old_debt == (past.debts.get(it.person) else 0) }
+      invariant every it: Person {
+        seats_of(tickets, it)
+            + times(riders[seat..], it)
+            + times(others, it)
+            + invitations(parties[i + 1..], it)
+          <= 1
+      }
+
       from = stops[seat]
       fare = route.fare(from, to) + day.surcharge
       old_debt = past.debts.get(person) else 0
       tickets.push(Ticket { person, from, to, fare, offer: large_note(fare, edit rng), old_debt })
     }
   }
+
+  prove every it: Person {
+    times(others, it) >= 0 and invitations(parties[3..], it) >= 0
+  }
+
+  prove every it: Person { seats_of(tickets, it) <= 1 }
 
   // Someone who's owed nothing can't be joined, so those who were invited keep their large notes.
   bystanders = tickets.map(ticket => ticket.person).filter(person => not invited.has(person))
@@ -71,18 +108,34 @@ pub fn later_day(seed: Int, day: Day, past: Past) -> List<Ticket> {
 
 // Gives each destination a party of people who have business with each other. Some are empty.
 fn choose_parties(past: Past, edit rng: Rng) -> List<List<Person>> {
+  claim every person: Person { invitations(result, person) <= 1 }
+
   var leads = ties.pairs_among(Person.all).filter(couple => is_promising(past.ties, couple))
   rng.shuffle(edit leads)
 
   var parties = List<List<Person>>()
   for couple in leads {
+    invariant every person: Person { invitations(parties, person) <= 1 }
+
     busy = parties.flat_map(party => party)
     if parties.size == leads_a_day { break }
     if busy.any(person => couple.has(person)) { continue }
+    prove every person: Person { times(busy, person) == invitations(parties, person) } by {
+      everyone_invited(parties, person)
+    }
+
+    prove every person: Person { busy.has(person) or invitations(parties, person) == 0 }
+    prove every person: Person { not (busy.has(person) and couple.has(person)) }
     parties.push(party_for(couple, past.ties, busy, edit rng))
   }
 
+  prove every person: Person { invitations(parties, person) <= 1 }
+  spec chosen = parties
   parties.grow_by(route.destinations.size - parties.size, [])
+  prove parties == chosen + parties[chosen.size..]
+  prove every party in parties[chosen.size..] { party.size == 0 }
+  prove every person: Person { invitations(parties[chosen.size..], person) == 0 }
+  prove every person: Person { invitations(parties, person) <= 1 }
   rng.shuffle(edit parties)
   parties
 }
@@ -96,6 +149,10 @@ fn is_promising(known: Ties, couple: Pair) -> Bool {
 
 // Two people who would fight are given someone gentle to ride with.
 fn party_for(couple: Pair, known: Ties, busy: [Person], edit rng: Rng) -> List<Person> {
+  claim every person: Person {
+    times(result, person) <= (if busy.has(person) and not couple.has(person) { 0 } else { 1 })
+  }
+
   var party: List<Person> = [couple.first, couple.second]
   if couple.chemistry_in(party) == :clash and known.stage(couple) is :strangers | :quarrel | :feud {
     party.extend(rng.sample(Person.all.filter(it => it.temper == :gentle and not busy.has(it)), 1))
@@ -106,7 +163,17 @@ fn party_for(couple: Pair, known: Ties, busy: [Person], edit rng: Rng) -> List<P
 
 // Lists who may fill the other seats. Those who are owed money come first, then those with news.
 fn standby(past: Past, invited: [Person], edit rng: Rng) -> List<Person> {
+  claim every person: Person {
+    times(result, person) <= (if invited.has(person) { 0 } else { 1 })
+  }
+
   var people = Person.all.filter(person => not invited.has(person))
+  prove every person: Person { times(Person.all, person) == 1 } by { cases person }
+  prove every person: Person { times(people, person) <= times(Person.all, person) }
+  prove every person: Person {
+    times(people, person) <= (if invited.has(person) { 0 } else { 1 })
+  }
+
   rng.shuffle(edit people)
   people.sorted_by(person => (not past.debts.has(person), not past.with_news.has(person)))
 }
@@ -118,3 +185,15 @@ fn large_note(fare: Int, edit rng: Rng) -> Wad {
 }
 
 fn exact_fare(fare: Count) -> Wad { Wad { two_hundreds: fare / 200, hundreds: fare % 200 / 100 } }
+
+spec fn times(people: [Person], person: Person) -> Int { people.count(other => other == person) }
+
+spec fn invitations(parties: [List<Person>], person: Person) -> Int {
+  parties.sum(party => times(party, person))
+}
+
+proof fn everyone_invited(parties: [List<Person>], person: Person) {
+  claim times(parties.flat_map(party => party), person) == invitations(parties, person)
+
+  if parties.size > 0 { everyone_invited(parties[..parties.size - 1], person) }
+}

@@ -68,6 +68,8 @@ pub type Trip {
   pub readonly till: Till,
   pub readonly shared_notes: List<SharedNote> = [],
 }
+  // Nobody has two seats, so a name picks out one account.
+  claim @seats.all_distinct(seat => seat.ticket.person)
   // What went in and out of the hand is what the passengers gave and got.
   claim @till.collected.value()
     == @seats.sum(seat => if seat.has_paid { seat.ticket.offer.value() } else { 0 })
@@ -94,7 +96,16 @@ pub type Trip {
   }
 
 pub fn Trip.new(float: Wad, tickets: [Ticket]) -> Trip {
+  proved require every person: Person { seats_of(tickets, person) <= 1 }
+  claim result.seats == tickets.map(ticket => Seat { ticket })
+  claim result.till == Till { float, hand: float }
+  claim result.stop == :ojota and result.shared_notes.is_empty()
+
   Trip { seats: tickets.map(ticket => Seat { ticket }), till: Till { float, hand: float } }
+}
+
+pub spec fn seats_of(tickets: [Ticket], person: Person) -> Int {
+  tickets.count(ticket => ticket.person == person)
 }
 
 pub fn Trip.aboard(self) -> List<Seat> { @seats.filter(seat => seat.is_aboard_at(@stop)) }
