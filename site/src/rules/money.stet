@@ -48,6 +48,10 @@ pub fn Wad.value(self) -> Int {
   100 * @hundreds + 200 * @two_hundreds + 500 * @five_hundreds + 1000 * @thousands
 }
 
+pub proof fn a_wad_is_worth_its_notes(wad: Wad) {
+  claim wad.value() == Note.all.sum(note => note.value * wad.count(note))
+}
+
 // Lists the notes one by one, largest first.
 pub fn Wad.notes(self) -> List<Note> {
   Note.all.reversed().flat_map(note => List.filled(@count(note), note))

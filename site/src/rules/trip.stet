@@ -38,11 +38,20 @@ pub fn Seat.owed(self) -> Int {
   if @has_paid { @ticket.change() - @received - @shared_amount() } else { 0 }
 }
 
+// The other claims go by `owed`, so this spells it out in the ticket's own figures.
+pub proof fn what_is_owed(seat: Seat) {
+  spec given = seat.ticket.offer.value() + seat.ticket.old_debt
+  spec got = seat.ticket.fare + seat.received + (seat.share?.amount else 0)
+  claim seat.owed() == (if seat.has_paid { given - got } else { 0 })
+}
+
 pub fn Seat.shared_amount(self) -> Int { @share?.amount else 0 }
 
 pub fn Seat.is_in_group(self, group: Int) -> Bool { @share?.group == group }
 
 pub fn Seat.is_aboard_at(self, stop: Stop) -> Bool {
+  claim result == (Int(@ticket.from) <= Int(stop) < Int(@ticket.to))
+
   not stop.is_before(@ticket.from) and stop.is_before(@ticket.to)
 }
 
@@ -59,6 +68,23 @@ pub type Till {
     @float.count(note) + @collected.count(note)
       == @paid_out.count(note) + @shared.count(note) + @hand.count(note)
   }
+
+// Says that these notes have come in as a fare, and that nothing else has changed.
+spec fn Till.has_taken(self, before: Till, notes: Wad) -> Bool {
+  (@float, @paid_out, @shared) == (before.float, before.paid_out, before.shared)
+    and every note: Note {
+      @hand.count(note) == before.hand.count(note) + notes.count(note)
+    }
+}
+
+// Says that these notes have been paid out or shared, and that nothing else has changed.
+spec fn Till.has_given(self, before: Till, paid_out: Wad, shared: Wad) -> Bool {
+  (@float, @collected) == (before.float, before.collected) and every note: Note {
+    @paid_out.count(note) == before.paid_out.count(note) + paid_out.count(note)
+      and @shared.count(note) == before.shared.count(note) + shared.count(note)
+      and @hand.count(note) == before.hand.count(note) - paid_out.count(note) - shared.count(note)
+  }
+}
 
 pub data SharedNote { note: Note, stop: Stop }
 
@@ -113,6 +139,11 @@ pub fn Trip.aboard(self) -> List<Seat> { @seats.filter(seat => seat.is_aboard_at
 // Lists the passengers who hold a shared note.
 pub fn Trip.group(self, group: Int) -> List<Seat> { @seats.filter(seat => seat.is_in_group(group)) }
 
+// The seat that this person has today, if they ride.
+pub spec fn Trip.seat_of(self, person: Person) -> Seat? {
+  @seats.first_where(seat => seat.ticket.person == person)
+}
+
 pub fn Trip.is_over(self) -> Bool { @stop.next() is none }
 
 fn Trip.place_of(self, person: Person) -> Size {
@@ -120,8 +151,27 @@ fn Trip.place_of(self, person: Person) -> Size {
     else fail Refusal.not_aboard
 }
 
+// Takes a passenger's fare.
 pub fn Trip.collect(edit self, person: Person) {
   claim if fails { identical(self, old self) }
+  claim succeeds == any seat in old @seats {
+    seat.ticket.person == person and seat.is_aboard_at(old @stop) and not seat.has_paid
+  }
+
+  // It's this passenger who has paid, and it's the very notes they held that are now in hand.
+  claim if succeeds {
+    @seats == old @seats.map(seat => if seat.ticket.person == person {
+      Seat { ..seat, has_paid: true }
+    } else {
+      seat
+    })
+  }
+
+  claim every seat in old @seats {
+    if succeeds and seat.ticket.person == person { @till.has_taken(old @till, seat.ticket.offer) }
+  }
+
+  claim @stop == old @stop and @shared_notes == old @shared_notes
 
   place = @place_of(person)
   if @seats[place].has_paid { fail Refusal.fare_already_paid }
@@ -133,6 +183,24 @@ pub fn Trip.collect(edit self, person: Person) {
 // Hands a passenger some or all of their change.
 pub fn Trip.give(edit self, person: Person, notes: Wad) {
   claim if fails { identical(self, old self) }
+  claim succeeds
+    == (old @till.hand.covers(notes) and any seat in old @seats {
+      seat.ticket.person == person
+        and seat.is_aboard_at(old @stop)
+        and seat.owed() > 0
+        and notes.value() <= seat.owed()
+    })
+
+  // It's this passenger who gets them, and it's these very notes that leave the hand.
+  claim @seats.size == old @seats.size
+  claim every at, seat in old @seats {
+    is_theirs = succeeds and seat.ticket.person == person
+    @seats[at] == Seat { ..seat, received: @seats[at].received }
+      and @seats[at].received == seat.received + (if is_theirs { notes.value() } else { 0 })
+  }
+
+  claim if succeeds { @till.has_given(old @till, notes, Wad {}) }
+  claim @stop == old @stop and @shared_notes == old @shared_notes
 
   place = @place_of(person)
   if @seats[place].owed() == 0 { fail Refusal.nothing_owed }
@@ -145,6 +213,11 @@ pub fn Trip.give(edit self, person: Person, notes: Wad) {
 // Moves on to the next stop. Anyone who gets off there without their change is still owed it.
 pub fn Trip.drive(edit self) {
   claim if fails { identical(self, old self) }
+  claim succeeds
+    == (old @stop != :cms
+      and every seat in old @seats { seat.has_paid or not seat.is_aboard_at(old @stop) })
+  claim if succeeds { Int(@stop) == Int(old @stop) + 1 }
+  claim @seats == old @seats and @till == old @till and @shared_notes == old @shared_notes
 
   next = @stop.next() else fail Refusal.end_of_the_line
   if @aboard().any(seat => not seat.has_paid) { fail Refusal.fares_uncollected }
@@ -155,6 +228,25 @@ pub fn Trip.drive(edit self) {
 pub fn Trip.join(edit self, people: [Person], note: Note) {
   claim if fails { identical(self, old self) }
   claim succeeds == (old self).may_join(people, note)
+
+  // It's these people who hold the new note, and it's that note which leaves the hand.
+  claim if succeeds {
+    @seats == old @seats.map(seat => if people.has(seat.ticket.person) {
+      seat.joined(old @shared_notes.size)
+    } else {
+      seat
+    })
+  }
+
+  claim if succeeds {
+    @shared_notes.size == old @shared_notes.size + 1
+      and @shared_notes[..old @shared_notes.size] == old @shared_notes
+      and @shared_notes[old @shared_notes.size].note == note
+      and (old @stop).is_before(@shared_notes[old @shared_notes.size].stop)
+  }
+
+  claim if succeeds { @till.has_given(old @till, Wad {}, Wad.single(note)) }
+  claim @stop == old @stop
 
   members = @seats.filter(seat => is_chosen(seat, people))
   if members.size < 2 { fail Refusal.too_few }
@@ -180,6 +272,9 @@ fn with_group(seats: [Seat], people: [Person], group: Int) -> List<Seat> {
 
   claim result == seats.map(seat => if is_chosen(seat, people) { seat.joined(group) } else { seat })
   claim every other: Int { is_regrouped(seats, result, people, group, other) }
+  claim result.sum(seat => if seat.has_paid { seat.ticket.offer.value() } else { 0 })
+    == seats.sum(seat => if seat.has_paid { seat.ticket.offer.value() } else { 0 })
+  claim result.sum(seat => seat.received) == seats.sum(seat => seat.received)
 
   var after = List<Seat>()
   for at, seat in seats {
