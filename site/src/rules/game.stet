@@ -40,8 +40,14 @@ pub type Game {
   pub readonly remarks: List<Remark> = [],
   pub readonly is_over: Bool = false,
 }
+  // Each passenger's ticket asks for just what they're owed from earlier days.
+  claim every seat in @trip.seats {
+    seat.ticket.old_debt == (@debts.get(seat.ticket.person) else 0)
+  }
 
 pub fn Game.new(seed: Int) -> Game {
+  claim every person: Person { result.balance(person) == 0 }
+
   Game { seed, trip: Trip(Day.first_day.float(), timetable.first_day()) }
 }
 
@@ -59,6 +65,13 @@ pub fn replay(seed: Int, moves: [Move]) -> Game {
 pub fn Game.play(edit self, move: Move) {
   claim if fails { identical(self, old self) }
 
+  // What someone is owed changes only by the notes that pass between them and the conductor, and by
+  // their fare. So none of it is lost or added overnight, however long they stay away.
+  claim every person: Person {
+    @balance(person) - (old self).balance(person)
+      == (if move == :close_day { 0 } else { @trip.credit(person) - (old @trip).credit(person) })
+  }
+
   if @is_over { fail OutOfTurn.fortnight_is_over }
   match move {
     :collect(people) => @collect(people)
@@ -72,7 +85,12 @@ pub fn Game.play(edit self, move: Move) {
 // Passengers tell their news as they pay.
 fn Game.collect(edit self, people: [Person]) {
   var trip = @trip
-  for person in people { trip.collect(person) }
+  for person in people {
+    invariant trip.has_stood_still(@trip)
+
+    trip.collect(person)
+  }
+
   @trip = trip
   for person in people { @hear_from(person) }
 }
@@ -117,9 +135,6 @@ fn Game.send_off(edit self, group: [Person], note: Note) {
 
 fn Game.close_day(edit self) {
   if not @trip.is_over() { fail OutOfTurn.still_on_the_road }
-  for seat in @trip.seats { @debts[seat.ticket.person] = seat.owed() }
-  @debts.retain((_, amount) => amount > 0)
-
   if @day.next() is some(tomorrow) {
     @open_day(tomorrow)
   } else {
@@ -130,15 +145,38 @@ fn Game.close_day(edit self) {
 }
 
 fn Game.open_day(edit self, day: Day) {
-  past = Past {
-    ties: @ties,
-    debts: @debts,
-    with_news: Person.all.filter(person => @has_news(person)),
-  }
+  proved require @trip.stop == :cms
+  claim every person: Person { @balance(person) == (old self).balance(person) }
+
+  debts = carried_over(@debts, @trip)
+  past = Past { ties: @ties, debts, with_news: Person.all.filter(person => @has_news(person)) }
 
   float = day.float().plus(reputation.favors(@good_name()))
   @trip = Trip(float, timetable.later_day(@seed, day, past))
+  @debts = debts
   @day = day
+}
+
+// Those who rode today are owed what the trip left them with. Everyone else's debt stands.
+fn carried_over(take debts: Map<Person, Count>, trip: Trip) -> Map<Person, Count> {
+  claim every seat in trip.seats { (result.get(seat.ticket.person) else 0) == seat.owed() }
+  claim every person: Person {
+    (any seat in trip.seats { seat.ticket.person == person })
+      or (result.get(person) else 0) == ((old debts).get(person) else 0)
+  }
+
+  for at, seat in trip.seats {
+    invariant every done in trip.seats[..at] { debts.get(done.ticket.person) == done.owed() }
+    invariant every person: Person {
+      (any done in trip.seats[..at] { done.ticket.person == person })
+        or debts.get(person) == (old debts).get(person)
+    }
+
+    debts[seat.ticket.person] = seat.owed()
+  }
+
+  debts.retain((_, amount) => amount > 0)
+  debts
 }
 
 pub fn Game.good_name(self) -> Int { @remarks.sum(remark => remark.deed.points) }
@@ -151,8 +189,14 @@ pub fn Game.has_news(self, person: Person) -> Bool {
 
 // All that this person is owed right now, from today and from earlier days.
 pub fn Game.owed_to(self, person: Person) -> Int {
+  claim result == @balance(person)
+
   today = @trip.seats.first_where(seat => seat.ticket.person == person and seat.has_paid)
   today.map(seat => seat.owed()) else (@debts.get(person) else 0)
+}
+
+spec fn Game.balance(self, person: Person) -> Int {
+  (@debts.get(person) else 0) + @trip.credit(person)
 }
 
 // The stories that the player has heard, oldest first. Views go by these, and never by the ties.

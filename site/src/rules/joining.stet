@@ -47,7 +47,14 @@ fn deal_out(notes: Wad, group: [Seat]) -> List<Payment>? {
 
 // Returns the trip as it is once the whole plan has been carried out.
 pub fn Plan.applied_to(self, take trip: Trip) -> Trip {
-  for payment in @top_ups { trip.give(payment.person, payment.notes) }
+  claim if succeeds { result.has_stood_still(old trip) }
+
+  for payment in @top_ups {
+    invariant trip.has_stood_still(old trip)
+
+    trip.give(payment.person, payment.notes)
+  }
+
   trip.join(@people, @note)
   trip
 }

@@ -144,6 +144,21 @@ pub spec fn Trip.seat_of(self, person: Person) -> Seat? {
   @seats.first_where(seat => seat.ticket.person == person)
 }
 
+// What today's trip has added to this person's credit: the notes that they've handed over, less
+// their fare, their change and their part of a shared note.
+pub spec fn Trip.credit(self, person: Person) -> Int {
+  seat = @seat_of(person) else return 0
+  if not seat.has_paid { return 0 }
+  seat.ticket.offer.value() - seat.ticket.fare - seat.received - seat.shared_amount()
+}
+
+// Says that this is the same bus at the same stop, with the same passengers.
+pub spec fn Trip.has_stood_still(self, before: Trip) -> Bool {
+  @stop == before.stop
+    and @seats.size == before.seats.size
+    and every at, seat in before.seats { @seats[at].ticket == seat.ticket }
+}
+
 pub fn Trip.is_over(self) -> Bool { @stop.next() is none }
 
 fn Trip.place_of(self, person: Person) -> Size {
