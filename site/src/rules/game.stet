@@ -9,7 +9,7 @@ import ./reputation { Remark }
 import ./route { Stop }
 import ./ties { Pair, Ties }
 import ./timetable { Past }
-import ./trip { Trip }
+import ./trip { Seat, Trip }
 
 pub type Move = collect(List<Person>) | give(Payment) | join(Plan) | drive | close_day
 pub Move is Json
@@ -64,6 +64,8 @@ pub fn replay(seed: Int, moves: [Move]) -> Game {
 // A move that's refused changes nothing.
 pub fn Game.play(edit self, move: Move) {
   claim if fails { identical(self, old self) }
+  claim if old @is_over { fails } else { is_fair_answer(old @trip, move, succeeds) }
+  claim if succeeds { @has_made(old self, move) }
 
   // What someone is owed changes only by the notes that pass between them and the conductor, and by
   // their fare. So none of it is lost or added overnight, however long they stay away.
@@ -82,17 +84,70 @@ pub fn Game.play(edit self, move: Move) {
   }
 }
 
+// Which moves have to be accepted, and which refused. A join with top-ups is left to the tests.
+spec fn is_fair_answer(today: Trip, move: Move, is_accepted: Bool) -> Bool {
+  match move {
+    :collect(people) => is_accepted == may_all_pay(today, people)
+    :give(payment) => is_accepted == today.may_give(payment.person, payment.notes)
+    :join(plan) =>
+      not plan.top_ups.is_empty() or is_accepted == today.may_join(plan.people, plan.note)
+    :drive => is_accepted == today.may_drive()
+    :close_day => is_accepted == (today.stop == :cms)
+  }
+}
+
+spec fn may_all_pay(today: Trip, people: [Person]) -> Bool {
+  every at, person in people { today.may_collect(person) and not people[..at].has(person) }
+}
+
+// What each move does, and to whom.
+spec fn Game.has_made(self, before: Game, move: Move) -> Bool {
+  is_same_day = @day == before.day and not @is_over
+  match move {
+    :collect(people) => is_same_day and have_all_paid(@trip, before.trip, people)
+    :give(payment) => is_same_day and every person: Person {
+      @balance(person)
+        == before.balance(person)
+          - (if person == payment.person { payment.notes.value() } else { 0 })
+    }
+    :join(plan) => is_same_day and @trip.has_joined(before.trip, plan.people, plan.note)
+    :drive => is_same_day
+      and Int(@trip.stop) == Int(before.trip.stop) + 1
+      and @trip.seats == before.trip.seats
+      and @trip.till == before.trip.till
+    :close_day => if before.day == :last_run {
+      @is_over
+    } else {
+      not @is_over and Int(@day) == Int(before.day) + 1 and @trip.stop == :ojota
+    }
+  }
+}
+
+spec fn have_all_paid(after: Trip, before: Trip, people: [Person]) -> Bool {
+  after.has_stood_still(before)
+    and after.shared_notes == before.shared_notes
+    and every at, seat in before.seats {
+      after.seats[at] == Seat { ..seat, has_paid: seat.has_paid or people.has(seat.ticket.person) }
+    }
+}
+
 // Passengers tell their news as they pay.
 fn Game.collect(edit self, people: [Person]) {
-  var trip = @trip
-  for person in people {
-    invariant trip.has_stood_still(@trip)
+  @trip = after_fares(copy @trip, people)
+  for person in people { @hear_from(person) }
+}
 
-    trip.collect(person)
+fn after_fares(take today: Trip, people: [Person]) -> Trip {
+  claim succeeds == may_all_pay(old today, people)
+  claim if succeeds { have_all_paid(result, old today, people) }
+
+  for at, person in people {
+    invariant may_all_pay(old today, people[..at]) and have_all_paid(today, old today, people[..at])
+
+    today.collect(person)
   }
 
-  @trip = trip
-  for person in people { @hear_from(person) }
+  today
 }
 
 fn Game.hear_from(edit self, person: Person) {
@@ -147,6 +202,7 @@ fn Game.close_day(edit self) {
 fn Game.open_day(edit self, day: Day) {
   proved require @trip.stop == :cms
   claim every person: Person { @balance(person) == (old self).balance(person) }
+  claim @day == day and @trip.stop == :ojota and @is_over == old @is_over
 
   debts = carried_over(@debts, @trip)
   past = Past { ties: @ties, debts, with_news: Person.all.filter(person => @has_news(person)) }

@@ -47,14 +47,30 @@ fn deal_out(notes: Wad, group: [Seat]) -> List<Payment>? {
 
 // Returns the trip as it is once the whole plan has been carried out.
 pub fn Plan.applied_to(self, take trip: Trip) -> Trip {
-  claim if succeeds { result.has_stood_still(old trip) }
+  claim if @top_ups.is_empty() { succeeds == (old trip).may_join(@people, @note) }
+  claim if succeeds { result.has_joined(old trip, @people, @note) }
+  claim if succeeds {
+    every at, seat in old trip.seats {
+      result.seats[at].received == seat.received + paid_to(seat.ticket.person, @top_ups)
+    }
+  }
 
-  for payment in @top_ups {
-    invariant trip.has_stood_still(old trip)
+  for done, payment in @top_ups {
+    invariant done > 0 or identical(trip, old trip)
+    invariant trip.has_stood_still(old trip) and trip.shared_notes == old trip.shared_notes
+    invariant every at, seat in old trip.seats {
+      trip.seats[at].has_paid == seat.has_paid
+        and trip.seats[at].share == seat.share
+        and trip.seats[at].received == seat.received + paid_to(seat.ticket.person, @top_ups[..done])
+    }
 
     trip.give(payment.person, payment.notes)
   }
 
   trip.join(@people, @note)
   trip
+}
+
+spec fn paid_to(person: Person, payments: [Payment]) -> Int {
+  payments.sum(payment => if payment.person == person { payment.notes.value() } else { 0 })
 }

@@ -159,6 +159,24 @@ pub spec fn Trip.has_stood_still(self, before: Trip) -> Bool {
     and every at, seat in before.seats { @seats[at].ticket == seat.ticket }
 }
 
+// Says that these people have been handed this note, and that all the earlier groups stand.
+pub spec fn Trip.has_joined(self, before: Trip, people: [Person], note: Note) -> Bool {
+  group = before.shared_notes.size
+  @has_stood_still(before)
+    and @shared_notes.size == group + 1
+    and @shared_notes[..group] == before.shared_notes
+    and @shared_notes[group].note == note
+    and @stop.is_before(@shared_notes[group].stop)
+    and every at, seat in before.seats {
+      @seats[at].has_paid == seat.has_paid
+        and if people.has(seat.ticket.person) {
+          seat.share is none and @seats[at].is_in_group(group)
+        } else {
+          @seats[at].share == seat.share
+        }
+    }
+}
+
 pub fn Trip.is_over(self) -> Bool { @stop.next() is none }
 
 fn Trip.place_of(self, person: Person) -> Size {
@@ -169,9 +187,7 @@ fn Trip.place_of(self, person: Person) -> Size {
 // Takes a passenger's fare.
 pub fn Trip.collect(edit self, person: Person) {
   claim if fails { identical(self, old self) }
-  claim succeeds == any seat in old @seats {
-    seat.ticket.person == person and seat.is_aboard_at(old @stop) and not seat.has_paid
-  }
+  claim succeeds == (old self).may_collect(person)
 
   // It's this passenger who has paid, and it's the very notes they held that are now in hand.
   claim if succeeds {
@@ -198,13 +214,7 @@ pub fn Trip.collect(edit self, person: Person) {
 // Hands a passenger some or all of their change.
 pub fn Trip.give(edit self, person: Person, notes: Wad) {
   claim if fails { identical(self, old self) }
-  claim succeeds
-    == (old @till.hand.covers(notes) and any seat in old @seats {
-      seat.ticket.person == person
-        and seat.is_aboard_at(old @stop)
-        and seat.owed() > 0
-        and notes.value() <= seat.owed()
-    })
+  claim succeeds == (old self).may_give(person, notes)
 
   // It's this passenger who gets them, and it's these very notes that leave the hand.
   claim @seats.size == old @seats.size
@@ -228,9 +238,7 @@ pub fn Trip.give(edit self, person: Person, notes: Wad) {
 // Moves on to the next stop. Anyone who gets off there without their change is still owed it.
 pub fn Trip.drive(edit self) {
   claim if fails { identical(self, old self) }
-  claim succeeds
-    == (old @stop != :cms
-      and every seat in old @seats { seat.has_paid or not seat.is_aboard_at(old @stop) })
+  claim succeeds == (old self).may_drive()
   claim if succeeds { Int(@stop) == Int(old @stop) + 1 }
   claim @seats == old @seats and @till == old @till and @shared_notes == old @shared_notes
 
@@ -245,23 +253,9 @@ pub fn Trip.join(edit self, people: [Person], note: Note) {
   claim succeeds == (old self).may_join(people, note)
 
   // It's these people who hold the new note, and it's that note which leaves the hand.
-  claim if succeeds {
-    @seats == old @seats.map(seat => if people.has(seat.ticket.person) {
-      seat.joined(old @shared_notes.size)
-    } else {
-      seat
-    })
-  }
-
-  claim if succeeds {
-    @shared_notes.size == old @shared_notes.size + 1
-      and @shared_notes[..old @shared_notes.size] == old @shared_notes
-      and @shared_notes[old @shared_notes.size].note == note
-      and (old @stop).is_before(@shared_notes[old @shared_notes.size].stop)
-  }
-
+  claim if succeeds { @has_joined(old self, people, note) }
+  claim every at, seat in old @seats { @seats[at].received == seat.received }
   claim if succeeds { @till.has_given(old @till, Wad {}, Wad.single(note)) }
-  claim @stop == old @stop
 
   members = @seats.filter(seat => is_chosen(seat, people))
   if members.size < 2 { fail Refusal.too_few }
@@ -334,8 +328,30 @@ fn Seat.joined(self, group: Int) -> Seat {
   Seat { ..self, share: Share { group, amount: @owed() } }
 }
 
+// A fare is taken once, from someone who is on the bus.
+pub spec fn Trip.may_collect(self, person: Person) -> Bool {
+  any seat in @seats {
+    seat.ticket.person == person and seat.is_aboard_at(@stop) and not seat.has_paid
+  }
+}
+
+// Notes that are in hand may go to someone on the bus, up to what they're owed.
+pub spec fn Trip.may_give(self, person: Person, notes: Wad) -> Bool {
+  @till.hand.covers(notes) and any seat in @seats {
+    seat.ticket.person == person
+      and seat.is_aboard_at(@stop)
+      and seat.owed() > 0
+      and notes.value() <= seat.owed()
+  }
+}
+
+// The bus moves once everyone aboard has paid, whatever change is still owed.
+pub spec fn Trip.may_drive(self) -> Bool {
+  @stop != :cms and every seat in @seats { seat.has_paid or not seat.is_aboard_at(@stop) }
+}
+
 // The brief's rule for joining, which `join` follows in both what it accepts and what it refuses.
-spec fn Trip.may_join(self, people: [Person], note: Note) -> Bool {
+pub spec fn Trip.may_join(self, people: [Person], note: Note) -> Bool {
   members = @seats.filter(seat => is_chosen(seat, people))
   members.size >= 2
     and @till.hand.count(note) >= 1
