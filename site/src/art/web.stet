@@ -1,7 +1,7 @@
 // The regulars in a ring, with a line between each two who have met.
 import math { tau }
 import ../rules/cast { Person }
-import ../rules/game { Story }
+import ../rules/chronicle { Story }
 import ../rules/meeting { Tone }
 import ../rules/progress
 import ../rules/ties { Pair }

@@ -3,7 +3,8 @@
 import random { Rng }
 import ./cast { Person }
 import ./days { Day }
-import ./game { Game, Move, Story }
+import ./chronicle { Story }
+import ./game { Game, Move }
 import ./joining { Plan }
 import ./meeting { Chemistry, Prospect, Stage }
 import ./players
@@ -93,7 +94,7 @@ fn compare_with_model(seed: Int) -> Int {
     move = busybody(played, edit rng)
     model.follow(played, move)
     played.play(move)
-    expect played.stories.map(story => Story {
+    expect played.chronicle.stories.map(story => Story {
       ..story,
       group: story.group.sorted_by(it => Int(it)),
     }) == model.stories

@@ -1,13 +1,13 @@
 // The whole fortnight. A game is its seed and its moves, so replaying those always rebuilds it.
 import json { Json }
 import ./cast { Person }
+import ./chronicle { Chronicle, Story }
 import ./days { Day }
 import ./joining { Payment, Plan }
-import ./meeting { Chemistry, Prospect, Stage }
-import ./money { Count, Note }
+import ./meeting { Prospect }
+import ./money { Count }
 import ./reputation { Remark }
-import ./route { Stop }
-import ./ties { Pair, Ties }
+import ./ties { Pair }
 import ./timetable { Past }
 import ./trip { Seat, Trip }
 
@@ -16,27 +16,14 @@ pub Move is Json
 
 pub type OutOfTurn = still_on_the_road | fortnight_is_over
 
-// What came of two people's ten minutes. The player learns of it only once it has a `teller`.
-pub data Story {
-  day: Day,
-  stop: Stop,
-  note: Note,
-  couple: Pair,
-  group: List<Person>,
-  chemistry: Chemistry,
-  before: Stage,
-  after: Stage,
-  teller: Person? = none,
-}
-
 pub type Game {
   seed: Int,
-  ties: Ties = Ties(),
+  // This is private, so that no view can show a story before it's told.
+  chronicle: Chronicle = Chronicle(),
   // The change that's owed from earlier days.
   debts: Map<Person, Count> = Map(),
   pub readonly day: Day = :first_day,
   pub readonly trip: Trip,
-  pub readonly stories: List<Story> = [],
   pub readonly remarks: List<Remark> = [],
   pub readonly is_over: Bool = false,
 }
@@ -151,9 +138,7 @@ fn after_fares(take today: Trip, people: [Person]) -> Trip {
 }
 
 fn Game.hear_from(edit self, person: Person) {
-  for edit story in @stories {
-    if story.teller is not none or not story.couple.has(person) { continue }
-    story.teller = person
+  for story in @chronicle.hear_from(person) {
     if story.after != story.before and reputation.deed_behind(story.after) is some(deed) {
       @remarks.push(Remark { day: @day, person, deed })
     }
@@ -166,25 +151,9 @@ fn Game.drive(edit self) {
   @remarks.append(remarks)
   for group, shared in copy @trip.shared_notes {
     if shared.stop == @trip.stop {
-      @send_off(@trip.group(group).map(seat => seat.ticket.person), shared.note)
+      members = @trip.group(group).map(seat => seat.ticket.person)
+      @chronicle.send_off(@day, shared.stop, shared.note, members)
     }
-  }
-}
-
-fn Game.send_off(edit self, group: [Person], note: Note) {
-  for couple in ties.pairs_among(group) {
-    before = @ties.stage(couple)
-    @ties.meet(couple, group)
-    @stories.push(Story {
-      day: @day,
-      stop: @trip.stop,
-      note,
-      couple,
-      group,
-      chemistry: couple.chemistry_in(group),
-      before,
-      after: @ties.stage(couple),
-    })
   }
 }
 
@@ -205,7 +174,11 @@ fn Game.open_day(edit self, day: Day) {
   claim @day == day and @trip.stop == :ojota and @is_over == old @is_over
 
   debts = carried_over(@debts, @trip)
-  past = Past { ties: @ties, debts, with_news: Person.all.filter(person => @has_news(person)) }
+  past = Past {
+    ties: @chronicle.ties,
+    debts,
+    with_news: Person.all.filter(person => @has_news(person)),
+  }
 
   float = day.float().plus(reputation.favors(@good_name()))
   @trip = Trip(float, timetable.later_day(@seed, day, past))
@@ -237,10 +210,10 @@ fn carried_over(take debts: Map<Person, Count>, trip: Trip) -> Map<Person, Count
 
 pub fn Game.good_name(self) -> Int { @remarks.sum(remark => remark.deed.points) }
 
-pub fn Game.prospect(self, couple: Pair) -> Prospect { @ties.prospect(couple) }
+pub fn Game.prospect(self, couple: Pair) -> Prospect { @chronicle.ties.prospect(couple) }
 
 pub fn Game.has_news(self, person: Person) -> Bool {
-  @stories.any(story => story.teller is none and story.couple.has(person))
+  @chronicle.stories.any(story => story.is_news_from(person))
 }
 
 // All that this person is owed right now, from today and from earlier days.
@@ -256,4 +229,6 @@ spec fn Game.balance(self, person: Person) -> Int {
 }
 
 // The stories that the player has heard, oldest first. Views go by these, and never by the ties.
-pub fn Game.heard(self) -> List<Story> { @stories.filter(story => story.teller is not none) }
+pub fn Game.heard(self) -> List<Story> {
+  @chronicle.stories.filter(story => story.teller is not none)
+}

@@ -1,4 +1,5 @@
-import ./money { Wad }
+import ./meeting { Stage }
+import ./money { Note, Wad }
 import ./trip { Refusal }
 
 fn Game.collect_all(edit self) {
@@ -49,7 +50,7 @@ test "the first day can be played without owing anyone" {
 
 test "a story stays secret until one of the two pays a fare again" (seed: Int) {
   var game = model_first_day(seed)
-  expect game.stories.map(story => story.after) == [:on_trial, :smitten]
+  expect game.chronicle.stories.map(story => story.after) == [:on_trial, :smitten]
   expect game.heard().is_empty()
 
   game.play(:close_day)
@@ -57,7 +58,7 @@ test "a story stays secret until one of the two pays a fare again" (seed: Int) {
     game.collect_all()
     paid = game.trip.seats.filter(seat => seat.has_paid).map(seat => seat.ticket.person)
     expect game.heard()
-      == game.stories.filter(story => paid.any(person => story.couple.has(person)))
+      == game.chronicle.stories.filter(story => paid.any(person => story.couple.has(person)))
     game.play(:drive)
   }
 
@@ -75,10 +76,10 @@ test "two groups who get off at one stop each go with their own note" {
   game.pay(:ngozi, Wad { hundreds: 1 })
   game.join([:chief, :ngozi], :two_hundred)
   game.join([:femi, :zainab], :thousand)
-  expect game.stories.is_empty()
+  expect game.chronicle.stories.is_empty()
 
   game.play(:drive)
-  expect game.stories.map(it => (it.couple, it.group, it.note, it.stop, it.after)) == [
+  expect game.chronicle.stories.map(it => (it.couple, it.group, it.note, it.stop, it.after)) == [
     (ties.pair(:chief, :ngozi), [:chief, :ngozi], :two_hundred, :cms, :quarrel),
     (ties.pair(:femi, :zainab), [:femi, :zainab], :thousand, :cms, :smitten),
   ]

@@ -1,4 +1,5 @@
 // Conductors who play by themselves, for tests that need a whole fortnight.
+import ./chronicle { Story }
 import ./game { Game, Move }
 import ./joining { Payment }
 import ./progress
@@ -94,3 +95,6 @@ pub fn moves_until(
 
   moves
 }
+
+// Every story, told or not. The page's tests may see these, and the page may not.
+pub fn all_stories(game: Game) -> List<Story> { game.chronicle.stories }

@@ -1,6 +1,7 @@
 // How the fortnight is going, as far as the player has heard.
 import ./cast { Need, Person }
-import ./game { Game, Story }
+import ./chronicle { Story }
+import ./game { Game }
 import ./meeting { Stage }
 import ./ties { Pair }
 

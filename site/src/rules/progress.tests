@@ -15,8 +15,10 @@ test "a careful conductor can grant most wishes, and sometimes all of them" {
 
 test "by the last Sunday, every story has been told by someone who was in it" {
   finished = played_well(1)
-  expect finished.stories.size > 20
-  expect finished.stories.all(story => story.teller is some(teller) and story.couple.has(teller))
+  expect finished.chronicle.stories.size > 20
+  expect finished.chronicle.stories.all(
+    story => story.teller is some(teller) and story.couple.has(teller)
+  )
 }
 
 // Makes up a move, which may well be one that the game refuses.

@@ -66,6 +66,12 @@ pub fn Ties.stage(self, couple: Pair) -> Stage { @stages.get(couple) else :stran
 
 // What the two could still be to each other, given that either may have found someone else.
 pub fn Ties.prospect(self, couple: Pair) -> Prospect {
+  spec is_free = every other: Pair {
+    other == couple or not other.overlaps(couple) or not @stage(other).is_commitment()
+  }
+
+  claim result == (if is_free { couple.prospect() } else { :nothing })
+
   is_taken = @stages.any(
     (other, stage) => other != couple and other.overlaps(couple) and stage.is_commitment()
   )

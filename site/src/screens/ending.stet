@@ -1,7 +1,8 @@
 // The last Sunday, when everything has come out.
 import ../art/portrait { Portrait }
 import ../rules/cast { Person }
-import ../rules/game { Game, Story }
+import ../rules/chronicle { Story }
+import ../rules/game { Game }
 import ../rules/money { naira }
 import ../rules/progress
 import ../words/lives

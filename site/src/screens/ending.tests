@@ -13,11 +13,11 @@ test "the last Sunday counts what happened, including what nobody had told yet" 
   set_time_limit(60s)
   last_evening =
     game.replay(2, players.moves_until(2, it => it.day == :last_run and it.trip.is_over()))
-  expect last_evening.stories.any(story => story.teller is none and story.after == :friends)
+  expect players.all_stories(last_evening)
+    .any(story => story.teller is none and story.after == :friends)
   friendships = ties.pairs_among(Person.all).count(
-    couple => last_evening.stories.any(
-      story => story.couple == couple and story.after == Stage.friends
-    )
+    couple => players.all_stories(last_evening)
+      .any(story => story.couple == couple and story.after == Stage.friends)
   )
   owed = money.naira(Person.all.sum(person => last_evening.owed_to(person)))
 
@@ -47,7 +47,8 @@ test "starting again can be called off" {
 test "feuds and debts are counted too" {
   set_time_limit(60s)
   finished = game.replay(1, players.moves_until(1, it => it.is_over, player: players.troublemaker))
-  feuds = Set.of(finished.stories.filter(it => it.after == :feud).map(it => it.couple)).size
+  feuds =
+    Set.of(players.all_stories(finished).filter(it => it.after == :feud).map(it => it.couple)).size
   owed = Person.all.sum(person => finished.owed_to(person))
   expect feuds > 0 and owed > 0
 

@@ -1,7 +1,7 @@
 // Taking fares, and the news that passengers tell as they pay.
 import widgets/dialog
 import ../rules/cast { Person }
-import ../rules/game { Story }
+import ../rules/chronicle { Story }
 import ./story_card { StoryCard }
 import ../session
 

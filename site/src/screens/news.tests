@@ -3,6 +3,7 @@ import ../playing { open_saved }
 import ../rules/cast { Person }
 import ../rules/game { Game }
 import ../rules/meeting { Stage }
+import ../rules/players
 
 with test_tabs
 
@@ -14,9 +15,8 @@ fn is_about_to_pay(played: Game, person: Person) -> Bool {
 fn open_as_blessing_returns(stage: Stage) -> BrowserTab {
   open_saved(
     played => is_about_to_pay(played, :blessing)
-      and played.stories.any(
-        it => it.after == stage and it.couple.has(:blessing) and it.teller is none
-      )
+      and players.all_stories(played)
+        .any(it => it.after == stage and it.couple.has(:blessing) and it.teller is none)
   )
 }
 

@@ -2,7 +2,8 @@
 import ../art/portrait { Portrait }
 import ../art/web { Web }
 import ../rules/cast { Person }
-import ../rules/game { Game, Story }
+import ../rules/chronicle { Story }
+import ../rules/game { Game }
 import ../rules/money { naira }
 import ../words/lives
 import ../words/people

@@ -1,5 +1,6 @@
 import test_tabs { css }
 import ../playing { open_saved, start_work, work_the_first_day }
+import ../rules/players
 
 with test_tabs
 
@@ -14,7 +15,9 @@ test "nothing is drawn or listed until it has been heard" {
 }
 
 test "each pair has one line, for the latest that was heard of them" {
-  tab = open_saved(played => played.stories.any(it => it.after == :hired and it.teller is not none))
+  tab = open_saved(
+    played => players.all_stories(played).any(it => it.after == :hired and it.teller is not none)
+  )
   tab.click("The regulars")
   job = css(`.thread[data-tie^="blessing alhaja"]`)
   expect tab.count(job) == 1 and tab.attribute(job, "data-tie") == "blessing alhaja hired"

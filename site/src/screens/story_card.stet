@@ -1,6 +1,6 @@
 // One story, as a returning rider told it.
 import ../art/portrait { Mood, Portrait }
-import ../rules/game { Story }
+import ../rules/chronicle { Story }
 import ../rules/meeting { Stage, Tone }
 import ../rules/money { naira }
 import ../words/gist

@@ -1,6 +1,6 @@
 // What someone is looking for, or who they found.
 import ../rules/cast { Person }
-import ../rules/game { Story }
+import ../rules/chronicle { Story }
 import ../rules/progress
 import ../words/people
 

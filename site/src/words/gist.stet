@@ -1,7 +1,7 @@
 // What a returning rider says came of their ten minutes. In these lines, @ stands for the other
 // person.
 import ../rules/cast { Person, Temper }
-import ../rules/game { Story }
+import ../rules/chronicle { Story }
 import ../rules/meeting { Stage }
 import ../rules/ties
 
