@@ -34,3 +34,8 @@ pub table Person | label: Str        | temper: Temper | need: Need {
 }
 
 pub Person is Json
+
+// How many times this person is listed.
+pub spec fn times(people: [Person], person: Person) -> Int {
+  people.count(other => other == person)
+}

@@ -67,10 +67,39 @@ pub fn Chronicle.new() -> Chronicle {
 
 // Sends a group off with its note, so that every two of them meet.
 pub fn Chronicle.send_off(edit self, day: Day, stop: Stop, note: Note, group: [Person]) {
-  for couple in ties.pairs_among(group) { @meet(day, stop, note, couple, group) }
+  claim adds_to(@stories, old @stories)
+  claim every story in @stories[old @stories.size..] {
+    story.is_about(day, stop, note, group) and story.couple.is_among(group)
+  }
+
+  claim every couple: Pair {
+    meetings(@stories, day, couple)
+      == meetings(old @stories, day, couple) + (if couple.is_among(group) { 1 } else { 0 })
+  }
+
+  couples = ties.pairs_among(group)
+  prove every couple in couples { couple.is_among(group) }
+  for at, couple in couples {
+    invariant adds_to(@stories, old @stories)
+    invariant every story in @stories[old @stories.size..] {
+      story.is_about(day, stop, note, group) and story.couple.is_among(group)
+    }
+
+    invariant every it: Pair {
+      meetings(@stories, day, it)
+        == meetings(old @stories, day, it) + couples[..at].count(other => other == it)
+    }
+
+    @meet(day, stop, note, couple, group)
+  }
 }
 
 fn Chronicle.meet(edit self, day: Day, stop: Stop, note: Note, couple: Pair, group: [Person]) {
+  claim @stories.size == old @stories.size + 1
+    and @stories == old @stories + [@stories[old @stories.size]]
+  claim @stories[old @stories.size].is_about(day, stop, note, group)
+    and @stories[old @stories.size].couple == couple
+
   spec earlier = @stories
   before = @ties.stage(couple)
   prove @ties.prospect(couple) == hope_after(earlier, earlier.size, couple)
@@ -84,6 +113,11 @@ fn Chronicle.meet(edit self, day: Day, stop: Stop, note: Note, couple: Pair, gro
 // Has this person tell the stories of theirs that nobody has told yet, and returns those.
 pub fn Chronicle.hear_from(edit self, person: Person) -> List<Story> {
   claim @stories == old @stories.map(story => story.told_by(person))
+  claim every day: Day {
+    every couple: Pair {
+      meetings(@stories, day, couple) == meetings(old @stories, day, couple)
+    }
+  }
 
   spec earlier = @stories
   news = @stories.filter(story => story.is_news_from(person))
@@ -96,6 +130,19 @@ pub fn Story.is_news_from(self, person: Person) -> Bool { @teller is none and @c
 
 fn Story.told_by(self, person: Person) -> Story {
   if @is_news_from(person) { Story { ..self, teller: person } } else { self }
+}
+
+// Says that this is an untold story of this group's outing.
+spec fn Story.is_about(self, day: Day, stop: Stop, note: Note, group: [Person]) -> Bool {
+  (@day, @stop, @note) == (day, stop, note) and @group == group and @teller is none
+}
+
+pub spec fn meetings(stories: [Story], day: Day, couple: Pair) -> Int {
+  stories.count(story => story.day == day and story.couple == couple)
+}
+
+pub spec fn adds_to(later: [Story], earlier: [Story]) -> Bool {
+  earlier.size <= later.size and later[..earlier.size] == earlier
 }
 
 // Says that `later` begins with the same stories, whoever has told them since.

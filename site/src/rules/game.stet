@@ -9,7 +9,7 @@ import ./money { Count }
 import ./reputation { Remark }
 import ./ties { Pair }
 import ./timetable { Past }
-import ./trip { Seat, Trip }
+import ./trip { Seat, SharedNote, Trip }
 
 pub type Move = collect(List<Person>) | give(Payment) | join(Plan) | drive | close_day
 pub Move is Json
@@ -31,6 +31,27 @@ pub type Game {
   claim every seat in @trip.seats {
     seat.ticket.old_debt == (@debts.get(seat.ticket.person) else 0)
   }
+  // Two people who have got off with one note today have met once today, and nobody else has met.
+  claim every couple: Pair {
+    chronicle.meetings(@chronicle.stories, @day, couple)
+      == (if went_together(@trip, couple) { 1 } else { 0 })
+  }
+  // Today's stories name the note, the stop and the group that the two really had.
+  claim every story in @chronicle.stories {
+    Int(story.day) < Int(@day) or (story.day == @day and is_true_to(story, @trip))
+  }
+
+spec fn went_together(today: Trip, couple: Pair) -> Bool {
+  today.note_taken_by(couple.first) is some(group) and today.note_taken_by(couple.second) == group
+}
+
+spec fn is_true_to(story: Story, today: Trip) -> Bool {
+  group = today.note_taken_by(story.couple.first) else return false
+  today.shared_notes.get(group) == SharedNote { note: story.note, stop: story.stop }
+    and every person: Person {
+      story.group.has(person) == (today.note_taken_by(person) == group)
+    }
+}
 
 pub fn Game.new(seed: Int) -> Game {
   claim every person: Person { result.balance(person) == 0 }
@@ -65,7 +86,7 @@ pub fn Game.play(edit self, move: Move) {
   match move {
     :collect(people) => @collect(people)
     :give(payment) => @trip.give(payment.person, payment.notes)
-    :join(plan) => @trip = plan.applied_to(copy @trip)
+    :join(plan) => @share_note(plan)
     :drive => @drive()
     :close_day => @close_day()
   }
@@ -120,8 +141,14 @@ spec fn have_all_paid(after: Trip, before: Trip, people: [Person]) -> Bool {
 
 // Passengers tell their news as they pay.
 fn Game.collect(edit self, people: [Person]) {
-  @trip = after_fares(copy @trip, people)
-  for person in people { @hear_from(person) }
+  claim succeeds == may_all_pay(old @trip, people)
+  claim if fails { identical(self, old self) } else { have_all_paid(@trip, old @trip, people) }
+  claim @day == old @day and @is_over == old @is_over and identical(@debts, old @debts)
+
+  paid = after_fares(copy @trip, people)
+  prove every person: Person { paid.note_taken_by(person) == @trip.note_taken_by(person) }
+  @trip = paid
+  @hear_from(people)
 }
 
 fn after_fares(take today: Trip, people: [Person]) -> Trip {
@@ -137,24 +164,82 @@ fn after_fares(take today: Trip, people: [Person]) -> Trip {
   today
 }
 
-fn Game.hear_from(edit self, person: Person) {
-  for story in @chronicle.hear_from(person) {
-    if story.after != story.before and reputation.deed_behind(story.after) is some(deed) {
-      @remarks.push(Remark { day: @day, person, deed })
+fn Game.hear_from(edit self, people: [Person]) {
+  claim identical(self, Game { ..old self, chronicle: @chronicle, remarks: @remarks })
+
+  for person in people {
+    for story in @chronicle.hear_from(person) {
+      if story.after != story.before and reputation.deed_behind(story.after) is some(deed) {
+        @remarks.push(Remark { day: @day, person, deed })
+      }
     }
   }
+}
+
+fn Game.share_note(edit self, plan: Plan) {
+  claim if plan.top_ups.is_empty() { succeeds == (old @trip).may_join(plan.people, plan.note) }
+  claim if fails {
+    identical(self, old self)
+  } else {
+    @trip.has_joined(old @trip, plan.people, plan.note)
+  }
+
+  claim identical(self, Game { ..old self, trip: @trip })
+
+  joined = plan.applied_to(copy @trip)
+  prove every person: Person { joined.note_taken_by(person) == @trip.note_taken_by(person) }
+  @trip = joined
 }
 
 fn Game.drive(edit self) {
   remarks = reputation.remarks_on_driving(@day, @trip)
   @trip.drive()
   @remarks.append(remarks)
-  for group, shared in copy @trip.shared_notes {
-    if shared.stop == @trip.stop {
-      members = @trip.group(group).map(seat => seat.ticket.person)
-      @chronicle.send_off(@day, shared.stop, shared.note, members)
+  send_off_all(edit @chronicle, @day, @trip)
+}
+
+// Sends off every group whose stop the bus is at.
+fn send_off_all(edit history: Chronicle, day: Day, today: Trip) {
+  claim chronicle.adds_to(history.stories, old history.stories)
+  claim every story in history.stories[old history.stories.size..] { is_fresh(story, day, today) }
+  claim every couple: Pair {
+    chronicle.meetings(history.stories, day, couple)
+      == chronicle.meetings(old history.stories, day, couple)
+        + (if is_leaving(today, couple, today.shared_notes.size) { 1 } else { 0 })
+  }
+
+  for group, shared in today.shared_notes {
+    invariant chronicle.adds_to(history.stories, old history.stories)
+    invariant every story in history.stories[old history.stories.size..] {
+      is_fresh(story, day, today)
+    }
+
+    invariant every couple: Pair {
+      chronicle.meetings(history.stories, day, couple)
+        == chronicle.meetings(old history.stories, day, couple)
+          + (if is_leaving(today, couple, group) { 1 } else { 0 })
+    }
+
+    if shared.stop == today.stop {
+      history.send_off(day, shared.stop, shared.note, today.holders(group))
     }
   }
+}
+
+// Whether these two get off at this stop with one of the first `count` shared notes.
+spec fn is_leaving(today: Trip, couple: Pair, count: Int) -> Bool {
+  group = today.note_held_by(couple.first) else return false
+  group < count
+    and today.note_held_by(couple.second) == group
+    and today.shared_notes.get(group)?.stop == today.stop
+}
+
+spec fn is_fresh(story: Story, day: Day, today: Trip) -> Bool {
+  story.day == day
+    and story.teller is none
+    and story.stop == today.stop
+    and is_true_to(story, today)
+    and went_together(today, story.couple)
 }
 
 fn Game.close_day(edit self) {
@@ -163,13 +248,13 @@ fn Game.close_day(edit self) {
     @open_day(tomorrow)
   } else {
     // On the last Sunday, whatever hasn't been told comes out.
-    for person in Person.all { @hear_from(person) }
+    @hear_from(Person.all)
     @is_over = true
   }
 }
 
 fn Game.open_day(edit self, day: Day) {
-  proved require @trip.stop == :cms
+  proved require @trip.stop == :cms and Int(day) > Int(@day)
   claim every person: Person { @balance(person) == (old self).balance(person) }
   claim @day == day and @trip.stop == :ojota and @is_over == old @is_over
 
@@ -184,6 +269,9 @@ fn Game.open_day(edit self, day: Day) {
   @trip = Trip(float, timetable.later_day(@seed, day, past))
   @debts = debts
   @day = day
+  prove every person: Person { @trip.note_taken_by(person) is none }
+  prove every story in @chronicle.stories { story.day != day }
+  prove every couple: Pair { chronicle.meetings(@chronicle.stories, day, couple) == 0 }
 }
 
 // Those who rode today are owed what the trip left them with. Everyone else's debt stands.

@@ -1,5 +1,5 @@
 // Where every pair of regulars stands, and how a shared note changes that.
-import ./cast { Person }
+import ./cast { Person, times }
 import ./meeting { Chemistry, Prospect, Stage }
 
 // Two different people, in the cast's order, so that there's just one way to write each pair.
@@ -13,11 +13,42 @@ pub fn pair(a: Person, b: Person) -> Pair {
 
 // Lists every pair among these people. The order in which they were given makes no difference.
 pub fn pairs_among(people: [Person]) -> List<Pair> {
+  claim every couple: Pair {
+    result.count(other => other == couple) == (if couple.is_among(people) { 1 } else { 0 })
+  }
+
   present = Person.all.filter(person => people.has(person))
-  present.flat_map(a => present.filter(b => Int(a) < Int(b)).map(b => pair(a, b)))
+  prove every person: Person { times(Person.all, person) == 1 } by { cases person }
+  prove every person: Person {
+    times(present, person) == (if people.has(person) { 1 } else { 0 })
+  }
+
+  var couples = List<Pair>()
+  for i, first in present {
+    invariant every it: Pair {
+      couples.count(other => other == it)
+        == (if people.has(it.second) { times(present[..i], it.first) } else { 0 })
+    }
+
+    for j, second in present {
+      invariant every it: Pair {
+        couples.count(other => other == it)
+          == (if people.has(it.second) { times(present[..i], it.first) } else { 0 })
+            + (if it.first == first { times(present[..j], it.second) } else { 0 })
+      }
+
+      if Int(first) < Int(second) { couples.push(Pair { first, second }) }
+    }
+  }
+
+  couples
 }
 
 pub fn Pair.has(self, person: Person) -> Bool { @first == person or @second == person }
+
+pub spec fn Pair.is_among(self, people: [Person]) -> Bool {
+  people.has(@first) and people.has(@second)
+}
 
 pub fn Pair.overlaps(self, other: Pair) -> Bool { @has(other.first) or @has(other.second) }
 

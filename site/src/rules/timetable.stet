@@ -1,7 +1,7 @@
 // Decides who rides on each day, where to, and with what money. Luck comes in here and nowhere
 // else, and the same seed always gives the same luck.
 import random { Rng }
-import ./cast { Person }
+import ./cast { Person, times }
 import ./days { Day }
 import ./money { Count, Note, Wad }
 import ./route { Stop }
@@ -185,8 +185,6 @@ fn large_note(fare: Int, edit rng: Rng) -> Wad {
 }
 
 fn exact_fare(fare: Count) -> Wad { Wad { two_hundreds: fare / 200, hundreds: fare % 200 / 100 } }
-
-spec fn times(people: [Person], person: Person) -> Int { people.count(other => other == person) }
 
 spec fn invitations(parties: [List<Person>], person: Person) -> Int {
   parties.sum(party => times(party, person))

@@ -144,6 +144,15 @@ pub spec fn Trip.seat_of(self, person: Person) -> Seat? {
   @seats.first_where(seat => seat.ticket.person == person)
 }
 
+// The number of the shared note that this person has a part of, if there is one.
+pub spec fn Trip.note_held_by(self, person: Person) -> Int? { @seat_of(person)?.share?.group }
+
+// The same, but only once the bus has reached that note's stop.
+pub spec fn Trip.note_taken_by(self, person: Person) -> Int? {
+  seat = try @seat_of(person)
+  if @stop.is_before(seat.ticket.to) { none } else { seat.share?.group }
+}
+
 // What today's trip has added to this person's credit: the notes that they've handed over, less
 // their fare, their change and their part of a shared note.
 pub spec fn Trip.credit(self, person: Person) -> Int {
@@ -175,6 +184,12 @@ pub spec fn Trip.has_joined(self, before: Trip, people: [Person], note: Note) ->
           @seats[at].share == seat.share
         }
     }
+}
+
+pub fn Trip.holders(self, group: Int) -> List<Person> {
+  claim every person: Person { result.has(person) == (@note_held_by(person) == group) }
+
+  @group(group).map(seat => seat.ticket.person)
 }
 
 pub fn Trip.is_over(self) -> Bool { @stop.next() is none }
