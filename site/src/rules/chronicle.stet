@@ -145,6 +145,18 @@ pub spec fn adds_to(later: [Story], earlier: [Story]) -> Bool {
   earlier.size <= later.size and later[..earlier.size] == earlier
 }
 
+// Says that these people have told all their news, and that nothing else has been told.
+pub spec fn is_told_by(later: [Story], earlier: [Story], people: [Person]) -> Bool {
+  begins_with(later, earlier) and every at, story in earlier {
+    if story.teller is none
+        and (people.has(story.couple.first) or people.has(story.couple.second)) {
+      later[at].teller is some(teller) and people.has(teller)
+    } else {
+      later[at].teller == story.teller
+    }
+  }
+}
+
 // Says that `later` begins with the same stories, whoever has told them since.
 pub spec fn begins_with(later: [Story], earlier: [Story]) -> Bool {
   earlier.size <= later.size

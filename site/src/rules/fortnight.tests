@@ -8,6 +8,7 @@ import ./game { Game, Move }
 import ./joining { Plan }
 import ./meeting { Chemistry, Prospect, Stage }
 import ./players
+import ./progress
 import ./route { Stop }
 import ./ties { Pair }
 
@@ -87,6 +88,10 @@ fn busybody(played: Game, edit rng: Rng) -> Move {
   players.matchmaker(played)
 }
 
+fn in_cast_order(stories: [Story]) -> List<Story> {
+  stories.map(story => Story { ..story, group: story.group.sorted_by(person => Int(person)) })
+}
+
 // Plays a fortnight beside the model, and counts the stops where two groups got off.
 fn compare_with_model(seed: Int) -> Int {
   var played = Game(seed), model = Model {}, rng = random.new(seed)
@@ -94,12 +99,14 @@ fn compare_with_model(seed: Int) -> Int {
     move = busybody(played, edit rng)
     model.follow(played, move)
     played.play(move)
-    expect played.chronicle.stories.map(story => Story {
-      ..story,
-      group: story.group.sorted_by(it => Int(it)),
-    }) == model.stories
+    expect in_cast_order(played.chronicle.stories) == model.stories
+    expect in_cast_order(played.heard()) == model.stories.filter(story => story.teller is not none)
 
-    expect played.heard().size == model.stories.count(story => story.teller is not none)
+    // The page goes by what has been heard, which has to be the truth about anyone who's joined.
+    :join(plan) = move else continue
+    for couple in ties.pairs_among(plan.people) {
+      expect progress.stage_of(played.heard(), couple) == model.stage(couple.first, couple.second)
+    }
   }
 
   model.crowded_stops

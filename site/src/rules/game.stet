@@ -40,6 +40,12 @@ pub type Game {
   claim every story in @chronicle.stories {
     Int(story.day) < Int(@day) or (story.day == @day and is_true_to(story, @trip))
   }
+  // Whoever can be picked has told all their news, so a hunch about them gives nothing away.
+  claim every seat in @trip.seats {
+    if seat.has_paid and seat.is_aboard_at(@trip.stop) {
+      every story in @chronicle.stories { not story.is_news_from(seat.ticket.person) }
+    }
+  }
 
 spec fn went_together(today: Trip, couple: Pair) -> Bool {
   today.note_taken_by(couple.first) is some(group) and today.note_taken_by(couple.second) == group
@@ -81,6 +87,8 @@ pub fn Game.play(edit self, move: Move) {
     @balance(person) - (old self).balance(person)
       == (if move == :close_day { 0 } else { @trip.credit(person) - (old @trip).credit(person) })
   }
+
+  claim if succeeds { @has_kept_the_stories(old self, move) }
 
   if @is_over { fail OutOfTurn.fortnight_is_over }
   match move {
@@ -131,6 +139,20 @@ spec fn Game.has_made(self, before: Game, move: Move) -> Bool {
   }
 }
 
+// No story is ever rewritten. One is added only as the bus reaches a stop, and stays secret until
+// one of its two people pays a fare, or the fortnight ends.
+spec fn Game.has_kept_the_stories(self, before: Game, move: Move) -> Bool {
+  (now, earlier) = (@chronicle.stories, before.chronicle.stories)
+  match move {
+    :collect(people) => now.size == earlier.size and chronicle.is_told_by(now, earlier, people)
+    :drive => chronicle.adds_to(now, earlier)
+      and every story in now[earlier.size..] { is_fresh(story, @day, @trip) }
+    :close_day if @is_over =>
+      now.size == earlier.size and chronicle.is_told_by(now, earlier, Person.all)
+    else => now == earlier
+  }
+}
+
 spec fn have_all_paid(after: Trip, before: Trip, people: [Person]) -> Bool {
   after.has_stood_still(before)
     and after.shared_notes == before.shared_notes
@@ -144,11 +166,15 @@ fn Game.collect(edit self, people: [Person]) {
   claim succeeds == may_all_pay(old @trip, people)
   claim if fails { identical(self, old self) } else { have_all_paid(@trip, old @trip, people) }
   claim @day == old @day and @is_over == old @is_over and identical(@debts, old @debts)
+  claim @chronicle.stories.size == old @chronicle.stories.size
+  claim if succeeds {
+    chronicle.is_told_by(@chronicle.stories, old @chronicle.stories, people)
+  }
 
   paid = after_fares(copy @trip, people)
   prove every person: Person { paid.note_taken_by(person) == @trip.note_taken_by(person) }
-  @trip = paid
   @hear_from(people)
+  @trip = paid
 }
 
 fn after_fares(take today: Trip, people: [Person]) -> Trip {
@@ -166,8 +192,13 @@ fn after_fares(take today: Trip, people: [Person]) -> Trip {
 
 fn Game.hear_from(edit self, people: [Person]) {
   claim identical(self, Game { ..old self, chronicle: @chronicle, remarks: @remarks })
+  claim @chronicle.stories.size == old @chronicle.stories.size
+  claim chronicle.is_told_by(@chronicle.stories, old @chronicle.stories, people)
 
-  for person in people {
+  for at, person in people {
+    invariant @chronicle.stories.size == old @chronicle.stories.size
+    invariant chronicle.is_told_by(@chronicle.stories, old @chronicle.stories, people[..at])
+
     for story in @chronicle.hear_from(person) {
       if story.after != story.before and reputation.deed_behind(story.after) is some(deed) {
         @remarks.push(Remark { day: @day, person, deed })
@@ -192,6 +223,16 @@ fn Game.share_note(edit self, plan: Plan) {
 }
 
 fn Game.drive(edit self) {
+  proved require not @is_over
+  claim succeeds == (old @trip).may_drive()
+  claim if fails {
+    identical(self, old self)
+  } else {
+    @has_made(old self, :drive) and @has_kept_the_stories(old self, :drive)
+  }
+
+  claim identical(@debts, old @debts)
+
   remarks = reputation.remarks_on_driving(@day, @trip)
   @trip.drive()
   @remarks.append(remarks)
@@ -257,6 +298,7 @@ fn Game.open_day(edit self, day: Day) {
   proved require @trip.stop == :cms and Int(day) > Int(@day)
   claim every person: Person { @balance(person) == (old self).balance(person) }
   claim @day == day and @trip.stop == :ojota and @is_over == old @is_over
+  claim identical(@chronicle, old @chronicle)
 
   debts = carried_over(@debts, @trip)
   past = Past {
@@ -318,5 +360,8 @@ spec fn Game.balance(self, person: Person) -> Int {
 
 // The stories that the player has heard, oldest first. Views go by these, and never by the ties.
 pub fn Game.heard(self) -> List<Story> {
+  claim every story in result { story.teller is not none }
+  claim every story in @chronicle.stories { story.teller is none or result.has(story) }
+
   @chronicle.stories.filter(story => story.teller is not none)
 }

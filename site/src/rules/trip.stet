@@ -104,6 +104,8 @@ pub type Trip {
   claim @till.shared.value() == @seats.sum(seat => seat.shared_amount())
   // Nobody rides without paying.
   claim every seat in @seats { seat.has_paid or not seat.ticket.from.is_before(@stop) }
+  // Nobody pays before boarding.
+  claim every seat in @seats { not (seat.has_paid and @stop.is_before(seat.ticket.from)) }
   // Nobody gets more than their change, or gets anything before paying.
   claim every seat in @seats {
     seat.owed() >= 0 and (seat.has_paid or (seat.received == 0 and seat.share is none))
