@@ -63,6 +63,18 @@ test "a save that has been tampered with can't make money" {
   expect hand(tab) == "1 1 0 0"
 }
 
+test "a save that pays out an absurd number of notes still opens" {
+  tab = start_work()
+  payment = `{"person":"femi","notes":{"thousands":9223372036854775807}}`
+  tab.store(
+    :local,
+    "fortnight",
+    `{"seed":1,"moves":[{"collect":["femi"]},{"give":` + payment + "}]}",
+  )
+  tab.reload()
+  expect account(tab, "femi") == "Owed ₦500"
+}
+
 test "every screen fits a phone" {
   set_time_limit(60s)
   tab = open_saved(played => played.day.number() == 5 and played.trip.is_over())

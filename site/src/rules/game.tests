@@ -116,6 +116,12 @@ test "a plan that fails partway takes back its top-ups" {
   expect game == before
 }
 
+test "a saved move with an absurd number of notes is left out, like any that's refused" {
+  notes = Wad { thousands: Int.max_value() }
+  moves: List<Move> = [:collect([:femi]), :give(Payment { person: :femi, notes })]
+  expect replay(1, moves).owed_to(:femi) == 500
+}
+
 test "the game ends after twelve days, and a day only at CMS" {
   var game = Game(1)
   expect game.play(:close_day) fails OutOfTurn.still_on_the_road

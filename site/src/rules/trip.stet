@@ -246,8 +246,10 @@ pub fn Trip.give(edit self, person: Person, notes: Wad) {
 
   place = @place_of(person)
   if @seats[place].owed() == 0 { fail Refusal.nothing_owed }
-  if notes.value() > @seats[place].owed() { fail Refusal.too_much }
+
+  // This comes first, since a damaged save may name more notes than can be added up.
   if not @till.hand.covers(notes) { fail Refusal.notes_not_in_hand }
+  if notes.value() > @seats[place].owed() { fail Refusal.too_much }
   @till = Till { ..@till, paid_out: @till.paid_out.plus(notes), hand: @till.hand.minus(notes) }
   @seats[place].received += notes.value()
 }
