@@ -1,0 +1,15 @@
+import test_tabs { css, open_tab }
+import ./playing { good_name }
+
+// A whole fortnight as the first release saved it, with one day on each line.
+const old_save: Str = embed "saved_fortnight.json"
+
+// If this fails, then people's saved games have changed too. Don't just record it again: first give
+// the slot in session.stet a new key.
+test "a game that was saved earlier still ends as it did" with test_tabs {
+  tab = open_tab("/")
+  tab.store(:local, "fortnight", old_save)
+  tab.reload()
+  expect tab.texts(css(".totals dd")) == ["4", "2", "8", "0", "₦0"]
+  expect tab.texts(css(".wishes dd")) == ["16 of 16"] and good_name(tab) == "+21"
+}
