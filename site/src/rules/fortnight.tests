@@ -1,5 +1,6 @@
-// Whole fortnights, compared move by move with a plain model of who meets and who tells of it. The
-// model goes by the moves that were accepted, and never looks at the trip's shared notes.
+// Whole fortnights, compared move by move with a plain model of who meets, who tells of it, and
+// what that does for the conductor's name. The model goes by the moves that were accepted, and
+// never looks at the trip's shared notes.
 import random { Rng }
 import ./cast { Person }
 import ./days { Day }
@@ -7,14 +8,21 @@ import ./chronicle { Story }
 import ./game { Game, Move }
 import ./joining { Plan }
 import ./meeting { Chemistry, Prospect, Stage }
+import ./money { Wad }
 import ./players
 import ./progress
 import ./route { Stop }
 import ./ties { Pair }
+import ./trip { Seat }
 
 data Outing { plan: Plan, stop: Stop }
 
-type Model { outings: List<Outing> = [], stories: List<Story> = [], crowded_stops: Int = 0 }
+type Model {
+  outings: List<Outing> = [],
+  stories: List<Story> = [],
+  good_name: Int = 0,
+  crowded_stops: Int = 0,
+}
 
 // `played` is the game as it was before the move.
 fn Model.follow(edit self, played: Game, move: Move) {
@@ -27,6 +35,7 @@ fn Model.follow(edit self, played: Game, move: Move) {
     }
     :drive => {
       stop = Stop.all[Int(played.trip.stop) + 1]
+      @good_name += played.trip.aboard().sum(seat => @points_from(seat, stop))
       leaving = @outings.filter(outing => outing.stop == stop)
       if leaving.size > 1 { @crowded_stops += 1 }
       for outing in leaving { @send_off(played.day, outing) }
@@ -42,8 +51,47 @@ fn Model.follow(edit self, played: Game, move: Move) {
 
 fn Model.tell(edit self, person: Person) {
   for edit story in @stories {
-    if story.teller is none and is_in(person, story) { story.teller = person }
+    if story.teller is not none or not is_in(person, story) { continue }
+    story.teller = person
+    if story.after == story.before { continue }
+    @good_name += match story.after {
+      :friends | :hired | :engaged => 3
+      :quarrel => -1
+      :feud => -3
+      else => 0
+    }
   }
+}
+
+// What this passenger does for the conductor's name as the bus reaches `stop`.
+fn Model.points_from(self, seat: Seat, stop: Stop) -> Int {
+  person = seat.ticket.person
+  is_touchy = person.temper is :proud | :fiery
+  if seat.ticket.to != stop {
+    is_fed_up = is_touchy or (person.temper == :chatty and Int(stop) - Int(seat.ticket.from) > 1)
+    return if seat.owed() > 0 and is_fed_up { -1 } else { 0 }
+  }
+
+  if seat.owed() > 0 { return -4 }
+  if @outings.any(outing => outing.plan.people.has(person)) {
+    return if is_touchy { -1 } else { 0 }
+  }
+
+  if seat.received > 0 { 2 } else { 0 }
+}
+
+fn Model.has_wish(self, person: Person) -> Bool {
+  wanted: Stage = match person.need {
+    :work(_) | :worker(_) => :hired
+    :husband | :wife => :engaged
+    :company => :friends
+  }
+
+  Person.all.any(other => other != person and @stage(person, other) == wanted)
+}
+
+fn Model.pairs_at(self, stage: Stage) -> Int {
+  Person.all.sum(a => Person.all.count(b => Int(a) < Int(b) and @stage(a, b) == stage))
 }
 
 fn Model.send_off(edit self, day: Day, outing: Outing) {
@@ -92,15 +140,37 @@ fn in_cast_order(stories: [Story]) -> List<Story> {
   stories.map(story => Story { ..story, group: story.group.sorted_by(person => Int(person)) })
 }
 
+fn expect_a_fair_morning(played: Game, model: Model) {
+  favors = [10, 20, 30].count(points => model.good_name >= points)
+  expect played.trip.till.hand
+    == Wad { hundreds: played.day.hundreds + favors, two_hundreds: played.day.two_hundreds }
+
+  // Up to six seats go to those who have business with each other. The rest go first to those who
+  // are owed money, and then to those with news.
+  urgency = Person.all.map(person => if played.owed_to(person) > 0 {
+    2
+  } else {
+    Int(model.stories.any(story => story.teller is none and is_in(person, story)))
+  })
+
+  riders = played.trip.seats.map(seat => seat.ticket.person)
+  for absent in Person.all.filter(person => not riders.has(person)) {
+    expect riders.count(rider => urgency[Int(rider)] < urgency[Int(absent)]) <= 6
+  }
+}
+
 // Plays a fortnight beside the model, and counts the stops where two groups got off.
-fn compare_with_model(seed: Int) -> Int {
+fn compare_with_model(seed: Int, player: fn(Game, edit Rng) -> Move = busybody) -> Int {
   var played = Game(seed), model = Model {}, rng = random.new(seed)
   while not played.is_over {
-    move = busybody(played, edit rng)
+    move = player(played, edit rng)
     model.follow(played, move)
     played.play(move)
     expect in_cast_order(played.chronicle.stories) == model.stories
     expect in_cast_order(played.heard()) == model.stories.filter(story => story.teller is not none)
+
+    expect played.good_name() == model.good_name
+    if move == :close_day and not played.is_over { expect_a_fair_morning(played, model) }
 
     // The page goes by what has been heard, which has to be the truth about anyone who's joined.
     :join(plan) = move else continue
@@ -109,12 +179,18 @@ fn compare_with_model(seed: Int) -> Int {
     }
   }
 
+  tally = progress.tally(played)
+  expect tally.wishes == Person.all.count(person => model.has_wish(person))
+  expect [tally.jobs, tally.engagements, tally.friendships, tally.feuds]
+    == [Stage.hired, :engaged, :friends, :feud].map(stage => model.pairs_at(stage))
   model.crowded_stops
 }
 
-test "the stories of a fortnight are those of a plain model" (seed: Int) {
+test "a fortnight's stories, good name and wishes are those of a plain model" (seed: Int) {
   set_time_limit(120s)
   _ = compare_with_model(seed)
+  _ = compare_with_model(seed, player: (played, edit _) => players.matchmaker(played))
+  _ = compare_with_model(seed, player: (played, edit _) => players.troublemaker(played))
 }
 
 test "that comparison reaches stops where two groups get off" {
