@@ -5,7 +5,7 @@ import ./chronicle { Chronicle, Story }
 import ./days { Day }
 import ./joining { Payment, Plan }
 import ./meeting { Prospect }
-import ./money { Count }
+import ./money { Count, Wad }
 import ./reputation { Remark }
 import ./ties { Pair }
 import ./timetable { Past }
@@ -61,6 +61,7 @@ spec fn is_true_to(story: Story, today: Trip) -> Bool {
 
 pub fn Game.new(seed: Int) -> Game {
   claim every person: Person { result.balance(person) == 0 }
+  claim result.day == :first_day and result.chronicle.stories.is_empty()
 
   Game { seed, trip: Trip(Day.first_day.float(), timetable.first_day()) }
 }
@@ -121,11 +122,13 @@ spec fn Game.has_made(self, before: Game, move: Move) -> Bool {
   is_same_day = @day == before.day and not @is_over
   match move {
     :collect(people) => is_same_day and have_all_paid(@trip, before.trip, people)
-    :give(payment) => is_same_day and every person: Person {
-      @balance(person)
-        == before.balance(person)
-          - (if person == payment.person { payment.notes.value() } else { 0 })
-    }
+    :give(payment) => is_same_day
+      and @trip.till.has_given(before.trip.till, payment.notes, Wad {})
+      and every person: Person {
+        @balance(person)
+          == before.balance(person)
+            - (if person == payment.person { payment.notes.value() } else { 0 })
+      }
     :join(plan) => is_same_day and @trip.has_joined(before.trip, plan.people, plan.note)
     :drive => is_same_day
       and Int(@trip.stop) == Int(before.trip.stop) + 1

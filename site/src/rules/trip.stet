@@ -78,7 +78,7 @@ spec fn Till.has_taken(self, before: Till, notes: Wad) -> Bool {
 }
 
 // Says that these notes have been paid out or shared, and that nothing else has changed.
-spec fn Till.has_given(self, before: Till, paid_out: Wad, shared: Wad) -> Bool {
+pub spec fn Till.has_given(self, before: Till, paid_out: Wad, shared: Wad) -> Bool {
   (@float, @collected) == (before.float, before.collected) and every note: Note {
     @paid_out.count(note) == before.paid_out.count(note) + paid_out.count(note)
       and @shared.count(note) == before.shared.count(note) + shared.count(note)
