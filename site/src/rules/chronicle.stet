@@ -78,13 +78,8 @@ pub fn Chronicle.send_off(edit self, day: Day, stop: Stop, note: Note, group: [P
   }
 
   couples = ties.pairs_among(group)
-  prove every couple in couples { couple.is_among(group) }
   for at, couple in couples {
-    invariant adds_to(@stories, old @stories)
-    invariant every story in @stories[old @stories.size..] {
-      story.is_about(day, stop, note, group) and story.couple.is_among(group)
-    }
-
+    // Each pair that has had its turn has met once more.
     invariant every it: Pair {
       meetings(@stories, day, it)
         == meetings(old @stories, day, it) + couples[..at].count(other => other == it)
@@ -137,10 +132,12 @@ spec fn Story.is_about(self, day: Day, stop: Stop, note: Note, group: [Person]) 
   (@day, @stop, @note) == (day, stop, note) and @group == group and @teller is none
 }
 
+// How many times this pair met on this day.
 pub spec fn meetings(stories: [Story], day: Day, couple: Pair) -> Int {
   stories.count(story => story.day == day and story.couple == couple)
 }
 
+// Says that `later` begins with the very same stories, tellers and all.
 pub spec fn adds_to(later: [Story], earlier: [Story]) -> Bool {
   earlier.size <= later.size and later[..earlier.size] == earlier
 }
@@ -176,16 +173,5 @@ proof fn history_stands(earlier: [Story], later: [Story]) {
     every couple: Pair {
       stage_after(later, count, couple) == stage_after(earlier, count, couple)
     }
-  } by {
-    same_stages(earlier, later, count)
   }
-}
-
-proof fn same_stages(earlier: [Story], later: [Story], count: Int) {
-  require begins_with(later, earlier), 0 <= count <= earlier.size
-  claim every couple: Pair {
-    stage_after(later, count, couple) == stage_after(earlier, count, couple)
-  }
-
-  if count > 0 { same_stages(earlier, later, count - 1) }
 }

@@ -176,6 +176,8 @@ fn Game.collect(edit self, people: [Person]) {
 
   paid = after_fares(copy @trip, people)
   prove every person: Person { paid.note_taken_by(person) == @trip.note_taken_by(person) }
+
+  // The news comes first, since nobody who has paid may still have any.
   @hear_from(people)
   @trip = paid
 }
@@ -199,7 +201,6 @@ fn Game.hear_from(edit self, people: [Person]) {
   claim chronicle.is_told_by(@chronicle.stories, old @chronicle.stories, people)
 
   for at, person in people {
-    invariant @chronicle.stories.size == old @chronicle.stories.size
     invariant chronicle.is_told_by(@chronicle.stories, old @chronicle.stories, people[..at])
 
     for story in @chronicle.hear_from(person) {
@@ -278,6 +279,7 @@ spec fn is_leaving(today: Trip, couple: Pair, count: Int) -> Bool {
     and today.shared_notes.get(group)?.stop == today.stop
 }
 
+// Says that this is an untold story of two people who have just got off with one note.
 spec fn is_fresh(story: Story, day: Day, today: Trip) -> Bool {
   story.day == day
     and story.teller is none
@@ -314,8 +316,8 @@ fn Game.open_day(edit self, day: Day) {
   @trip = Trip(float, timetable.later_day(@seed, day, past))
   @debts = debts
   @day = day
-  prove every person: Person { @trip.note_taken_by(person) is none }
-  prove every story in @chronicle.stories { story.day != day }
+
+  // Every story so far is from an earlier day.
   prove every couple: Pair { chronicle.meetings(@chronicle.stories, day, couple) == 0 }
 }
 
@@ -357,6 +359,7 @@ pub fn Game.owed_to(self, person: Person) -> Int {
   today.map(seat => seat.owed()) else (@debts.get(person) else 0)
 }
 
+// What this person was owed this morning, and what today has added to that.
 spec fn Game.balance(self, person: Person) -> Int {
   (@debts.get(person) else 0) + @trip.credit(person)
 }

@@ -18,18 +18,13 @@ pub fn pairs_among(people: [Person]) -> List<Pair> {
   }
 
   present = Person.all.filter(person => people.has(person))
-  prove every person: Person { times(Person.all, person) == 1 } by { cases person }
+  prove every person: Person { times(Person.all, person) == 1 }
   prove every person: Person {
     times(present, person) == (if people.has(person) { 1 } else { 0 })
   }
 
   var couples = List<Pair>()
   for i, first in present {
-    invariant every it: Pair {
-      couples.count(other => other == it)
-        == (if people.has(it.second) { times(present[..i], it.first) } else { 0 })
-    }
-
     for j, second in present {
       invariant every it: Pair {
         couples.count(other => other == it)

@@ -54,6 +54,8 @@ pub fn later_day(seed: Int, day: Day, past: Past) -> List<Ticket> {
 
   for i, to in route.destinations {
     invariant every it in tickets { it.old_debt == (past.debts.get(it.person) else 0) }
+
+    // Each person is in one place at most: in a seat, on standby or in a party for a later stop.
     invariant every it: Person {
       seats_of(tickets, it) + times(others, it) + invitations(parties[i..], it) <= 1
     }
@@ -74,7 +76,6 @@ pub fn later_day(seed: Int, day: Day, past: Past) -> List<Ticket> {
 
     rng.shuffle(edit riders)
     for seat, person in riders {
-      invariant every it in tickets { it.old_debt == (past.debts.get(it.person) else 0) }
       invariant every it: Person {
         seats_of(tickets, it)
             + times(riders[seat..], it)
@@ -88,10 +89,6 @@ pub fn later_day(seed: Int, day: Day, past: Past) -> List<Ticket> {
       old_debt = past.debts.get(person) else 0
       tickets.push(Ticket { person, from, to, fare, offer: large_note(fare, edit rng), old_debt })
     }
-  }
-
-  prove every it: Person {
-    times(others, it) >= 0 and invitations(parties[3..], it) >= 0
   }
 
   prove every it: Person { seats_of(tickets, it) <= 1 }
@@ -132,6 +129,8 @@ fn choose_parties(past: Past, edit rng: Rng) -> List<List<Person>> {
   prove every person: Person { invitations(parties, person) <= 1 }
   spec chosen = parties
   parties.grow_by(route.destinations.size - parties.size, [])
+
+  // The parties that were just added are empty, so they invite nobody.
   prove parties == chosen + parties[chosen.size..]
   prove every party in parties[chosen.size..] { party.size == 0 }
   prove every person: Person { invitations(parties[chosen.size..], person) == 0 }
@@ -168,8 +167,7 @@ fn standby(past: Past, invited: [Person], edit rng: Rng) -> List<Person> {
   }
 
   var people = Person.all.filter(person => not invited.has(person))
-  prove every person: Person { times(Person.all, person) == 1 } by { cases person }
-  prove every person: Person { times(people, person) <= times(Person.all, person) }
+  prove every person: Person { times(Person.all, person) == 1 }
   prove every person: Person {
     times(people, person) <= (if invited.has(person) { 0 } else { 1 })
   }
@@ -186,6 +184,7 @@ fn large_note(fare: Int, edit rng: Rng) -> Wad {
 
 fn exact_fare(fare: Count) -> Wad { Wad { two_hundreds: fare / 200, hundreds: fare % 200 / 100 } }
 
+// How many places in these parties this person has.
 spec fn invitations(parties: [List<Person>], person: Person) -> Int {
   parties.sum(party => times(party, person))
 }
