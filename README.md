@@ -26,6 +26,8 @@ day, and the ? button explains the temperaments. The game is saved in the browse
 - A group's "combined change" is what they're still owed. If that's ₦600, you can pay one of them
   ₦100 and have them share ₦500. Everyone has to keep a part of the shared note.
 - Change that's never given isn't forgotten. It's added to that passenger's change on their next ride.
+- The proud and the fiery complain at the first stop that they ride past without their change, and the
+  chatty at the second. The gentle and the shy put up with two, which is all that the route has.
 - The owner takes all the notes each evening, and provides a few small ones each morning. A good name
   earns one more ₦100 note for each 10 points, up to three.
 - In a group of three or four, every two of them count as having met. Pairs are settled in the cast's
@@ -35,30 +37,58 @@ day, and the ? button explains the temperaments. The game is saved in the browse
 - Notes can be taken back until the bus moves or another fare comes in.
 
 ## The rules, and how they're checked
-These are proved, in site/src/rules, for every call that returns:
+These are proved, in site/src/rules, for every call that returns. No proof says that a call won't
+panic, and none covers what the page draws or which move a button makes.
 
 - **Every note is accounted for.** For each value of note, the morning's notes plus those taken equal
   those paid, shared and still in hand. The sums taken, paid and shared are the sums recorded against
   the passengers, and nobody gets more than their change. The evening's figures add up to what's in
   hand. (trip.stet, cashbook.stet)
-- **A shared note equals the group's combined change exactly.** Two or more seats hold it, their
+- **Change that's owed is never lost.** What someone is owed changes only by what they hand over,
+  their fare, and what they're handed. It's the same in the morning as the night before, whether or
+  not they ride, and their ticket asks for just that. Nobody has two seats on a trip. (game.stet,
+  timetable.stet)
+- **A proper request is accepted, and no other.** A fare is taken just when that passenger is aboard
+  and hasn't paid. Notes are paid just when they're in hand, and the passenger is aboard, owed change,
+  and owed at least that much. Only the named passenger's account changes, by those very notes. The
+  bus moves just when everyone aboard has paid and there's a stop ahead, and a day closes only at CMS.
+  A move that's refused changes nothing. (trip.stet, game.stet)
+- **A shared note equals the group's combined change exactly.** Two or more people hold it, their
   parts add up to it, and none of them is owed anything more. (trip.stet)
 - **Only passengers leaving at the same stop can be joined.** A join is accepted just when they're
-  all aboard, all owed change and all going to one stop, and the note is in hand and fits.
-- **What develops follows from needs, temperaments and earlier meetings.** A meeting moves one pair
-  on by a fixed table of those three, and changes no other pair. Work and romance only come between
-  people whose needs match. Nobody is hired by, employs, courts or is engaged to two people. Only a
-  clash makes trouble, and a feud is never a first meeting. (meeting.stet, ties.stet)
+  all aboard, all owed change and all going to one stop, and the note is in hand and fits. They and
+  nobody else then hold that note. That a join with top-ups is accepted is only tested. (trip.stet,
+  joining.stet)
+- **Each two holders of a note meet exactly once,** when the bus reaches their stop, and nobody else
+  meets, even where several groups get off together. Their story has that day, stop, note and group.
+  (game.stet)
+- **What develops follows from needs, temperaments and earlier meetings.** A story starts where that
+  pair's last one left them, or with strangers, and moves them on by a fixed table of those three. Each
+  pair stands where its last story left it. Work and romance only come between people whose needs
+  match. Nobody is hired by, employs, courts or is engaged to two people. Only a clash makes trouble,
+  and a feud is never a first meeting. (chronicle.stet, meeting.stet, ties.stet)
+- **The temperaments are as described.** Who clashes, who is awkward, that someone gentle in the group
+  calms a clash, and how many meetings each outcome takes are as the help says. What one passenger
+  would say at the next stop follows the help and the waits above. (meeting.stet, ties.stet,
+  reputation.stet)
+- **A story is untold until one of its two people pays a fare,** or the last Sunday, and that person
+  then tells it. Nothing else in it ever changes. Anyone aboard who has paid has no news left, and the
+  game's list of heard stories has just those that were told. (game.stet)
 - If the notes in hand can make an amount, the search for change finds them. (money.stet)
-- A move that's refused changes nothing. (game.stet)
 
 These are only tested:
 
-- Carrying debts from one day to the next, and that nobody has two seats on one trip.
-- That the right people meet when a group gets off, and that a story stays secret until it's told.
+- That the help's sentences on the temperaments still say what was proved. A test reads their words.
+- The order in which a group's pairs meet, adding up the good name, each morning's notes, and the
+  count of wishes. Whole fortnights are compared with a plain model in rules/fortnight.tests.
+- Who rides, where to and for what fare, and that those who are owed or have news come back first.
 - That a join with a top-up is offered whenever one is possible, against a search of every way.
-- The good name, the count of wishes, and that a careful player can grant most of them.
-- Everything that the page shows, and its buttons, keys and saving.
+- That a careful player can grant most wishes.
+- Everything that the page shows, and its buttons, keys and saving. A view can't read an untold story,
+  since those are private to the rules, but that it gives none away by a hint is only tested.
+
+These are checked at run time, wherever the compiler can't rule them out: that a number doesn't
+overflow or a count go below zero, that an index is in range, and that a ticket's notes cover its fare.
 
 ## The code
 | In site/src | |
@@ -70,7 +100,8 @@ These are only tested:
 | session.stet, picking.stet | The saved game, and who has been picked |
 
 A save is replayed from its moves, so a change to the timetable or the fares changes saved games.
-Give the slot in session.stet a new key when you make one.
+Give the slot in session.stet a new key when you make one. session.tests replays an old save, and
+fails if it ends differently.
 
 The page uses Stet's look, dialogs, tabs, toasts, tooltips, shortcuts, icons and data table. It leaves
 out extra/undo, since the saved moves are already the history and that one wouldn't outlast a reload,
