@@ -51,6 +51,11 @@ test "a join needs two people, one stop and the exact sum" {
   expect trip.join([:tunde, :ngozi], :five_hundred) fails Refusal.not_aboard
 }
 
+test "a join is refused if it names someone who isn't riding today" {
+  var trip = sample_trip()
+  expect trip.join([:tunde, :femi, :zainab], :thousand) fails Refusal.not_aboard
+}
+
 test "someone who is kept waiting can be joined to a later passenger" {
   var trip = sample_trip()
   trip.drive()
