@@ -146,6 +146,10 @@ pub spec fn Trip.seat_of(self, person: Person) -> Seat? {
   @seats.first_where(seat => seat.ticket.person == person)
 }
 
+pub spec fn Trip.has_seat_for(self, person: Person) -> Bool {
+  any seat in @seats { seat.ticket.person == person }
+}
+
 // The number of the shared note that this person has a part of, if there is one.
 pub spec fn Trip.note_held_by(self, person: Person) -> Int? { @seat_of(person)?.share?.group }
 
@@ -174,6 +178,7 @@ pub spec fn Trip.has_stood_still(self, before: Trip) -> Bool {
 pub spec fn Trip.has_joined(self, before: Trip, people: [Person], note: Note) -> Bool {
   group = before.shared_notes.size
   @has_stood_still(before)
+    and (every person in people { before.has_seat_for(person) })
     and @shared_notes.size == group + 1
     and @shared_notes[..group] == before.shared_notes
     and @shared_notes[group].note == note
@@ -373,6 +378,7 @@ pub spec fn Trip.may_drive(self) -> Bool {
 pub spec fn Trip.may_join(self, people: [Person], note: Note) -> Bool {
   members = @seats.filter(seat => is_chosen(seat, people))
   members.size >= 2
+    and (every person in people { @has_seat_for(person) })
     and @till.hand.count(note) >= 1
     and members.sum(seat => seat.owed()) == note.value
     and every seat in members {
