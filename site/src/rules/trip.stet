@@ -281,6 +281,10 @@ pub fn Trip.join(edit self, people: [Person], note: Note) {
   claim every at, seat in old @seats { @seats[at].received == seat.received }
   claim if succeeds { @till.has_given(old @till, Wad {}, Wad.single(note)) }
 
+  if not people.all(person => @seats.any(seat => seat.ticket.person == person)) {
+    fail Refusal.not_aboard
+  }
+
   members = @seats.filter(seat => is_chosen(seat, people))
   if members.size < 2 { fail Refusal.too_few }
   stop = members[0].ticket.to
