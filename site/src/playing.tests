@@ -10,15 +10,23 @@ pub fn start_work() -> BrowserTab {
   tab
 }
 
-// Opens a saved game, which `player` has played until `is_far_enough` said to stop.
+// What's saved once `player` has played until `is_far_enough` said to stop.
+pub fn save_of(
+  is_far_enough: fn(Game) -> Bool,
+  seed: Int = 1,
+  player: fn(Game) -> Move = players.matchmaker,
+) -> Text {
+  moves = json.encode(players.moves_until(seed, is_far_enough, player: player))
+  "\{\"seed\":{seed},\"moves\":{moves}}"
+}
+
 pub fn open_saved(
   is_far_enough: fn(Game) -> Bool,
   seed: Int = 1,
   player: fn(Game) -> Move = players.matchmaker,
 ) -> BrowserTab {
-  moves = json.encode(players.moves_until(seed, is_far_enough, player: player))
   tab = open_tab("/")
-  tab.store(:local, "fortnight", "\{\"seed\":{seed},\"moves\":{moves}}")
+  tab.store(:local, "fortnight", save_of(is_far_enough, seed: seed, player: player))
   tab.reload()
   tab
 }
