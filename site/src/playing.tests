@@ -16,8 +16,11 @@ pub fn save_of(
   seed: Int = 1,
   player: fn(Game) -> Move = players.matchmaker,
 ) -> Text {
-  moves = json.encode(players.moves_until(seed, is_far_enough, player: player))
-  "\{\"seed\":{seed},\"moves\":{moves}}"
+  save_with(seed, players.moves_until(seed, is_far_enough, player: player))
+}
+
+pub fn save_with(seed: Int, moves: List<Move>) -> Text {
+  "\{\"seed\":{seed},\"moves\":{json.encode(moves)}}"
 }
 
 pub fn open_saved(

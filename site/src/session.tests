@@ -1,12 +1,15 @@
 import test_tabs { css, open_tab }
-import ./playing { good_name, save_of }
+import ./playing { good_name, hand, save_of, save_with }
+import ./rules/players
+
+with test_tabs
 
 // A whole fortnight as the first release saved it, with one day on each line.
 const old_save: Str = embed "saved_fortnight.json"
 
 // If this fails, then people's saved games have changed too. Don't just record it again: first give
 // the slot in session.stet a new key.
-test "a game that was saved earlier still ends as it did" with test_tabs {
+test "a game that was saved earlier still ends as it did" {
   tab = open_tab("/")
   tab.store(:local, "fortnight", old_save)
   tab.reload()
@@ -15,12 +18,41 @@ test "a game that was saved earlier still ends as it did" with test_tabs {
 }
 
 // A tab that's frozen, or in the back/forward cache, doesn't hear what other tabs save.
-test "starting work in a tab that slept doesn't wipe the game that was played meanwhile"
-    with test_tabs {
+test "starting work in a tab that slept doesn't wipe the game that was played meanwhile" {
   tab = open_tab("/")
   played = save_of(it => it.day.number() == 9)
   tab.store(:local, "fortnight", played, is_heard: false)
   tab.click("Start work")
   expect tab.texts(css(".day dd")) == ["Day 9 of 12"]
   expect tab.stored(:local, "fortnight") == played
+}
+
+// Each way to change the game, and how many of the matchmaker's moves lead to where it's offered.
+table Change | moves_before: Size | presses: List<Text> {
+  take_fares | 0                  | ["Take all fares"]
+  take_one   | 0                  | ["Take Femi's fare"]
+  pay        | 1                  | ["Pay Femi"]
+  hand_over  | 1                  | ["Pick Femi", "Hand over ₦100"]
+  join       | 1                  | ["Pick Femi", "Pick Zainab", "Join them with ₦1,000"]
+  take_back  | 2                  | ["Take it back"]
+  drive      | 2                  | ["Drive to Maryland"]
+  close_day  | 11                 | ["On to Tuesday"]
+  start_over | 2                  | ["Start again", "Start over"]
+}
+
+// The other tab is one move ahead, or the first day's twelve, where the same press may fit again.
+test "a tab changes only the game that it shows, and otherwise catches up" {
+  set_time_limit(120s)
+  (change, lead) = (each(Change.all), each(1, 12))
+  moves = players.moves_until(1, it => it.day.number() == 4)
+  newest = save_with(1, moves[..change.moves_before + lead])
+  tab = open_tab("/")
+  tab.store(:local, "fortnight", save_with(1, moves[..change.moves_before]))
+  tab.store(:local, "fortnight", newest, is_heard: false)
+  for press in change.presses { tab.click(press) }
+  expect tab.stored(:local, "fortnight") == newest
+
+  shown = (tab.texts(css(".scores dd")), tab.texts(css(".account")), hand(tab))
+  tab.reload()
+  expect shown == (tab.texts(css(".scores dd")), tab.texts(css(".account")), hand(tab))
 }
