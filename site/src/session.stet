@@ -20,15 +20,17 @@ pub live can_undo = ends_in_handover(@store.value.moves)
 fn ends_in_handover(moves: [Move]) -> Bool { moves.last() is some(:give(_) | :join(_)) }
 
 pub fn undo() {
-  @store.change(saved => if ends_in_handover(saved.moves) { _ = saved.moves.pop() })
+  change_shown(saved => if ends_in_handover(saved.moves) { _ = saved.moves.pop() })
 }
 
-pub fn start() { @store.set(Saved { seed: Random.below(1_000_000) }) }
+pub fn start() {
+  seed = Random.below(1_000_000)
+  change_shown(saved => saved = Saved { seed })
+}
 
-// Makes a move, or tells the player why it can't be made. It's tried on the newest saved game,
-// since another tab may have moved on.
+// Makes a move, or tells the player why it can't be made.
 pub fn play(move: Move) -> ignorable Bool {
-  @store.change(saved => {
+  change_shown(saved => {
     var latest = game.replay(saved.seed, saved.moves)
     latest.play(move)
     saved.moves.push(move)
@@ -39,8 +41,23 @@ pub fn play(move: Move) -> ignorable Bool {
     }
 
     toasts.show(reason, kind: :warning)
-    return false
+    false
+  }
+}
+
+// Every save goes through here. A tab that was frozen hasn't heard what others saved meanwhile, so
+// it catches up in place of changing a game that the player hasn't seen, and returns false.
+fn change_shown<E>(make_change: pure fn(edit Saved) fails E) -> ignorable Bool fails E {
+  shown = copy @store.value
+  is_newest = @store.change(saved => {
+    if saved != shown { return false }
+    make_change(edit saved)
+    true
+  })
+
+  if not is_newest {
+    toasts.show("The game had moved on in another tab. Here's where it stands.")
   }
 
-  true
+  is_newest
 }
