@@ -1,5 +1,6 @@
 import test_tabs { BrowserTab, css }
-import ../playing { account, hand, open_saved, pick, start_work }
+import ../playing { account, hand, open_saved, pick, save_of, start_work }
+import ../rules/players
 
 with test_tabs
 
@@ -62,6 +63,21 @@ test "picking someone for another stop starts a new group" {
   expect picked(tab) == ["Blessing"] and not tab.is_visible(css(".join"))
   pick(tab, ["Femi", "Zainab", "Femi"])
   expect picked(tab) == ["Zainab"]
+}
+
+test "picks don't last into a day that another tab has played on to" {
+  tab = with_fares_in()
+  pick(tab, ["Femi", "Zainab"])
+
+  // They're both aboard and owed change again, but now for different stops.
+  later = save_of(
+    it => it.day.number() == 2 and it.trip.aboard().all(seat => seat.has_paid),
+    player: players.troublemaker,
+  )
+  tab.store(:local, "fortnight", later)
+  expect tab.is_visible(css("[data-stop=maryland] .is-owed[data-person=zainab]"))
+  expect tab.is_visible(css("[data-stop=cms] .is-owed[data-person=femi]"))
+  expect picked(tab).is_empty() and not tab.is_visible(css(".join"))
 }
 
 test "notes can be handed over one at a time, and a wrong one is refused with the reason" {
