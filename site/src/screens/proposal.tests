@@ -1,6 +1,7 @@
 import test_tabs { BrowserTab, css }
 import ../playing { account, hand, open_saved, pick, save_of, start_work }
 import ../rules/players
+import ../rules/route { Stop }
 
 with test_tabs
 
@@ -78,6 +79,25 @@ test "picks don't last into a day that another tab has played on to" {
   expect tab.is_visible(css("[data-stop=maryland] .is-owed[data-person=zainab]"))
   expect tab.is_visible(css("[data-stop=cms] .is-owed[data-person=femi]"))
   expect picked(tab).is_empty() and not tab.is_visible(css(".join"))
+}
+
+test "nobody stays picked once another tab has driven on or started over, however this one learns" {
+  set_time_limit(120s)
+  (seed, day, stop) = each((1, 1, Stop.maryland), (1, 3, Stop.ojota), (2, 1, Stop.ojota))
+  is_heard = each(true, false)
+  tab = open_saved(it => it.trip.aboard().all(seat => seat.has_paid))
+  pick(tab, ["Femi", "Zainab"])
+  later = save_of(
+    it => (it.day.number(), it.trip.stop) == (day, stop)
+      and it.trip.aboard().all(seat => seat.has_paid),
+    seed: seed,
+    player: players.troublemaker,
+  )
+
+  tab.store(:local, "fortnight", later, is_heard: is_heard)
+  if not is_heard { tab.click("Join them with ₦1,000") }
+  expect tab.is_visible(css(".is-owed:is([data-person=femi], [data-person=zainab])"))
+  expect picked(tab).is_empty()
 }
 
 test "notes can be handed over one at a time, and a wrong one is refused with the reason" {
