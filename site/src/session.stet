@@ -2,6 +2,7 @@
 import json { Json }
 import storage
 import widgets/toasts
+import ./picking
 import ./rules/game { Game, Move, OutOfTurn }
 import ./rules/trip { Refusal }
 import ./words/refusals
@@ -9,7 +10,7 @@ import ./words/refusals
 data Saved { seed: Int = 0, moves: List<Move> = [] }
 Saved is Json
 
-live store = storage.slot("fortnight", Saved {})
+live store = storage.slot("fortnight", Saved {}, on.outside_change: picking.clear())
 
 pub live has_started = @store.found is not none
 pub live current = game.replay(@store.value.seed, @store.value.moves)
