@@ -142,3 +142,29 @@ test "two who have met before are marked as such, on their cards and in the hunc
   pick(tab, ["Blessing", "Alhaja Risi"])
   expect tab.texts(css(".hunches li")) == ["Blessing and Alhaja Risi have met before: job trial."]
 }
+
+const bound_for_cms: List<Text> = ["Femi", "Zainab", "Chief Okafor", "Ngozi"]
+
+// It's the first day, and all four who are left aboard are owed change.
+fn open_at_yaba() -> BrowserTab {
+  open_saved(
+    it => it.trip.stop == :yaba and it.trip.aboard().all(seat => seat.has_paid),
+    player: players.cashier,
+  )
+}
+
+fn is_in_sight(tab: BrowserTab, target: Str, window_height: Int) -> Bool {
+  box = tab.bounding_box(target)
+  middle = box.y + box.height / 2.0
+  0.0 <= middle <= F64(window_height) and not box.overlaps(tab.bounding_box(css(".pouch")))
+}
+
+test "on a phone that's held sideways, someone who was picked can be seen and let go" {
+  tab = open_at_yaba()
+  pick(tab, bound_for_cms)
+  tab.resize(740, 300)
+  tab.focus("Pick Zainab")
+  expect is_in_sight(tab, "Pick Zainab", 300)
+  tab.click("Pick Zainab")
+  expect picked(tab) == ["Femi", "Chief Okafor", "Ngozi"]
+}
