@@ -1,4 +1,4 @@
-import test_tabs { BrowserTab, css }
+import test_tabs { BrowserTab, css, role }
 import ../playing { account, hand, open_saved, pick, save_of, start_work }
 import ../rules/players
 import ../rules/route { Stop }
@@ -145,12 +145,16 @@ test "two who have met before are marked as such, on their cards and in the hunc
 
 const bound_for_cms: List<Text> = ["Femi", "Zainab", "Chief Okafor", "Ngozi"]
 
-// It's the first day, and all four who are left aboard are owed change.
+// Nobody has had any change, so a join of all four who are left aboard needs a top-up.
 fn open_at_yaba() -> BrowserTab {
-  open_saved(
-    it => it.trip.stop == :yaba and it.trip.aboard().all(seat => seat.has_paid),
-    player: players.cashier,
-  )
+  tab = with_fares_in()
+  for stop in ["Maryland", "Yaba"] {
+    tab.click("Drive to {stop}")
+    tab.click("Drive anyway")
+    tab.click("Take all fares")
+  }
+
+  tab
 }
 
 fn is_in_sight(tab: BrowserTab, target: Str, window_height: Int) -> Bool {
@@ -167,4 +171,19 @@ test "on a phone that's held sideways, someone who was picked can be seen and le
   expect is_in_sight(tab, "Pick Zainab", 300)
   tab.click("Pick Zainab")
   expect picked(tab) == ["Femi", "Chief Okafor", "Ngozi"]
+}
+
+test "the hand never hides the passenger's button that Tab has reached" {
+  set_time_limit(120s)
+  tab = open_at_yaba()
+  (width, height) = each((740, 300), (360, 553), (360, 740), (1093, 614), (1280, 720))
+  tab.resize(width, height)
+  for name in bound_for_cms {
+    tab.press_in("Pick {name}", "enter")
+    tab.focus(role(:tabpanel))
+    for _ in 0..tab.count(css(".rider button")) {
+      tab.press("tab")
+      expect is_in_sight(tab, css(".rider :focus"), height)
+    }
+  }
 }
