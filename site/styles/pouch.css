@@ -27,8 +27,7 @@ button.join { height: 2.6rem; border: 2px solid var(--ink); background: var(--ye
 .controls button:not(.icon) { flex: auto; padding-inline: 0.5rem; white-space: nowrap }
 
 @media (max-width: 76rem) {
-  .pouch { top: auto; bottom: 0; gap: 0.35rem; padding: 0.3rem max(0.75rem, 50% - 17rem) 0.6rem; border-width: 2px 0 0; border-radius: 0; box-shadow: 0 -6px 14px #0002 }
-  html { scroll-padding-bottom: 12rem }
+  .pouch { position: static; gap: 0.35rem; padding: 0.3rem max(0.75rem, 50% - 17rem) 0.6rem; border-width: 2px 0 0; border-radius: 0; box-shadow: 0 -6px 14px #0002 }
   .pouch h2 { display: none }
   .proposal { padding-block: 0.3rem; font-size: 0.8rem }
   .hunches { max-height: 3.2rem }
@@ -36,4 +35,12 @@ button.join { height: 2.6rem; border: 2px solid var(--ink); background: var(--ye
   /* The panel grows upward here, so the buttons go last, where they stay still under a thumb. */
   .piles { order: 1; grid-template-columns: repeat(4, 4.6rem); gap: 0.4rem }
   .controls { order: 2 }
+}
+
+/* It's pinned to the foot of the window only if that leaves room for the passengers. The padding is
+   its greatest height, so that whatever gets the focus is scrolled clear of it. */
+@media (max-width: 76rem) and (min-height: 34rem) {
+  .pouch { position: sticky; top: auto; bottom: 0 }
+  html { scroll-padding-bottom: 15rem }
+  html:has(.sum) { scroll-padding-bottom: 23rem }
 }
