@@ -187,3 +187,20 @@ test "the hand never hides the passenger's button that Tab has reached" {
     }
   }
 }
+
+test "a phone has room for only some of a group's hunches, and shows those that are warnings" {
+  tab = open_saved(
+    it => it.day == :downpour
+      and it.trip.stop == :yaba
+      and it.trip.aboard().all(seat => seat.has_paid),
+    seed: 3,
+    player: players.troublemaker,
+  )
+
+  tab.resize(390, 800)
+  pick(tab, ["Femi", "Zainab", "Sergeant Bassey", "Ekaette"])
+  list = tab.bounding_box(css(".hunches"))
+  warnings = tab.bounding_boxes(css(".hunches .bad"))
+  expect warnings.size == 3
+  expect warnings.all(line => line.y + line.height <= list.y + list.height)
+}
