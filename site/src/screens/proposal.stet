@@ -4,8 +4,6 @@ import ../picking
 import ../rules/game { Game }
 import ../rules/joining { Plan }
 import ../rules/money { Wad, naira }
-import ../rules/progress
-import ../rules/ties
 import ../rules/trip { Seat }
 import ../session
 import ../words/hunches
@@ -30,13 +28,7 @@ view GroupOffer(game: Game, group: [Seat]) {
     "{@amounts.map(amount => naira(amount)).join(" + ")} = " <b>{naira(@amounts.sum())}</b>
   </p>
   <ul class="hunches">
-    for couple in ties.pairs_among(@members) key couple {
-      hunch = hunches.hunch(
-        couple,
-        progress.stage_of(game.heard(), couple),
-        game.prospect(couple),
-        @members,
-      )
+    for hunch in hunches.hunches_about(@members, game) key hunch.text {
       <li class.bad={hunch.is_trouble}>{hunch.text}</li>
     }
   </ul>

@@ -1,11 +1,24 @@
 // What the conductor can guess about two people before joining them.
 import ../rules/cast { Person }
+import ../rules/game { Game }
 import ../rules/meeting { Prospect, Stage }
+import ../rules/progress
 import ../rules/ties { Pair }
 
 pub data Hunch { text: Text, is_trouble: Bool = false }
 
-pub fn hunch(couple: Pair, stage: Stage, prospect: Prospect, group: [Person]) -> Hunch {
+// One hunch for each two of the group. A small screen shows only the first few.
+pub fn hunches_about(group: [Person], game: Game) -> List<Hunch> {
+  claim every later in 1..result.size {
+    result[later - 1].is_trouble or not result[later].is_trouble
+  }
+
+  heard = game.heard()
+  ties.pairs_among(group)
+    .map(couple => hunch(couple, progress.stage_of(heard, couple), game.prospect(couple), group))
+}
+
+fn hunch(couple: Pair, stage: Stage, prospect: Prospect, group: [Person]) -> Hunch {
   both = "{couple.first.label} and {couple.second.label}"
   chemistry = couple.chemistry_in(group)
   if stage != :strangers and stage.tone != :trouble {
