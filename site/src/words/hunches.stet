@@ -7,7 +7,7 @@ import ../rules/ties { Pair }
 
 pub data Hunch { text: Text, is_trouble: Bool = false }
 
-// One hunch for each two of the group. A small screen shows only the first few.
+// One hunch for each two of the group. Warnings come first, since a phone shows only three lines.
 pub fn hunches_about(group: [Person], game: Game) -> List<Hunch> {
   claim every later in 1..result.size {
     result[later - 1].is_trouble or not result[later].is_trouble
@@ -16,6 +16,7 @@ pub fn hunches_about(group: [Person], game: Game) -> List<Hunch> {
   heard = game.heard()
   ties.pairs_among(group)
     .map(couple => hunch(couple, progress.stage_of(heard, couple), game.prospect(couple), group))
+    .sorted_by(it => not it.is_trouble)
 }
 
 fn hunch(couple: Pair, stage: Stage, prospect: Prospect, group: [Person]) -> Hunch {
