@@ -42,5 +42,5 @@ button.join { height: 2.6rem; border: 2px solid var(--ink); background: var(--ye
 @media (max-width: 76rem) and (min-height: 34rem) {
   .pouch { position: sticky; top: auto; bottom: 0 }
   html { scroll-padding-bottom: 15rem }
-  html:has(.sum) { scroll-padding-bottom: 23rem }
+  html:has(.sum) { scroll-padding-bottom: 26rem }
 }

@@ -163,6 +163,14 @@ fn is_in_sight(tab: BrowserTab, target: Str, window_height: Int) -> Bool {
   0.0 <= middle <= F64(window_height) and not box.overlaps(tab.bounding_box(css(".pouch")))
 }
 
+fn expect_each_button_in_sight(tab: BrowserTab, window_height: Int) {
+  tab.focus(role(:tabpanel))
+  for _ in 0..tab.count(css(".rider button")) {
+    tab.press("tab")
+    expect is_in_sight(tab, css(".rider :focus"), window_height)
+  }
+}
+
 test "on a phone that's held sideways, someone who was picked can be seen and let go" {
   tab = open_at_yaba()
   pick(tab, bound_for_cms)
@@ -180,12 +188,24 @@ test "the hand never hides the passenger's button that Tab has reached" {
   tab.resize(width, height)
   for name in bound_for_cms {
     tab.press_in("Pick {name}", "enter")
-    tab.focus(role(:tabpanel))
-    for _ in 0..tab.count(css(".rider button")) {
-      tab.press("tab")
-      expect is_in_sight(tab, css(".rider :focus"), height)
-    }
+    expect_each_button_in_sight(tab, height)
   }
+}
+
+test "the hand leaves the passengers in sight at its tallest, with four large debts to top up" {
+  set_time_limit(60s)
+  tab = open_saved(
+    it => it.day == :flood
+      and it.trip.stop == :yaba
+      and it.trip.aboard().all(seat => seat.has_paid),
+    seed: 5,
+    player: players.troublemaker,
+  )
+
+  tab.resize(360, 640)
+  pick(tab, ["Ngozi", "Musa", "Tunde", "Femi"])
+  expect tab.count(css(".top-up")) == 4
+  expect_each_button_in_sight(tab, 640)
 }
 
 test "a phone has room for only some of a group's hunches, and shows those that are warnings" {
