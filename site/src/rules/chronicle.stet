@@ -47,7 +47,7 @@ spec fn hope_after(stories: [Story], count: Int, couple: Pair) -> Prospect {
       and stage_after(stories, count, other).is_commitment()
   }
 
-  if is_taken { :nothing } else { couple.prospect() }
+  if is_taken { :nothing } else { meeting.prospect(couple.first.need, couple.second.need) }
 }
 
 // The brief's rule: a story goes by the pair's earlier meetings, temperaments and needs.

@@ -366,7 +366,7 @@ spec fn Game.balance(self, person: Person) -> Int {
 
 // The stories that the player has heard, oldest first. Views go by these, and never by the ties.
 pub fn Game.heard(self) -> List<Story> {
-  claim every story in result { story.teller is not none }
+  claim every story in result { story.teller is not none and @chronicle.stories.has(story) }
   claim every story in @chronicle.stories { story.teller is none or result.has(story) }
 
   @chronicle.stories.filter(story => story.teller is not none)

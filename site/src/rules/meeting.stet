@@ -23,6 +23,15 @@ pub table Stage | label: Str         | tone: Tone  | is_lasting: Bool {
 // Whether two people at this stage have promised each other what only one person can be given.
 pub fn Stage.is_commitment(self) -> Bool { self is :hired | :courting | :engaged }
 
+// The other claims go by these columns and by `is_commitment`, so this names the stages they mean.
+pub proof fn what_the_stages_mean(stage: Stage) {
+  claim (stage.tone == :work) == (stage is :on_trial | :hired)
+  claim (stage.tone == :love) == (stage is :smitten | :courting | :engaged)
+  claim (stage.tone == :trouble) == (stage is :quarrel | :feud)
+  claim stage.is_lasting == (stage is :friends | :hired | :engaged)
+  claim stage.is_commitment() == (stage is :hired | :courting | :engaged)
+}
+
 // What two people could be to each other, going by their needs.
 pub type Prospect = job | romance | nothing
 

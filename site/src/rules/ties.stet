@@ -45,7 +45,11 @@ pub spec fn Pair.is_among(self, people: [Person]) -> Bool {
   people.has(@first) and people.has(@second)
 }
 
-pub fn Pair.overlaps(self, other: Pair) -> Bool { @has(other.first) or @has(other.second) }
+pub fn Pair.overlaps(self, other: Pair) -> Bool {
+  claim result == any person: Person { @has(person) and other.has(person) }
+
+  @has(other.first) or @has(other.second)
+}
 
 pub fn Pair.other(self, person: Person) -> Person {
   if person == @first { @second } else { @first }
