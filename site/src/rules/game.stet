@@ -101,13 +101,12 @@ pub fn Game.play(edit self, move: Move) {
   }
 }
 
-// Which moves have to be accepted, and which refused. A join with top-ups is left to the tests.
+// Which moves have to be accepted, and which refused.
 spec fn is_fair_answer(today: Trip, move: Move, is_accepted: Bool) -> Bool {
   match move {
     :collect(people) => is_accepted == may_all_pay(today, people)
     :give(payment) => is_accepted == today.may_give(payment.person, payment.notes)
-    :join(plan) =>
-      not plan.top_ups.is_empty() or is_accepted == today.may_join(plan.people, plan.note)
+    :join(plan) => is_accepted == plan.is_proper(today)
     :drive => is_accepted == today.may_drive()
     :close_day => is_accepted == (today.stop == :cms)
   }
@@ -129,7 +128,9 @@ spec fn Game.has_made(self, before: Game, move: Move) -> Bool {
           == before.balance(person)
             - (if person == payment.person { payment.notes.value() } else { 0 })
       }
-    :join(plan) => is_same_day and @trip.has_joined(before.trip, plan.people, plan.note)
+    :join(plan) => is_same_day
+      and @trip.has_joined(before.trip, plan.people, plan.note)
+      and joining.have_received(@trip, before.trip, plan.top_ups)
     :drive => is_same_day
       and Int(@trip.stop) == Int(before.trip.stop) + 1
       and @trip.seats == before.trip.seats
@@ -212,11 +213,12 @@ fn Game.hear_from(edit self, people: [Person]) {
 }
 
 fn Game.share_note(edit self, plan: Plan) {
-  claim if plan.top_ups.is_empty() { succeeds == (old @trip).may_join(plan.people, plan.note) }
+  claim succeeds == plan.is_proper(old @trip)
   claim if fails {
     identical(self, old self)
   } else {
     @trip.has_joined(old @trip, plan.people, plan.note)
+      and joining.have_received(@trip, old @trip, plan.top_ups)
   }
 
   claim identical(self, Game { ..old self, trip: @trip })

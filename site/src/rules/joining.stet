@@ -47,28 +47,75 @@ fn deal_out(notes: Wad, group: [Seat]) -> List<Payment>? {
 
 // Returns the trip as it is once the whole plan has been carried out.
 pub fn Plan.applied_to(self, take trip: Trip) -> Trip {
+  claim succeeds == @is_proper(old trip)
   claim if @top_ups.is_empty() { succeeds == (old trip).may_join(@people, @note) }
   claim if succeeds { result.has_joined(old trip, @people, @note) }
-  claim if succeeds {
-    every at, seat in old trip.seats {
-      result.seats[at].received == seat.received + paid_to(seat.ticket.person, @top_ups)
-    }
-  }
+  claim if succeeds { have_received(result, old trip, @top_ups) }
 
-  for done, payment in @top_ups {
+  var paid = after_payments(trip, @top_ups)
+  paid.join(@people, @note)
+  paid
+}
+
+// A plan has to be accepted just when its top-ups can be paid, and the join is proper after that.
+pub spec fn Plan.is_proper(self, trip: Trip) -> Bool {
+  after_payments(trip, @top_ups) returns paid and paid.may_join(@people, @note)
+}
+
+fn after_payments(take trip: Trip, payments: [Payment]) -> Trip {
+  claim succeeds == may_pay_all(old trip, payments)
+  claim if succeeds and payments.is_empty() { identical(result, old trip) }
+  claim if succeeds { have_been_paid(result, old trip, payments) }
+
+  for done, payment in payments {
     invariant done > 0 or identical(trip, old trip)
-    invariant trip.has_stood_still(old trip) and trip.shared_notes == old trip.shared_notes
-    invariant every at, seat in old trip.seats {
-      trip.seats[at].has_paid == seat.has_paid
-        and trip.seats[at].share == seat.share
-        and trip.seats[at].received == seat.received + paid_to(seat.ticket.person, @top_ups[..done])
-    }
+    invariant may_pay_all(old trip, payments[..done])
+    invariant have_been_paid(trip, old trip, payments[..done])
 
     trip.give(payment.person, payment.notes)
   }
 
-  trip.join(@people, @note)
   trip
+}
+
+// Each payment is from notes that are still in hand, to someone aboard who's still owed that much.
+spec fn may_pay_all(trip: Trip, payments: [Payment]) -> Bool {
+  every at, payment in payments {
+    is_in_hand = every note: Note {
+      notes_in(payments[..at], note) + payment.notes.count(note) <= trip.till.hand.count(note)
+    }
+
+    is_in_hand and any seat in trip.seats {
+      still_owed = seat.owed() - paid_to(seat.ticket.person, payments[..at])
+      seat.ticket.person == payment.person
+        and seat.is_aboard_at(trip.stop)
+        and still_owed > 0
+        and payment.notes.value() <= still_owed
+    }
+  }
+}
+
+// Says that these notes have gone from the hand to these people, and that nobody has moved.
+spec fn have_been_paid(after: Trip, before: Trip, payments: [Payment]) -> Bool {
+  after.has_stood_still(before)
+    and after.shared_notes == before.shared_notes
+    and have_received(after, before, payments)
+    and (every at, seat in before.seats {
+      after.seats[at].has_paid == seat.has_paid and after.seats[at].share == seat.share
+    })
+    and every note: Note {
+      after.till.hand.count(note) == before.till.hand.count(note) - notes_in(payments, note)
+    }
+}
+
+pub spec fn have_received(after: Trip, before: Trip, payments: [Payment]) -> Bool {
+  every at, seat in before.seats {
+    after.seats[at].received == seat.received + paid_to(seat.ticket.person, payments)
+  }
+}
+
+spec fn notes_in(payments: [Payment], note: Note) -> Int {
+  payments.sum(payment => payment.notes.count(note))
 }
 
 spec fn paid_to(person: Person, payments: [Payment]) -> Int {
