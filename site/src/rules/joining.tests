@@ -4,14 +4,17 @@ import ./trip { Ticket }
 type Few = Int where 0 <= it <= 3
 type Hundreds = Int where 1 <= it <= 8
 
-// Everyone has paid with ₦1,000, and is going to CMS.
+type Debt = Int where 1 <= it <= 30
+
+// Everyone has paid with ₦1,000, and is going to CMS. What's over ₦800 is owed from earlier days.
 fn trip_owing(amounts: [Int], float: Wad) -> Trip {
   tickets = List.filled_by(amounts.size, i => Ticket {
     person: Person.all[i],
     from: :ojota,
     to: :cms,
-    fare: 1000 - amounts[i],
+    fare: 1000 - min(amounts[i], 800),
     offer: Wad.single(:thousand),
+    old_debt: max(amounts[i] - 800, 0),
   })
 
   var trip = Trip(float, tickets)
@@ -60,15 +63,36 @@ fn can_join(amounts: [Int], hand: Wad, left_over: Int) -> Bool {
   false
 }
 
+fn expect_a_plan_if_any(amounts: [Int], float: Wad) {
+  trip = trip_owing(amounts, float)
+  found = plan_for(trip.seats, trip.till.hand)
+  expect (found is not none) == can_join(amounts, trip.till.hand, 0)
+  plan = found else return
+  expect plan.applied_to(trip).group(0).size == amounts.size
+}
+
 test "a plan is found whenever there's one, and the trip accepts it" (
   owed: (Hundreds, Hundreds, Hundreds?, Hundreds?),
   small: (Few, Few, Few),
 ) {
   amounts = [some(owed.0), some(owed.1), owed.2, owed.3].filter_map(it => it.map(n => n * 100))
-  trip =
-    trip_owing(amounts, Wad { hundreds: small.0, two_hundreds: small.1, five_hundreds: small.2 })
-  found = plan_for(trip.seats, trip.till.hand)
-  expect (found is not none) == can_join(amounts, trip.till.hand, 0)
-  plan = found else return
-  expect plan.applied_to(trip).group(0).size == amounts.size
+  expect_a_plan_if_any(amounts, Wad {
+    hundreds: small.0,
+    two_hundreds: small.1,
+    five_hundreds: small.2,
+  })
+}
+
+test "that holds for debts of several notes too" (
+  owed: (Debt, Debt, Debt?),
+  float: (Few, Few, Few, Few),
+) {
+  set_time_limit(120s)
+  amounts = [some(owed.0), some(owed.1), owed.2].filter_map(it => it.map(n => n * 100))
+  expect_a_plan_if_any(amounts, Wad {
+    hundreds: float.0,
+    two_hundreds: float.1,
+    five_hundreds: float.2,
+    thousands: float.3,
+  })
 }

@@ -59,6 +59,27 @@ test "over a careless fortnight, each passenger is owed what they paid less fare
   expect tally(played).owed == balances.values().sum()
 }
 
+test "whatever moves a damaged save holds, the fortnight can be played to its end" (
+  seed: Int,
+  damage: List<(u8, Move)>,
+) {
+  set_time_limit(120s)
+  var played = Game(seed), turn = 0
+  while not played.is_over {
+    for (at, move) in damage {
+      if Int(at) == turn {
+        played.play(move) catch _ { continue }
+      }
+    }
+
+    if played.is_over { break }
+    expect played.play(players.matchmaker(played)) succeeds
+    turn += 1
+  }
+
+  expect tally(played).owed >= 0
+}
+
 test "a conductor who never joins anyone runs out of change on most days" {
   seed = each(0..5)
   finished = game.replay(seed, players.moves_until(seed, it => it.is_over, player: players.cashier))
