@@ -97,6 +97,8 @@ fn Chronicle.meet(edit self, day: Day, stop: Stop, note: Note, couple: Pair, gro
 
   spec earlier = @stories
   before = @ties.stage(couple)
+
+  // The ties and the stories agree on what these two are still free to be.
   prove @ties.prospect(couple) == hope_after(earlier, earlier.size, couple)
   @ties.meet(couple, group)
   chemistry = couple.chemistry_in(group)
