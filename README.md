@@ -11,6 +11,23 @@ something.
 
 It's written in Stet, whose pages are experimental. It has only been tried in Chromium.
 
+## Questions for the owner
+Each of these is left as it was built. Changing any of the first four would change saved games.
+
+1. **May people be joined while there's change to pay them?** The brief says "when change runs out".
+   Today they may. The alternative is to refuse a join if everyone in it could be paid.
+2. **Should the cast's order settle a rivalry?** The brief names only needs, temperaments and earlier
+   meetings. Today, if Femi and Ibrahim are both smitten with Zainab and all three share a note, Femi
+   always wins. Ngozi can also fall for Femi in the ten minutes in which he starts courting Zainab,
+   though not Zainab while he starts courting Ngozi. The alternative is to go by who met first, and
+   to settle promises before anything else in a group.
+3. **May part of the change be paid before a note is shared?** Today it may, so the note equals what
+   the group is still owed. The alternative is that it equals all their change, which allows fewer joins.
+4. **Should the gentle and the shy ever complain while aboard?** The help says that people do once their
+   patience runs out, but theirs outlasts the route. The alternative is a patience of one stop.
+5. **What should become of a game in progress when the timetable changes?** Today's advice, below, is a
+   new key, which drops it without a word. The alternative is to keep the old timetable for old saves.
+
 ## Playing
 Take the fares at each stop. Then, for each passenger who is owed change:
 
@@ -32,12 +49,16 @@ day, and the ? button explains the temperaments. The game is saved in the browse
   earns one more ₦100 note for each 10 points, up to three.
 - In a group of three or four, every two of them count as having met. Pairs are settled in the cast's
   order, which decides it if two admirers would start courting one person at once.
+- A clash matters only between strangers, or people who have fallen out. Once two people are on
+  speaking terms, they never quarrel again.
 - Luck decides who rides, where to and with what money, and it favors people who have business with
   each other. It has no part in how a meeting goes.
 - Notes can be taken back until the bus moves or another fare comes in.
+- Every tab has the same game. A tab that has missed another's moves catches up at the next press,
+  and doesn't act on that press. A move in one tab clears the picks in the others.
 
 ## The rules, and how they're checked
-These are proved, in site/src/rules, for every call that returns. No proof says that a call won't
+These are proved, nearly all in site/src/rules, for every call that returns. No proof says that a call won't
 panic, and none covers what the page draws or which move a button makes.
 
 - **Every note is accounted for.** For each value of note, the morning's notes plus those taken equal
@@ -57,8 +78,8 @@ panic, and none covers what the page draws or which move a button makes.
   parts add up to it, and none of them is owed anything more. (trip.stet)
 - **Only passengers leaving at the same stop can be joined.** A join is accepted just when they're
   all aboard, all owed change and all going to one stop, and the note is in hand and fits. They and
-  nobody else then hold that note. That a join with top-ups is accepted is only tested. (trip.stet,
-  joining.stet)
+  nobody else then hold that note. With top-ups, each of those has to be a proper payment too, and
+  goes to the person named. (trip.stet, joining.stet)
 - **Each two holders of a note meet exactly once,** when the bus reaches their stop, and nobody else
   meets, even where several groups get off together. Their story has that day, stop, note and group.
   (game.stet)
@@ -74,6 +95,7 @@ panic, and none covers what the page draws or which move a button makes.
 - **A story is untold until one of its two people pays a fare,** or the last Sunday, and that person
   then tells it. Nothing else in it ever changes. Anyone aboard who has paid has no news left, and the
   game's list of heard stories has just those that were told. (game.stet)
+- In the list of hunches about a group, the warnings come first. (words/hunches.stet)
 - If the notes in hand can make an amount, the search for change finds them. (money.stet)
 
 These are only tested:
@@ -83,9 +105,11 @@ These are only tested:
   count of wishes. Whole fortnights are compared with a plain model in rules/fortnight.tests.
 - Who rides, where to and for what fare, and that those who are owed or have news come back first.
 - That a join with a top-up is offered whenever one is possible, against a search of every way.
+- That no move in a damaged save makes the game panic.
 - That a careful player can grant most wishes.
-- Everything that the page shows, and its buttons, keys and saving. A view can't read an untold story,
-  since those are private to the rules, but that it gives none away by a hint is only tested.
+- Everything that the page shows, and its buttons, keys and saving, in one tab or two. A view can't
+  read an untold story, since those are private to the rules, but that it gives none away by a hint is
+  only tested.
 
 These are checked at run time, wherever the compiler can't rule them out: that a number doesn't
 overflow or a count go below zero, that an index is in range, and that a ticket's notes cover its fare.
