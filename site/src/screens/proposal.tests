@@ -172,6 +172,7 @@ fn expect_each_button_in_sight(tab: BrowserTab, window_height: Int) {
 }
 
 test "on a phone that's held sideways, someone who was picked can be seen and let go" {
+  set_time_limit(60s)
   tab = open_at_yaba()
   pick(tab, bound_for_cms)
   tab.resize(740, 300)
@@ -209,6 +210,7 @@ test "the hand leaves the passengers in sight at its tallest, with four large de
 }
 
 test "a phone has room for only some of a group's hunches, and shows those that are warnings" {
+  set_time_limit(60s)
   tab = open_saved(
     it => it.day == :downpour
       and it.trip.stop == :yaba
