@@ -11,23 +11,6 @@ something.
 
 It's written in Stet, whose pages are experimental. It has only been tried in Chromium.
 
-## Questions for the owner
-Each of these is left as it was built. Changing any of the first four would change saved games.
-
-1. **May people be joined while there's change to pay them?** The brief says "when change runs out".
-   Today they may. The alternative is to refuse a join if everyone in it could be paid.
-2. **Should the cast's order settle a rivalry?** The brief names only needs, temperaments and earlier
-   meetings. Today, if Femi and Ibrahim are both smitten with Zainab and all three share a note, Femi
-   always wins. Ngozi can also fall for Femi in the ten minutes in which he starts courting Zainab,
-   though not Zainab while he starts courting Ngozi. The alternative is to go by who met first, and
-   to settle promises before anything else in a group.
-3. **May part of the change be paid before a note is shared?** Today it may, so the note equals what
-   the group is still owed. The alternative is that it equals all their change, which allows fewer joins.
-4. **Should the gentle and the shy ever complain while aboard?** The help says that people do once their
-   patience runs out, but theirs outlasts the route. The alternative is a patience of one stop.
-5. **What should become of a game in progress when the timetable changes?** Today's advice, below, is a
-   new key, which drops it without a word. The alternative is to keep the old timetable for old saves.
-
 ## Playing
 Take the fares at each stop. Then, for each passenger who is owed change:
 
@@ -38,22 +21,58 @@ Take the fares at each stop. Then, for each passenger who is owed change:
 When one of them next pays a fare, you hear what came of it. The driver talks you through the first
 day, and the ? button explains the temperaments. The game is saved in the browser as you go.
 
-## Where the brief was silent
-- You may join people even when you could have paid them. Change is short on most days anyway.
-- A group's "combined change" is what they're still owed. If that's ₦600, you can pay one of them
-  ₦100 and have them share ₦500. Everyone has to keep a part of the shared note.
-- Change that's never given isn't forgotten. It's added to that passenger's change on their next ride.
-- The proud and the fiery complain at the first stop that they ride past without their change, and the
-  chatty at the second. The gentle and the shy put up with two, which is all that the route has.
-- The owner takes all the notes each evening, and provides a few small ones each morning. A good name
-  earns one more ₦100 note for each 10 points, up to three.
+## Favors
+Once you've heard that someone's wish is granted, they owe you one favor in the whole fortnight. Call
+it in from their card, while they're aboard and have paid their fare. They won't do it while they're
+in a feud with anyone, and a truce frees it. One that's refused says why, and changes nothing.
+
+- Whoever was hired, or has hired, **breaks a note** in hand. ₦500 becomes two ₦200s and a ₦100, and
+  ₦1,000 becomes those and a ₦500. It isn't a payment to them.
+- Whoever is engaged says **keep the change**. All that they're still owed, old debt included, becomes
+  a gift, and no note moves. They must be owed something, and get off as if paid properly.
+- Whoever needed a friend **sends word** to any two regulars, the sender allowed. On the next working
+  day both ride to one stop, and neither has the exact fare, even if fewer passengers then do. They
+  come as well as the two pairs that luck sends, and are the first to get gentle company if they would
+  fight. The bus still has eleven seats. Word goes out once a day at most, and never on the last day.
+
+## The verdict
+The first of these that fits is what they call you.
+
+| | |
+|-|-|
+| The Legend of Ikorodu Road | all 16 wishes, and a good name of +30 or more |
+| Minister of Wahala | three feuds or more |
+| The Central Bank | ₦5,000 or more still owed |
+| The One They Warn You About | a name of −50 or worse |
+| The Matchmaker of Ojota | 10 wishes or more |
+| A Friend of the Route | 4 wishes or more |
+| Just the Conductor | anything else |
+
+## Rules that the owner has settled
+- You may join people even when you could have paid them.
 - In a group of three or four, every two of them count as having met. Pairs are settled in the cast's
   order, which decides it if two admirers would start courting one person at once.
+- Part of the change may be paid before a note is shared, so the note equals what the group is still
+  owed. If that's ₦600, you can pay one of them ₦100 and have them share ₦500. Everyone has to keep a
+  part of the shared note.
+- The proud and the fiery complain at the first stop that they ride past without their change, and the
+  chatty at the second. The gentle and the shy put up with two, which is all that the route has, so
+  they never complain while aboard.
+- A game in progress is never dropped without a word. A save from before there were favors replays as
+  it did, apart from its verdict, and has the favors that it earned. If a save can't be read, the
+  first screen says so.
+
+## Where the brief was silent
+- Change that's never given isn't forgotten. It's added to that passenger's change on their next ride.
+- The owner takes all the notes each evening, and provides a few small ones each morning. A good name
+  earns one more ₦100 note for each 10 points, up to three.
 - A clash matters only between strangers, or people who have fallen out. Once two people are on
   speaking terms, they never quarrel again.
 - Luck decides who rides, where to and with what money, and it favors people who have business with
   each other. It has no part in how a meeting goes.
-- Notes can be taken back until the bus moves or another fare comes in.
+- Notes and favors can be taken back until the bus moves or another fare comes in. The favor is then unused.
+- A story that grants a wish comes first in the news, and says who now owes a favor. A second friendship
+  grants nothing new. What's still untold on the last Sunday is shown as news, too late for its favors.
 - Every tab has the same game. A tab that has missed another's moves catches up at the next press,
   and doesn't act on that press. A move in one tab clears the picks in the others.
 
@@ -124,8 +143,9 @@ overflow or a count go below zero, that an index is in range, and that a ticket'
 | session.stet, picking.stet | The saved game, and who has been picked |
 
 A save is replayed from its moves, so a change to the timetable or the fares changes saved games.
-Give the slot in session.stet a new key when you make one. session.tests replays an old save, and
-fails if it ends differently.
+When you make one, keep the old rules for old saves, or else tell the player that their game can't go
+on. A new key alone would drop it without a word. session.tests replays an old save, and fails if it
+ends differently.
 
 The page uses Stet's look, dialogs, tabs, toasts, tooltips, shortcuts, icons and data table. It leaves
 out extra/undo, since the saved moves are already the history and that one wouldn't outlast a reload,

@@ -7,8 +7,8 @@ with test_tabs
 // A whole fortnight as the first release saved it, with one day on each line.
 const old_save: Str = embed "saved_fortnight.json"
 
-// If this fails, then people's saved games have changed too. Don't just record it again: first give
-// the slot in session.stet a new key.
+// If this fails, then people's saved games have changed too. Don't just record it again: keep the
+// old rules for old saves, or tell the player that their game can't go on.
 test "a game that was saved earlier still ends as it did" {
   tab = open_tab("/")
   tab.store(:local, "fortnight", old_save)
