@@ -13,8 +13,11 @@ test "a game that was saved earlier still ends as it did" {
   tab = open_tab("/")
   tab.store(:local, "fortnight", old_save)
   tab.reload()
-  expect tab.texts(css(".totals dd")) == ["4", "2", "8", "0", "₦0"]
+  expect tab.texts(css(".totals dd")) == ["4", "2", "8", "0", "₦0", "+21"]
   expect tab.texts(css(".wishes dd")) == ["16 of 16"] and good_name(tab) == "+21"
+
+  // It was The Legend, before that took a good name too.
+  expect tab.texts(css(".ending h2")) == ["The Matchmaker of Ojota"]
 }
 
 // A tab that's frozen, or in the back/forward cache, doesn't hear what other tabs save.

@@ -26,7 +26,7 @@ pub fn wish_granted_by(heard: [Story], person: Person) -> Person? {
   story.couple.other(person)
 }
 
-pub data Tally { wishes: Int, jobs: Int, engagements: Int, friendships: Int, feuds: Int, owed: Int }
+pub data Tally { wishes: Int, jobs: Int, engagements: Int, friendships: Int, feuds: Int, owed: Int, good_name: Int }
 
 pub fn tally(game: Game) -> Tally {
   heard = game.heard()
@@ -38,5 +38,6 @@ pub fn tally(game: Game) -> Tally {
     friendships: stages.count(stage => stage == :friends),
     feuds: stages.count(stage => stage == :feud),
     owed: Person.all.sum(person => game.owed_to(person)),
+    good_name: game.good_name(),
   }
 }

@@ -6,6 +6,7 @@ import ../rules/game { Game }
 import ../rules/money { naira }
 import ../rules/progress
 import ../words/lives
+import ../words/people
 import ../words/verdict
 import ./wish { Wish }
 
@@ -24,6 +25,7 @@ pub view Ending(game: Game, on.browse, on.restart) {
         <div><dt>"Friendships"</dt><dd>{@tally.friendships}</dd></div>
         <div><dt>"Feuds"</dt><dd>{@tally.feuds}</dd></div>
         <div><dt>"Still owed"</dt><dd>{naira(@tally.owed)}</dd></div>
+        <div><dt>"Good name"</dt><dd>{people.signed(@tally.good_name)}</dd></div>
       </dl>
       <div class="choices">
         <button class="again" on.click={on.restart()}>"Work another two weeks"</button>

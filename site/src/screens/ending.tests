@@ -1,5 +1,5 @@
 import test_tabs { css }
-import ../playing { hand, open_saved, start_work }
+import ../playing { good_name, hand, open_saved, start_work }
 import ../rules/cast { Person }
 import ../rules/game
 import ../rules/meeting { Stage }
@@ -23,7 +23,7 @@ test "the last Sunday counts what happened, including what nobody had told yet" 
 
   tab = open_saved(it => it.day == :last_run and it.trip.is_over(), seed: 2)
   tab.click("On to the last Sunday")
-  expect tab.texts(css(".totals dd")) == ["4", "2", "{friendships}", "0", owed]
+  expect tab.texts(css(".totals dd")) == ["4", "2", "{friendships}", "0", owed, good_name(tab)]
 
   // In this game, the matchmaker finds something for everyone but the sergeant.
   expect tab.texts(css(".fates li:not(.is-granted) b")) == ["Sergeant Bassey"]
@@ -53,7 +53,8 @@ test "feuds and debts are counted too" {
   expect feuds > 0 and owed > 0
 
   tab = open_saved(it => it.is_over, player: players.troublemaker)
-  expect tab.texts(css(".totals dd"))[3..] == ["{feuds}", money.naira(owed)]
+  expect tab.texts(css(".totals dd"))[3..]
+    == ["{feuds}", money.naira(owed), "−{-finished.good_name()}"]
   tab.click("Read the last of the gist")
   expect tab.count(css(`.thread[data-tie$=" feud"]`)) == feuds
 }
