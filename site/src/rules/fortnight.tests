@@ -141,9 +141,9 @@ fn in_cast_order(stories: [Story]) -> List<Story> {
 }
 
 fn expect_a_fair_morning(played: Game, model: Model) {
-  favors = [10, 20, 30].count(points => model.good_name >= points)
+  spared = [10, 20, 30].count(points => model.good_name >= points)
   expect played.trip.till.hand
-    == Wad { hundreds: played.day.hundreds + favors, two_hundreds: played.day.two_hundreds }
+    == Wad { hundreds: played.day.hundreds + spared, two_hundreds: played.day.two_hundreds }
 
   // Up to six seats go to those who have business with each other. The rest go first to those who
   // are owed money, and then to those with news.

@@ -314,7 +314,7 @@ fn Game.open_day(edit self, day: Day) {
     with_news: Person.all.filter(person => @has_news(person)),
   }
 
-  float = day.float().plus(reputation.favors(@good_name()))
+  float = day.float().plus(reputation.spared_notes(@good_name()))
   @trip = Trip(float, timetable.later_day(@seed, day, past))
   @debts = debts
   @day = day

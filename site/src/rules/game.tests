@@ -133,7 +133,7 @@ test "the game ends after twelve days, and a day only at CMS" {
   expect game.play(:drive) fails OutOfTurn.fortnight_is_over
 }
 
-expect [-20, 9, 10, 29, 80].map(name => reputation.favors(name).hundreds) == [0, 0, 1, 2, 3]
+expect [-20, 9, 10, 29, 80].map(name => reputation.spared_notes(name).hundreds) == [0, 0, 1, 2, 3]
 
 expect Stage.all.filter_map(
   stage => reputation.deed_behind(stage).map(deed => (stage, deed.points))

@@ -73,10 +73,10 @@ pub table deed_behind(news: Stage) -> Deed? {
   else                           => none
 }
 
-pub const points_per_favor = 10
-pub const most_favors = 3
+pub const points_per_spared_note = 10
+pub const most_spared_notes = 3
 
 // The akara seller at Ojota spares ₦100 notes for a conductor who's well spoken of.
-pub fn favors(good_name: Int) -> Wad {
-  Wad { hundreds: (good_name / points_per_favor).clamp(0, most_favors) }
+pub fn spared_notes(good_name: Int) -> Wad {
+  Wad { hundreds: (good_name / points_per_spared_note).clamp(0, most_spared_notes) }
 }

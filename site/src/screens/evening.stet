@@ -36,7 +36,7 @@ pub view Evening(game: Game) {
 
 view Opinions(game: Game) {
   live today = game.remarks.filter(remark => remark.day == game.day)
-  live spared = reputation.favors(game.good_name()).value()
+  live spared = reputation.spared_notes(game.good_name()).value()
 
   <section class="sheet opinions">
     <h3>
@@ -60,7 +60,7 @@ view Opinions(game: Game) {
       if @spared > 0 {
         "The akara seller has heard good things, and will spare you {naira(@spared)} in small notes tomorrow."
       } else {
-        "Once your name reaches +{reputation.points_per_favor}, the akara seller will spare you small notes each morning."
+        "Once your name reaches +{reputation.points_per_spared_note}, the akara seller will spare you small notes each morning."
       }
     </p>
   </section>
