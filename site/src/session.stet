@@ -3,6 +3,7 @@ import json { Json }
 import storage
 import widgets/toasts
 import ./picking
+import ./rules/favors { Objection }
 import ./rules/game { Game, Move, OutOfTurn }
 import ./rules/trip { Refusal }
 import ./words/refusals
@@ -38,6 +39,7 @@ pub fn play(move: Move) -> ignorable Bool {
   }) catch refusal {
     reason = match refusal {
       Refusal(why) => refusals.explain(why)
+      Objection(why) => refusals.explain_objection(why)
       OutOfTurn(_) => "That can't be done now."
     }
 

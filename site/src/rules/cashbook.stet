@@ -4,11 +4,11 @@ import ./money { Note }
 import ./trip { Trip }
 
 // What happened to the notes of one value.
-pub data Line { note: Int, float: Int, collected: Int, paid_out: Int, shared: Int, in_hand: Int }
+pub data Line { note: Int, float: Int, collected: Int, paid_out: Int, shared: Int, swapped_out: Int, swapped_in: Int, in_hand: Int }
 pub Line is fields.Fields
 
 pub fn line_for(trip: Trip, note: Note) -> Line {
-  claim result.float + result.collected - result.paid_out - result.shared == result.in_hand
+  claim result.float + result.collected - result.paid_out - result.shared - result.swapped_out + result.swapped_in == result.in_hand
   claim result.in_hand == trip.till.hand.count(note)
 
   till = trip.till
@@ -18,6 +18,8 @@ pub fn line_for(trip: Trip, note: Note) -> Line {
     collected: till.collected.count(note),
     paid_out: till.paid_out.count(note),
     shared: till.shared.count(note),
+    swapped_out: till.swapped_out.count(note),
+    swapped_in: till.swapped_in.count(note),
     in_hand: till.hand.count(note),
   }
 }

@@ -28,7 +28,7 @@ type Model {
 fn Model.follow(edit self, played: Game, move: Move) {
   match move {
     :collect(people) => for person in people { @tell(person) }
-    :give(_) => {}
+    :give(_) | :favor(_) => {}
     :join(plan) => {
       seat = played.trip.seats.first_where(it => it.ticket.person == plan.people[0])
       @outings.push(Outing { plan, stop: seat?.ticket.to else panic("they have a seat") })

@@ -3,15 +3,17 @@ import json { Json }
 import ./cast { Person }
 import ./chronicle { Chronicle, Story }
 import ./days { Day }
+import ./favors { Favor, Objection, Used }
 import ./joining { Payment, Plan }
 import ./meeting { Prospect }
 import ./money { Count, Wad }
+import ./progress
 import ./reputation { Remark }
 import ./ties { Pair }
 import ./timetable { Past }
 import ./trip { Seat, SharedNote, Trip }
 
-pub type Move = collect(List<Person>) | give(Payment) | join(Plan) | drive | close_day
+pub type Move = collect(List<Person>) | give(Payment) | join(Plan) | favor(Favor) | drive | close_day
 pub Move is Json
 
 pub type OutOfTurn = still_on_the_road | fortnight_is_over
@@ -25,6 +27,7 @@ pub type Game {
   pub readonly day: Day = :first_day,
   pub readonly trip: Trip,
   pub readonly remarks: List<Remark> = [],
+  pub readonly used_favors: List<Used> = [],
   pub readonly is_over: Bool = false,
 }
   // Each passenger's ticket asks for just what they're owed from earlier days.
@@ -46,6 +49,13 @@ pub type Game {
       every story in @chronicle.stories { not story.is_news_from(seat.ticket.person) }
     }
   }
+  // A favor comes only from someone whose wish has been heard to be granted, and only once from each.
+  claim @used_favors.all_distinct(used => used.favor.person)
+  claim every used in @used_favors { is_heard_granted(@chronicle.stories, used.favor.person) }
+
+spec fn is_heard_granted(stories: [Story], person: Person) -> Bool {
+  any story in stories { story.teller is not none and progress.fulfills(story, person) }
+}
 
 spec fn went_together(today: Trip, couple: Pair) -> Bool {
   today.note_taken_by(couple.first) is some(group) and today.note_taken_by(couple.second) == group
@@ -79,7 +89,7 @@ pub fn replay(seed: Int, moves: [Move]) -> Game {
 // A move that's refused changes nothing.
 pub fn Game.play(edit self, move: Move) {
   claim if fails { identical(self, old self) }
-  claim if old @is_over { fails } else { is_fair_answer(old @trip, move, succeeds) }
+  claim if old @is_over { fails } else { (old self).is_fair_answer(move, succeeds) }
   claim if succeeds { @has_made(old self, move) }
 
   // What someone is owed changes only by the notes that pass between them and the conductor, and by
@@ -91,22 +101,32 @@ pub fn Game.play(edit self, move: Move) {
 
   claim if succeeds { @has_kept_the_stories(old self, move) }
 
+  // A favor is used up by being done, and in no other way.
+  claim if succeeds and move is :favor(favor) {
+    @used_favors == old @used_favors + [Used { day: @day, favor }]
+  } else {
+    @used_favors == old @used_favors
+  }
+
   if @is_over { fail OutOfTurn.fortnight_is_over }
   match move {
     :collect(people) => @collect(people)
     :give(payment) => @trip.give(payment.person, payment.notes)
     :join(plan) => @share_note(plan)
+    :favor(favor) => @call_in(favor)
     :drive => @drive()
     :close_day => @close_day()
   }
 }
 
 // Which moves have to be accepted, and which refused.
-spec fn is_fair_answer(today: Trip, move: Move, is_accepted: Bool) -> Bool {
+spec fn Game.is_fair_answer(self, move: Move, is_accepted: Bool) -> Bool {
+  today = @trip
   match move {
     :collect(people) => is_accepted == may_all_pay(today, people)
     :give(payment) => is_accepted == today.may_give(payment.person, payment.notes)
     :join(plan) => is_accepted == plan.is_proper(today)
+    :favor(favor) => is_accepted == @may_call_in(favor)
     :drive => is_accepted == today.may_drive()
     :close_day => is_accepted == (today.stop == :cms)
   }
@@ -114,6 +134,22 @@ spec fn is_fair_answer(today: Trip, move: Move, is_accepted: Bool) -> Bool {
 
 spec fn may_all_pay(today: Trip, people: [Person]) -> Bool {
   every at, person in people { today.may_collect(person) and not people[..at].has(person) }
+}
+
+spec fn Game.may_call_in(self, favor: Favor) -> Bool {
+  @is_willing(favor.person) and match favor.request {
+    :break_note(note) => favor.person.need is :work(_) | :worker(_) and @trip.may_break(note)
+  }
+}
+
+// They owe a favor, are aboard, have paid and are in no feud.
+spec fn Game.is_willing(self, person: Person) -> Bool {
+  is_heard_granted(@chronicle.stories, person)
+    and (every used in @used_favors { used.favor.person != person })
+    and (any seat in @trip.seats {
+      seat.ticket.person == person and seat.is_aboard_at(@trip.stop) and seat.has_paid
+    })
+    and every couple: Pair { not couple.has(person) or @chronicle.ties.stage(couple) != :feud }
 }
 
 // What each move does, and to whom.
@@ -131,6 +167,7 @@ spec fn Game.has_made(self, before: Game, move: Move) -> Bool {
     :join(plan) => is_same_day
       and @trip.has_joined(before.trip, plan.people, plan.note)
       and joining.have_received(@trip, before.trip, plan.top_ups)
+    :favor(favor) => is_same_day and is_done_on(@trip, before.trip, favor)
     :drive => is_same_day
       and Int(@trip.stop) == Int(before.trip.stop) + 1
       and @trip.seats == before.trip.seats
@@ -140,6 +177,12 @@ spec fn Game.has_made(self, before: Game, move: Move) -> Bool {
     } else {
       not @is_over and Int(@day) == Int(before.day) + 1 and @trip.stop == :ojota
     }
+  }
+}
+
+spec fn is_done_on(after: Trip, before: Trip, favor: Favor) -> Bool {
+  after.stop == before.stop and after.shared_notes == before.shared_notes and match favor.request {
+    :break_note(note) => after.seats == before.seats and after.till.has_broken(before.till, note)
   }
 }
 
@@ -226,6 +269,50 @@ fn Game.share_note(edit self, plan: Plan) {
   joined = plan.applied_to(copy @trip)
   prove every person: Person { joined.note_taken_by(person) == @trip.note_taken_by(person) }
   @trip = joined
+}
+
+fn Game.call_in(edit self, favor: Favor) {
+  claim succeeds == (old self).may_call_in(favor)
+  claim if fails {
+    identical(self, old self)
+  } else {
+    is_done_on(@trip, old @trip, favor) and @used_favors == old @used_favors + [Used { day: @day, favor }]
+  }
+
+  claim identical(self, Game { ..old self, trip: @trip, used_favors: @used_favors })
+
+  if @objection_of(favor.person) is some(objection) { fail objection }
+  if favor.request.kind() != favors.kind_for(favor.person.need) { fail Objection.another_kind }
+  match favor.request {
+    :break_note(note) => @trip.break_note(note)
+  }
+
+  @used_favors.push(Used { day: @day, favor })
+}
+
+// Why this person would refuse their favor just now, whatever the player chose for it.
+pub fn Game.objection_of(self, person: Person) -> Objection? {
+  claim (result is none) == @is_willing(person)
+
+  if not @has_earned_favor(person) { return :not_earned }
+  if @favor_used_by(person) is not none { return :already_used }
+  seat = @trip.aboard().first_where(it => it.ticket.person == person) else return :not_aboard
+  if not seat.has_paid { return :fare_due }
+
+  // This comes after the fare, since until then a feud or a truce may be untold.
+  if @chronicle.ties.rival_of(person) is some(rival) { return :in_feud(rival) }
+  none
+}
+
+// Whether this person owes the conductor a favor, or has done it.
+pub fn Game.has_earned_favor(self, person: Person) -> Bool {
+  claim result == is_heard_granted(@chronicle.stories, person)
+
+  progress.wish_granted_by(@heard(), person) is not none
+}
+
+pub fn Game.favor_used_by(self, person: Person) -> Used? {
+  @used_favors.first_where(used => used.favor.person == person)
 }
 
 fn Game.drive(edit self) {

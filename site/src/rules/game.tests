@@ -1,6 +1,6 @@
 import ./meeting { Stage }
 import ./money { Note, Wad }
-import ./trip { Refusal }
+import ./trip { Refusal, Ticket }
 
 fn Game.collect_all(edit self) {
   @play(:collect(@trip.aboard().filter(seat => not seat.has_paid).map(seat => seat.ticket.person)))
@@ -20,6 +20,19 @@ fn Game.pocket_the_day(edit self) {
   }
 
   @play(:close_day)
+}
+
+// Sets a scene for other tests, in which this group has shared a note, and `teller` has told of it.
+pub fn send_off(edit game: Game, group: [Person], times: Int = 1, teller: Person? = none) {
+  for _ in 0..times { game.chronicle.send_off(:first_day, :cms, :thousand, group) }
+  if teller is some(person) { _ = game.chronicle.hear_from(person) }
+}
+
+// Sets the scene of a morning on which just these passengers ride.
+pub fn board(edit game: Game, tickets: [Ticket], float: Wad = Wad {}, day: Day = :market) {
+  game.day = day
+  game.trip = Trip(float, tickets)
+  for ticket in tickets { game.debts[ticket.person] = ticket.old_debt }
 }
 
 fn model_first_day(seed: Int) -> Game {

@@ -89,6 +89,20 @@ pub fn Wad.minus(self, other: Wad) -> Wad {
   }
 }
 
+// The notes that this one is broken into, if it's large enough to break.
+pub fn Note.broken(self) -> Wad? {
+  claim (result is none) == (@value < 500)
+  claim if result is some(pieces) {
+    pieces.value() == @value and (pieces.hundreds, pieces.two_hundreds, pieces.thousands) == (1, 2, 0)
+  }
+
+  match self {
+    :five_hundred => Wad { hundreds: 1, two_hundreds: 2 }
+    :thousand => Wad { hundreds: 1, two_hundreds: 2, five_hundreds: 1 }
+    :hundred | :two_hundred => none
+  }
+}
+
 // Lists the ways to count an amount out of this wad, starting with the one that has the largest
 // notes. Taking the largest note that fits isn't enough, since ₦600 may have to be three ₦200s.
 pub fn Wad.ways_to_make(self, amount: Int) -> List<Wad> {

@@ -20,9 +20,21 @@ table goal(need: Need) -> Stage {
   :company               => :friends
 }
 
+// Whether this story leaves this person with what they were looking for.
+pub fn fulfills(story: Story, person: Person) -> Bool {
+  claim result == (story.couple.has(person) and match story.after {
+    :hired => person.need is :work(_) | :worker(_)
+    :engaged => person.need is :husband | :wife
+    :friends => person.need == :company
+    else => false
+  })
+
+  story.couple.has(person) and story.after == goal(person.need)
+}
+
 // Who gave this person what they were looking for, if anyone has.
 pub fn wish_granted_by(heard: [Story], person: Person) -> Person? {
-  story = try heard.first_where(it => it.couple.has(person) and it.after == goal(person.need))
+  story = try heard.first_where(it => fulfills(it, person))
   story.couple.other(person)
 }
 

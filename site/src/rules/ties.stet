@@ -118,6 +118,13 @@ pub fn Ties.meet(edit self, couple: Pair, group: [Person]) {
     meeting.next_stage(@stage(couple), couple.chemistry_in(group), @prospect(couple))
 }
 
+// Someone whom this person is in a feud with.
+pub fn Ties.rival_of(self, person: Person) -> Person? {
+  claim (result is none) == every couple: Pair { not couple.has(person) or @stage(couple) != :feud }
+
+  Person.all.first_where(other => other != person and @stage(pair(person, other)) == :feud)
+}
+
 // Whether this person wants company, and has yet to make a friend.
 pub fn Ties.is_lonely(self, person: Person) -> Bool {
   person.need == :company

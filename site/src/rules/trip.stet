@@ -14,6 +14,7 @@ pub type Refusal =
   | too_few
   | different_stops
   | wrong_sum
+  | too_small_to_break
   | end_of_the_line
 
 // A passenger's journey. `old_debt` is change that they never got on an earlier day.
@@ -61,17 +62,22 @@ pub type Till {
   pub readonly collected: Wad = Wad {},
   pub readonly paid_out: Wad = Wad {},
   pub readonly shared: Wad = Wad {},
+  pub readonly swapped_out: Wad = Wad {},
+  pub readonly swapped_in: Wad = Wad {},
   pub readonly hand: Wad,
 }
   // Every note is accounted for, one denomination at a time.
   claim every note: Note {
-    @float.count(note) + @collected.count(note)
-      == @paid_out.count(note) + @shared.count(note) + @hand.count(note)
+    @float.count(note) + @collected.count(note) + @swapped_in.count(note)
+      == @paid_out.count(note) + @shared.count(note) + @swapped_out.count(note) + @hand.count(note)
   }
+  // Breaking notes neither makes money nor loses it.
+  claim @swapped_in.value() == @swapped_out.value()
 
 // Says that these notes have come in as a fare, and that nothing else has changed.
 spec fn Till.has_taken(self, before: Till, notes: Wad) -> Bool {
   (@float, @paid_out, @shared) == (before.float, before.paid_out, before.shared)
+    and (@swapped_out, @swapped_in) == (before.swapped_out, before.swapped_in)
     and every note: Note {
       @hand.count(note) == before.hand.count(note) + notes.count(note)
     }
@@ -79,11 +85,25 @@ spec fn Till.has_taken(self, before: Till, notes: Wad) -> Bool {
 
 // Says that these notes have been paid out or shared, and that nothing else has changed.
 pub spec fn Till.has_given(self, before: Till, paid_out: Wad, shared: Wad) -> Bool {
-  (@float, @collected) == (before.float, before.collected) and every note: Note {
+  (@float, @collected) == (before.float, before.collected)
+    and (@swapped_out, @swapped_in) == (before.swapped_out, before.swapped_in)
+    and every note: Note {
     @paid_out.count(note) == before.paid_out.count(note) + paid_out.count(note)
       and @shared.count(note) == before.shared.count(note) + shared.count(note)
       and @hand.count(note) == before.hand.count(note) - paid_out.count(note) - shared.count(note)
   }
+}
+
+// Says that this note has been swapped for its pieces, and that nothing else has changed.
+pub spec fn Till.has_broken(self, before: Till, large: Note) -> Bool {
+  pieces = large.broken() else return false
+  (@float, @collected) == (before.float, before.collected)
+    and (@paid_out, @shared) == (before.paid_out, before.shared)
+    and @hand.value() == before.hand.value()
+    and every note: Note {
+      @swapped_out.count(note) == before.swapped_out.count(note) + (if note == large { 1 } else { 0 })
+        and @swapped_in.count(note) == before.swapped_in.count(note) + pieces.count(note)
+    }
 }
 
 pub data SharedNote { note: Note, stop: Stop }
@@ -259,6 +279,23 @@ pub fn Trip.give(edit self, person: Person, notes: Wad) {
   @seats[place].received += notes.value()
 }
 
+// Swaps a note in hand for smaller ones. No passenger's account changes.
+pub fn Trip.break_note(edit self, note: Note) {
+  claim succeeds == (old self).may_break(note)
+  claim if fails { identical(self, old self) } else { @till.has_broken(old @till, note) }
+  claim identical(self, Trip { ..old self, till: @till })
+
+  pieces = note.broken() else fail Refusal.too_small_to_break
+  large = Wad.single(note)
+  if not @till.hand.covers(large) { fail Refusal.notes_not_in_hand }
+  @till = Till {
+    ..@till,
+    swapped_out: @till.swapped_out.plus(large),
+    swapped_in: @till.swapped_in.plus(pieces),
+    hand: @till.hand.minus(large).plus(pieces),
+  }
+}
+
 // Moves on to the next stop. Anyone who gets off there without their change is still owed it.
 pub fn Trip.drive(edit self) {
   claim if fails { identical(self, old self) }
@@ -371,6 +408,10 @@ pub spec fn Trip.may_give(self, person: Person, notes: Wad) -> Bool {
       and seat.owed() > 0
       and notes.value() <= seat.owed()
   }
+}
+
+pub spec fn Trip.may_break(self, note: Note) -> Bool {
+  note is :five_hundred | :thousand and @till.hand.count(note) >= 1
 }
 
 // The bus moves once everyone aboard has paid, whatever change is still owed.

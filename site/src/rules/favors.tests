@@ -1,0 +1,97 @@
+import ./cashbook
+import ./game { Game, board, send_off }
+import ./joining { Payment }
+import ./money { Count, Wad }
+import ./trip { Refusal, Ticket }
+
+// A game in which these two have met until their wishes were granted, and the player has heard.
+fn game_after(a: Person, b: Person) -> Game {
+  var played = Game(1)
+  send_off(edit played, [a, b], times: 3, teller: a)
+  played
+}
+
+fn to_yaba(person: Person, offer: Wad = Wad { thousands: 1 }, old_debt: Count = 0) -> Ticket {
+  Ticket { person, from: :ojota, to: :yaba, fare: 300, offer, old_debt }
+}
+
+fn Game.ask(edit self, person: Person, request: Request) {
+  @play(:favor(Favor { person, request }))
+}
+
+fn Game.finish_the_trip(edit self) {
+  while not @trip.is_over() { @play(:drive) }
+}
+
+test "Blessing breaks the one note in hand, is still owed her change, and won't do it again" {
+  var played = game_after(:blessing, :alhaja)
+  board(edit played, [to_yaba(:blessing)])
+  played.play(:collect([:blessing]))
+  played.ask(:blessing, :break_note(:thousand))
+  expect played.trip.till.hand == Wad { hundreds: 1, two_hundreds: 2, five_hundreds: 1 }
+  expect played.owed_to(:blessing) == 700
+  expect played.ask(:blessing, :break_note(:five_hundred)) fails Objection.already_used
+
+  played.play(:give(Payment {
+    person: :blessing,
+    notes: Wad { two_hundreds: 1, five_hundreds: 1 },
+  }))
+
+  expect played.trip.till.hand == Wad { hundreds: 1, two_hundreds: 1 }
+  lines = Note.all.map(note => cashbook.line_for(played.trip, note))
+  expect lines.map(line => (line.swapped_out, line.swapped_in)) == [(0, 1), (0, 2), (0, 1), (1, 0)]
+
+  board(edit played, [to_yaba(:blessing)], day: :payday)
+  played.play(:collect([:blessing]))
+  expect played.ask(:blessing, :break_note(:thousand)) fails Objection.already_used
+}
+
+test "Chief breaks a note only after his fare, and only one that's in hand, and thinks nothing of it" {
+  var played = game_after(:chief, :tunde)
+  board(edit played, [to_yaba(:chief, offer: Wad { hundreds: 3 })], float: Wad { thousands: 1 })
+  expect played.ask(:chief, :break_note(:thousand)) fails Objection.fare_due
+  played.play(:collect([:chief]))
+  before = played
+  expect played.ask(:chief, :break_note(:five_hundred)) fails Refusal.notes_not_in_hand
+  expect played.ask(:chief, :break_note(:hundred)) fails Refusal.too_small_to_break
+  expect played.ask(:tunde, :break_note(:thousand)) fails Objection.not_aboard
+  expect played == before
+
+  played.ask(:chief, :break_note(:thousand))
+  played.finish_the_trip()
+  expect played.remarks.is_empty() and played.used_favors.size == 1
+}
+
+test "₦500 becomes two ₦200s and a ₦100" {
+  var played = game_after(:blessing, :alhaja)
+  board(edit played, [to_yaba(:alhaja, offer: Wad.single(:five_hundred))])
+  played.play(:collect([:alhaja]))
+  played.ask(:alhaja, :break_note(:five_hundred))
+  expect played.trip.till.hand == Wad { hundreds: 1, two_hundreds: 2 }
+}
+
+test "a job earns both of them a favor, but only once it has been heard of" {
+  var played = Game(1)
+  send_off(edit played, [:musa, :funke], teller: :musa)
+  send_off(edit played, [:terna, :musa, :funke])
+  board(edit played, [to_yaba(:funke), to_yaba(:musa)])
+  expect not Person.all.any(person => played.has_earned_favor(person))
+  expect played.ask(:musa, :break_note(:thousand)) fails Objection.not_earned
+
+  played.play(:collect([:funke]))
+  expect Person.all.filter(person => played.has_earned_favor(person)) == [:musa, :funke]
+}
+
+test "a friend earns no favor from someone who wanted something else" {
+  played = game_after(:pa_coker, :blessing)
+  expect Person.all.filter(person => played.has_earned_favor(person)) == [:pa_coker]
+}
+
+test "a feud that's still untold isn't given as the reason" {
+  var played = game_after(:blessing, :alhaja)
+  send_off(edit played, [:alhaja, :chief], times: 2)
+  board(edit played, [to_yaba(:alhaja)])
+  expect played.ask(:alhaja, :break_note(:thousand)) fails Objection.fare_due
+  played.play(:collect([:alhaja]))
+  expect played.ask(:alhaja, :break_note(:thousand)) fails Objection.in_feud(:chief)
+}
