@@ -26,23 +26,26 @@ pub fn line_for(trip: Trip, note: Note) -> Line {
 
 // Whose money is in the hand. `owed_before` and `owed_now` cover the passengers who have paid
 // today.
-pub data Balance { float: Int, fares: Int, owed_before: Int, owed_now: Int }
+pub data Balance { float: Int, fares: Int, gifts: Int, owed_before: Int, owed_now: Int }
 
 pub fn balance(trip: Trip) -> Balance {
-  claim result.float + result.fares + result.owed_now - result.owed_before == trip.till.hand.value()
+  claim result.float + result.fares + result.gifts + result.owed_now - result.owed_before == trip.till.hand.value()
+  claim result.gifts == trip.seats.sum(seat => seat.gift)
 
-  var fares = 0, owed_before = 0, owed_now = 0
+  var fares = 0, gifts = 0, owed_before = 0, owed_now = 0
   for at, seat in trip.seats {
-    invariant fares + owed_now - owed_before
+    invariant gifts == trip.seats[..at].sum(it => it.gift)
+    invariant fares + gifts + owed_now - owed_before
       == trip.seats[..at].sum(it => if it.has_paid { it.ticket.offer.value() } else { 0 })
         - trip.seats[..at].sum(it => it.received)
         - trip.seats[..at].sum(it => it.shared_amount())
 
     if not seat.has_paid { continue }
     fares += seat.ticket.fare
+    gifts += seat.gift
     owed_before += seat.ticket.old_debt
     owed_now += seat.owed()
   }
 
-  Balance { float: trip.till.float.value(), fares, owed_before, owed_now }
+  Balance { float: trip.till.float.value(), fares, gifts, owed_before, owed_now }
 }

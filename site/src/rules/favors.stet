@@ -13,12 +13,13 @@ pub table kind_for(need: Need) -> Kind {
 }
 
 // A kind of favor, with whatever the player has to choose for it.
-pub type Request = break_note(Note)
+pub type Request = break_note(Note) | keep_change
 pub Request is Json
 
 pub fn Request.kind(self) -> Kind {
   match self {
     :break_note(_) => :break_note
+    :keep_change => :keep_change
   }
 }
 

@@ -1,6 +1,6 @@
 import ./cashbook
 import ./game { Game, board, send_off }
-import ./joining { Payment }
+import ./joining { Payment, Plan }
 import ./money { Count, Wad }
 import ./trip { Refusal, Ticket }
 
@@ -20,7 +20,10 @@ fn Game.ask(edit self, person: Person, request: Request) {
 }
 
 fn Game.finish_the_trip(edit self) {
-  while not @trip.is_over() { @play(:drive) }
+  while not @trip.is_over() {
+    @play(:collect(@trip.aboard().filter(it => not it.has_paid).map(it => it.ticket.person)))
+    @play(:drive)
+  }
 }
 
 test "Blessing breaks the one note in hand, is still owed her change, and won't do it again" {
@@ -94,4 +97,61 @@ test "a feud that's still untold isn't given as the reason" {
   expect played.ask(:alhaja, :break_note(:thousand)) fails Objection.fare_due
   played.play(:collect([:alhaja]))
   expect played.ask(:alhaja, :break_note(:thousand)) fails Objection.in_feud(:chief)
+}
+
+test "Zainab's gift is all that she's still owed, old debt included, and counts as paying her" {
+  var played = game_after(:femi, :zainab)
+  board(
+    edit played,
+    [to_yaba(:zainab, offer: Wad.single(:five_hundred), old_debt: 200), to_yaba(:musa)],
+    float: Wad { hundreds: 2 },
+  )
+  played.play(:collect([:zainab, :musa]))
+  hundred = Payment { person: :zainab, notes: Wad.single(:hundred) }
+  played.play(:give(hundred))
+  hand = played.trip.till.hand
+  played.ask(:zainab, :keep_change)
+  expect played.trip.seats.map(seat => seat.gift) == [300, 0] and played.trip.till.hand == hand
+
+  // Before her gift, she and Musa could have shared the ₦1,000.
+  expect played.play(:give(hundred)) fails Refusal.nothing_owed
+  join = Plan { people: [:zainab, :musa], top_ups: [], note: :thousand }
+  expect played.play(:join(join)) fails Refusal.nothing_owed
+
+  played.finish_the_trip()
+  expect played.remarks.map(it => (it.person, it.deed.points)) == [(:zainab, 2), (:musa, -4)]
+  expect cashbook.balance(played.trip)
+    == cashbook.Balance { float: 200, fares: 600, gifts: 300, owed_before: 200, owed_now: 700 }
+  expect hand.value() == 200 + (300 + 300 - 200) + (300 + 700)
+
+  var tickets = List<Ticket>()
+  while tickets.is_empty() {
+    played.finish_the_trip()
+    played.play(:close_day)
+    tickets = played.trip.seats.map(seat => seat.ticket).filter(it => it.person == :zainab)
+  }
+
+  expect tickets[0].old_debt == 0
+}
+
+test "a gift earns +2 from someone who was handed nothing" {
+  var played = game_after(:femi, :zainab)
+  board(edit played, [to_yaba(:femi)])
+  played.play(:collect([:femi]))
+  expect played.ask(:femi, :break_note(:thousand)) fails Objection.another_kind
+  played.ask(:femi, :keep_change)
+  played.finish_the_trip()
+  expect played.good_name() == 2 and played.owed_to(:femi) == 0
+}
+
+test "someone who holds part of a shared note has no change to give, and still owes the favor" {
+  var played = game_after(:femi, :zainab)
+  board(edit played, [
+    to_yaba(:femi),
+    to_yaba(:musa, offer: Wad.single(:five_hundred), old_debt: 100),
+  ])
+  played.play(:collect([:femi, :musa]))
+  played.play(:join(Plan { people: [:femi, :musa], top_ups: [], note: :thousand }))
+  expect played.ask(:femi, :keep_change) fails Refusal.nothing_owed
+  expect played.used_favors.is_empty()
 }

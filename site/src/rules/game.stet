@@ -52,6 +52,10 @@ pub type Game {
   // A favor comes only from someone whose wish has been heard to be granted, and only once from each.
   claim @used_favors.all_distinct(used => used.favor.person)
   claim every used in @used_favors { is_heard_granted(@chronicle.stories, used.favor.person) }
+  // Change becomes a gift only on the day when its owner says so.
+  claim every seat in @trip.seats {
+    seat.gift == 0 or @used_favors.has(Used { day: @day, favor: Favor { person: seat.ticket.person, request: :keep_change } })
+  }
 
 spec fn is_heard_granted(stories: [Story], person: Person) -> Bool {
   any story in stories { story.teller is not none and progress.fulfills(story, person) }
@@ -92,8 +96,8 @@ pub fn Game.play(edit self, move: Move) {
   claim if old @is_over { fails } else { (old self).is_fair_answer(move, succeeds) }
   claim if succeeds { @has_made(old self, move) }
 
-  // What someone is owed changes only by the notes that pass between them and the conductor, and by
-  // their fare. So none of it is lost or added overnight, however long they stay away.
+  // What someone is owed changes only by the notes that pass between them and the conductor, their
+  // fare and their gift. So none of it is lost or added overnight, however long they stay away.
   claim every person: Person {
     @balance(person) - (old self).balance(person)
       == (if move == :close_day { 0 } else { @trip.credit(person) - (old @trip).credit(person) })
@@ -139,6 +143,7 @@ spec fn may_all_pay(today: Trip, people: [Person]) -> Bool {
 spec fn Game.may_call_in(self, favor: Favor) -> Bool {
   @is_willing(favor.person) and match favor.request {
     :break_note(note) => favor.person.need is :work(_) | :worker(_) and @trip.may_break(note)
+    :keep_change => favor.person.need is :husband | :wife and @trip.may_keep_change(favor.person)
   }
 }
 
@@ -183,6 +188,7 @@ spec fn Game.has_made(self, before: Game, move: Move) -> Bool {
 spec fn is_done_on(after: Trip, before: Trip, favor: Favor) -> Bool {
   after.stop == before.stop and after.shared_notes == before.shared_notes and match favor.request {
     :break_note(note) => after.seats == before.seats and after.till.has_broken(before.till, note)
+    :keep_change => after.till == before.till and after.has_kept_change(before, favor.person)
   }
 }
 
@@ -285,6 +291,7 @@ fn Game.call_in(edit self, favor: Favor) {
   if favor.request.kind() != favors.kind_for(favor.person.need) { fail Objection.another_kind }
   match favor.request {
     :break_note(note) => @trip.break_note(note)
+    :keep_change => @trip.keep_change(favor.person)
   }
 
   @used_favors.push(Used { day: @day, favor })

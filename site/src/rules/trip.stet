@@ -33,17 +33,18 @@ pub fn Ticket.change(self) -> Int { @offer.value() - @fare + @old_debt }
 // A passenger's part of a shared note. `group` is that note's place in `Trip.shared_notes`.
 pub data Share { group: Int, amount: Count }
 
-pub data Seat { ticket: Ticket, has_paid: Bool = false, received: Count = 0, share: Share? = none }
+// `gift` is change that the passenger has told the conductor to keep.
+pub data Seat { ticket: Ticket, has_paid: Bool = false, received: Count = 0, share: Share? = none, gift: Count = 0 }
 
 pub fn Seat.owed(self) -> Int {
-  if @has_paid { @ticket.change() - @received - @shared_amount() } else { 0 }
+  if @has_paid { @ticket.change() - @received - @shared_amount() - @gift } else { 0 }
 }
 
 // The other claims go by `owed`, so this spells it out in the ticket's own figures.
 pub proof fn what_is_owed(seat: Seat) {
   spec given = seat.ticket.offer.value() + seat.ticket.old_debt
   spec got = seat.ticket.fare + seat.received + (seat.share?.amount else 0)
-  claim seat.owed() == (if seat.has_paid { given - got } else { 0 })
+  claim seat.owed() == (if seat.has_paid { given - got - seat.gift } else { 0 })
 }
 
 pub fn Seat.shared_amount(self) -> Int { @share?.amount else 0 }
@@ -126,9 +127,9 @@ pub type Trip {
   claim every seat in @seats { seat.has_paid or not seat.ticket.from.is_before(@stop) }
   // Nobody pays before boarding.
   claim every seat in @seats { not (seat.has_paid and @stop.is_before(seat.ticket.from)) }
-  // Nobody gets more than their change, or gets anything before paying.
+  // Nobody gets or gives away more than their change, or does either before paying.
   claim every seat in @seats {
-    seat.owed() >= 0 and (seat.has_paid or (seat.received == 0 and seat.share is none))
+    seat.owed() >= 0 and (seat.has_paid or (seat.received == 0 and seat.share is none and seat.gift == 0))
   }
   // A shared note is held by two or more people, and their parts add up to it exactly.
   claim every group, shared in @shared_notes {
@@ -180,11 +181,11 @@ pub spec fn Trip.note_taken_by(self, person: Person) -> Int? {
 }
 
 // What today's trip has added to this person's credit: the notes that they've handed over, less
-// their fare, their change and their part of a shared note.
+// their fare, their change, their part of a shared note and their gift.
 pub spec fn Trip.credit(self, person: Person) -> Int {
   seat = @seat_of(person) else return 0
   if not seat.has_paid { return 0 }
-  seat.ticket.offer.value() - seat.ticket.fare - seat.received - seat.shared_amount()
+  seat.ticket.offer.value() - seat.ticket.fare - seat.received - seat.shared_amount() - seat.gift
 }
 
 // Says that this is the same bus at the same stop, with the same passengers.
@@ -205,6 +206,7 @@ pub spec fn Trip.has_joined(self, before: Trip, people: [Person], note: Note) ->
     and @stop.is_before(@shared_notes[group].stop)
     and every at, seat in before.seats {
       @seats[at].has_paid == seat.has_paid
+        and @seats[at].gift == seat.gift
         and if people.has(seat.ticket.person) {
           seat.share is none and @seats[at].is_in_group(group)
         } else {
@@ -293,6 +295,25 @@ pub fn Trip.break_note(edit self, note: Note) {
     swapped_out: @till.swapped_out.plus(large),
     swapped_in: @till.swapped_in.plus(pieces),
     hand: @till.hand.minus(large).plus(pieces),
+  }
+}
+
+// Turns all that a passenger is still owed into a gift. No note moves.
+pub fn Trip.keep_change(edit self, person: Person) {
+  claim succeeds == (old self).may_keep_change(person)
+  claim if fails { identical(self, old self) } else { @has_kept_change(old self, person) }
+  claim identical(self, Trip { ..old self, seats: @seats })
+
+  place = @place_of(person)
+  if @seats[place].owed() == 0 { fail Refusal.nothing_owed }
+  @seats[place].gift += @seats[place].owed()
+}
+
+// Says that this person's change has become a gift, and that no other account has changed.
+pub spec fn Trip.has_kept_change(self, before: Trip, person: Person) -> Bool {
+  @seats.size == before.seats.size and every at, seat in before.seats {
+    @seats[at] == Seat { ..seat, gift: @seats[at].gift }
+      and @seats[at].gift == seat.gift + (if seat.ticket.person == person { seat.owed() } else { 0 })
   }
 }
 
@@ -412,6 +433,10 @@ pub spec fn Trip.may_give(self, person: Person, notes: Wad) -> Bool {
 
 pub spec fn Trip.may_break(self, note: Note) -> Bool {
   note is :five_hundred | :thousand and @till.hand.count(note) >= 1
+}
+
+pub spec fn Trip.may_keep_change(self, person: Person) -> Bool {
+  any seat in @seats { seat.ticket.person == person and seat.is_aboard_at(@stop) and seat.owed() > 0 }
 }
 
 // The bus moves once everyone aboard has paid, whatever change is still owed.
