@@ -2,6 +2,7 @@ import ./cashbook
 import ./game { Game, board, send_off }
 import ./joining { Payment, Plan }
 import ./money { Count, Wad }
+import ./ties
 import ./trip { Refusal, Ticket }
 
 // A game in which these two have met until their wishes were granted, and the player has heard.
@@ -19,9 +20,13 @@ fn Game.ask(edit self, person: Person, request: Request) {
   @play(:favor(Favor { person, request }))
 }
 
+fn Game.take_the_fares(edit self) {
+  @play(:collect(@trip.aboard().filter(it => not it.has_paid).map(it => it.ticket.person)))
+}
+
 fn Game.finish_the_trip(edit self) {
   while not @trip.is_over() {
-    @play(:collect(@trip.aboard().filter(it => not it.has_paid).map(it => it.ticket.person)))
+    @take_the_fares()
     @play(:drive)
   }
 }
@@ -154,4 +159,61 @@ test "someone who holds part of a shared note has no change to give, and still o
   played.play(:join(Plan { people: [:femi, :musa], top_ups: [], note: :thousand }))
   expect played.ask(:femi, :keep_change) fails Refusal.nothing_owed
   expect played.used_favors.is_empty()
+}
+
+test "Terna sends word on Saturday, and on Monday the two ride together with someone gentle" (
+  seed: Int,
+) {
+  var played = Game(seed)
+  send_off(edit played, [:terna, :pa_coker], times: 2, teller: :terna)
+  board(edit played, [to_yaba(:terna), to_yaba(:pa_coker)], day: :party)
+  played.play(:collect([:terna, :pa_coker]))
+  expect played.ask(:terna, :send_word(:ekaette, :ekaette)) fails Objection.named_twice
+  played.ask(:terna, :send_word(:mama_ejima, :ekaette))
+  expect played.ask(:pa_coker, :send_word(:femi, :zainab)) fails Objection.word_already_sent
+  expect played.favor_used_by(:pa_coker) is none and played.sender_for(:ekaette) is none
+
+  played.finish_the_trip()
+  played.play(:close_day)
+  tickets = played.trip.seats.map(seat => seat.ticket)
+  [one, other] = tickets.filter(it => played.sender_for(it.person) == :terna) else panic("not two")
+  expect tickets.size == 11
+    and ties.pair(one.person, other.person) == ties.pair(:ekaette, :mama_ejima)
+  expect one.to == other.to and one.change() > 0 and other.change() > 0
+  expect tickets.any(it => it.to == one.to and it.person.temper == :gentle)
+
+  played.finish_the_trip()
+  played.play(:close_day)
+  expect played.sender_for(:ekaette) is none
+}
+
+test "word can go to the sender, and can go out on day 11 but not on day 12" {
+  var played = game_after(:terna, :pa_coker)
+  board(edit played, [to_yaba(:terna)], day: :empty_banks)
+  played.play(:collect([:terna]))
+  played.ask(:terna, :send_word(:terna, :pa_coker))
+  played.finish_the_trip()
+  played.play(:close_day)
+  expect played.sender_for(:terna) == :terna
+
+  while not played.trip.aboard().any(seat => seat.ticket.person == :pa_coker) {
+    played.take_the_fares()
+    played.play(:drive)
+  }
+
+  played.take_the_fares()
+  expect played.ask(:pa_coker, :send_word(:femi, :zainab)) fails Objection.no_day_left
+}
+
+test "the sergeant won't send word during his feud, and will after the truce" {
+  var played = game_after(:sergeant, :pa_coker)
+  send_off(edit played, [:sergeant, :alhaja], times: 2)
+  board(edit played, [to_yaba(:sergeant)])
+  played.play(:collect([:sergeant]))
+  expect played.ask(:sergeant, :send_word(:femi, :zainab)) fails Objection.in_feud(:alhaja)
+
+  send_off(edit played, [:sergeant, :alhaja, :musa])
+  board(edit played, [to_yaba(:sergeant)], day: :payday)
+  played.play(:collect([:sergeant]))
+  expect played.ask(:sergeant, :send_word(:femi, :zainab)) succeeds
 }

@@ -56,6 +56,18 @@ pub type Game {
   claim every seat in @trip.seats {
     seat.gift == 0 or @used_favors.has(Used { day: @day, favor: Favor { person: seat.ticket.person, request: :keep_change } })
   }
+  // Word goes out to two different people, once a day at most, and never on the last day.
+  claim every used in @used_favors {
+    Int(used.day) <= Int(@day) and if used.favor.request is :send_word(a, b) {
+      a != b and used.day != :last_run and favors.word_sent_on(@used_favors, used.day) == used
+    }
+  }
+  // Two who were sent for ride to one stop on the next working day, and neither has the exact fare.
+  claim every used in @used_favors {
+    if Int(used.day) + 1 == Int(@day) and used.favor.request is :send_word(a, b) {
+      timetable.brings_together(@trip.seats.map(seat => seat.ticket), ties.pair(a, b))
+    }
+  }
 
 spec fn is_heard_granted(stories: [Story], person: Person) -> Bool {
   any story in stories { story.teller is not none and progress.fulfills(story, person) }
@@ -144,7 +156,13 @@ spec fn Game.may_call_in(self, favor: Favor) -> Bool {
   @is_willing(favor.person) and match favor.request {
     :break_note(note) => favor.person.need is :work(_) | :worker(_) and @trip.may_break(note)
     :keep_change => favor.person.need is :husband | :wife and @trip.may_keep_change(favor.person)
+    :send_word(a, b) => favor.person.need == :company and a != b and @may_send_word()
   }
+}
+
+spec fn Game.may_send_word(self) -> Bool {
+  @day != :last_run
+    and every used in @used_favors { used.day != @day or used.favor.request is not :send_word(_, _) }
 }
 
 // They owe a favor, are aboard, have paid and are in no feud.
@@ -189,6 +207,7 @@ spec fn is_done_on(after: Trip, before: Trip, favor: Favor) -> Bool {
   after.stop == before.stop and after.shared_notes == before.shared_notes and match favor.request {
     :break_note(note) => after.seats == before.seats and after.till.has_broken(before.till, note)
     :keep_change => after.till == before.till and after.has_kept_change(before, favor.person)
+    :send_word(_, _) => after.seats == before.seats and after.till == before.till
   }
 }
 
@@ -292,6 +311,7 @@ fn Game.call_in(edit self, favor: Favor) {
   match favor.request {
     :break_note(note) => @trip.break_note(note)
     :keep_change => @trip.keep_change(favor.person)
+    :send_word(a, b) => if a == b { fail Objection.named_twice }
   }
 
   @used_favors.push(Used { day: @day, favor })
@@ -299,7 +319,7 @@ fn Game.call_in(edit self, favor: Favor) {
 
 // Why this person would refuse their favor just now, whatever the player chose for it.
 pub fn Game.objection_of(self, person: Person) -> Objection? {
-  claim (result is none) == @is_willing(person)
+  claim (result is none) == (@is_willing(person) and (person.need != :company or @may_send_word()))
 
   if not @has_earned_favor(person) { return :not_earned }
   if @favor_used_by(person) is not none { return :already_used }
@@ -308,6 +328,11 @@ pub fn Game.objection_of(self, person: Person) -> Objection? {
 
   // This comes after the fare, since until then a feud or a truce may be untold.
   if @chronicle.ties.rival_of(person) is some(rival) { return :in_feud(rival) }
+  if favors.kind_for(person.need) == :send_word {
+    if @day.next() is none { return :no_day_left }
+    if favors.word_sent_on(@used_favors, @day) is not none { return :word_already_sent }
+  }
+
   none
 }
 
@@ -320,6 +345,12 @@ pub fn Game.has_earned_favor(self, person: Person) -> Bool {
 
 pub fn Game.favor_used_by(self, person: Person) -> Used? {
   @used_favors.first_where(used => used.favor.person == person)
+}
+
+// Who sent for this person to ride today, if anyone did.
+pub fn Game.sender_for(self, person: Person) -> Person? {
+  used = try @used_favors.first_where(it => it.day.next() == @day and it.sent_for() is some(couple) and couple.has(person))
+  used.favor.person
 }
 
 fn Game.drive(edit self) {
@@ -396,7 +427,7 @@ fn Game.close_day(edit self) {
 }
 
 fn Game.open_day(edit self, day: Day) {
-  proved require @trip.stop == :cms and Int(day) > Int(@day)
+  proved require @trip.stop == :cms and Int(day) == Int(@day) + 1
   claim every person: Person { @balance(person) == (old self).balance(person) }
   claim @day == day and @trip.stop == :ojota and @is_over == old @is_over
   claim identical(@chronicle, old @chronicle)
@@ -406,6 +437,7 @@ fn Game.open_day(edit self, day: Day) {
     ties: @chronicle.ties,
     debts,
     with_news: Person.all.filter(person => @has_news(person)),
+    sent_for: favors.word_sent_on(@used_favors, @day)?.sent_for(),
   }
 
   float = day.float().plus(reputation.spared_notes(@good_name()))

@@ -11,8 +11,14 @@ import ./trip { Ticket, seats_of }
 // How many promising pairs are sent to the same stop each day, on top of any that chance sends.
 const leads_a_day = 2
 
-// What the days so far have left behind. `with_news` are those who have a story to tell.
-pub data Past { ties: Ties, debts: Map<Person, Count> = Map(), with_news: List<Person> = [] }
+// What the days so far have left behind. `with_news` are those who have a story to tell, and
+// `sent_for` the two to whom word went out yesterday.
+pub data Past {
+  ties: Ties,
+  debts: Map<Person, Count> = Map(),
+  with_news: List<Person> = [],
+  sent_for: Pair? = none,
+}
 
 // There's one passenger for each of these boarding stops.
 table boarding_stops(to: Stop) -> List<Stop> {
@@ -46,6 +52,8 @@ fn plain_ticket(person: Person, from: Stop, to: Stop, offer: Wad) -> Ticket {
 pub fn later_day(seed: Int, day: Day, past: Past) -> List<Ticket> {
   claim every person: Person { seats_of(result, person) <= 1 }
   claim every ticket in result { ticket.old_debt == (past.debts.get(ticket.person) else 0) }
+  claim result.size == 11
+  claim if past.sent_for is some(couple) { brings_together(result, couple) }
 
   var rng = random.stream(seed, Int(day))
   parties = choose_parties(past, edit rng)
@@ -103,19 +111,38 @@ pub fn later_day(seed: Int, day: Day, past: Past) -> List<Ticket> {
   })
 }
 
+// Says that these two ride to one stop, and that neither has the exact fare.
+pub spec fn brings_together(tickets: [Ticket], couple: Pair) -> Bool {
+  any stop: Stop {
+    is_due_change(tickets, couple.first, stop) and is_due_change(tickets, couple.second, stop)
+  }
+}
+
+spec fn is_due_change(tickets: [Ticket], person: Person, stop: Stop) -> Bool {
+  any ticket in tickets {
+    ticket.person == person and ticket.to == stop and ticket.offer.value() > ticket.fare
+  }
+}
+
 // Gives each destination a party of people who have business with each other. Some are empty.
 fn choose_parties(past: Past, edit rng: Rng) -> List<List<Person>> {
   claim every person: Person { invitations(result, person) <= 1 }
+  claim if past.sent_for is some(couple) {
+    any party in result { couple.is_among(party) }
+  }
 
   var leads = ties.pairs_among(Person.all).filter(couple => is_promising(past.ties, couple))
   rng.shuffle(edit leads)
 
+  // Those who were sent for go first, so that luck can't take them or their gentle company.
   var parties = List<List<Person>>()
+  if past.sent_for is some(couple) { parties.push(party_for(couple, past.ties, [], edit rng)) }
+  most_parties = parties.size + leads_a_day
   for couple in leads {
     invariant every person: Person { invitations(parties, person) <= 1 }
 
     busy = parties.flat_map(party => party)
-    if parties.size == leads_a_day { break }
+    if parties.size == most_parties { break }
     if busy.any(person => couple.has(person)) { continue }
     prove every person: Person { times(busy, person) == invitations(parties, person) } by {
       everyone_invited(parties, person)

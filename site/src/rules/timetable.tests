@@ -37,3 +37,36 @@ test "two pairs who need each other are going to the same stop with change due" 
 
   expect stops_with_a_match >= 2
 }
+
+fn day_after_word(seed: Int, day: Day, couple: Pair) -> List<Ticket> {
+  later_day(seed, day, Past { ties: Ties(), sent_for: couple })
+}
+
+test "two who are sent for come as well as luck's pairs, with gentle company if they'd fight" (
+  seed: Int,
+  day: Day,
+  couple: Pair,
+) {
+  tickets = day_after_word(seed, day, couple)
+  expect tickets.size == 11 and Set.of(tickets.map(ticket => ticket.person)).size == 11
+  owed = tickets.filter(ticket => ticket.change() > 0)
+  expect min(day.exact, 2) <= 11 - owed.size <= day.exact
+
+  var stops_with_word = 0
+  for stop in route.destinations {
+    people = owed.filter(ticket => ticket.to == stop).map(ticket => ticket.person)
+    if people.has(couple.first) and people.has(couple.second) {
+      expect couple.chemistry_in(people) != :clash
+      stops_with_word += 1
+    } else {
+      expect ties.pairs_among(people).any(lead => lead.prospect() != :nothing)
+    }
+  }
+
+  expect stops_with_word == 1
+}
+
+test "with three parties of three, fewer than promised pay exactly" {
+  days = List.filled_by(60, seed => day_after_word(seed, :market, ties.pair(:chief, :alhaja)))
+  expect Set.of(days.map(it => it.count(ticket => ticket.change() == 0))) == Set.of([2, 3])
+}

@@ -23,5 +23,8 @@ pub fn explain_objection(objection: Objection) -> Text {
     :not_aboard => explain(:not_aboard)
     :fare_due => "Take their fare before you ask a favor."
     :in_feud(rival) => "“No favors until you settle my feud with {rival.label}.”"
+    :word_already_sent => "Word has gone out once today already."
+    :no_day_left => "This is your last day, so it's too late to send word."
+    :named_twice => "Word has to go to two different people."
   }
 }
