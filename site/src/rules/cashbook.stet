@@ -4,11 +4,27 @@ import ./money { Note }
 import ./trip { Trip }
 
 // What happened to the notes of one value.
-pub data Line { note: Int, float: Int, collected: Int, paid_out: Int, shared: Int, swapped_out: Int, swapped_in: Int, in_hand: Int }
+pub data Line {
+  note: Int,
+  float: Int,
+  collected: Int,
+  paid_out: Int,
+  shared: Int,
+  swapped_out: Int,
+  swapped_in: Int,
+  in_hand: Int,
+}
+
 pub Line is fields.Fields
 
 pub fn line_for(trip: Trip, note: Note) -> Line {
-  claim result.float + result.collected - result.paid_out - result.shared - result.swapped_out + result.swapped_in == result.in_hand
+  claim result.float
+      + result.collected
+      - result.paid_out
+      - result.shared
+      - result.swapped_out
+      + result.swapped_in
+    == result.in_hand
   claim result.in_hand == trip.till.hand.count(note)
 
   till = trip.till
@@ -29,7 +45,8 @@ pub fn line_for(trip: Trip, note: Note) -> Line {
 pub data Balance { float: Int, fares: Int, gifts: Int, owed_before: Int, owed_now: Int }
 
 pub fn balance(trip: Trip) -> Balance {
-  claim result.float + result.fares + result.gifts + result.owed_now - result.owed_before == trip.till.hand.value()
+  claim result.float + result.fares + result.gifts + result.owed_now - result.owed_before
+    == trip.till.hand.value()
   claim result.gifts == trip.seats.sum(seat => seat.gift)
 
   var fares = 0, gifts = 0, owed_before = 0, owed_now = 0

@@ -13,7 +13,14 @@ import ./ties { Pair }
 import ./timetable { Past }
 import ./trip { Seat, SharedNote, Trip }
 
-pub type Move = collect(List<Person>) | give(Payment) | join(Plan) | favor(Favor) | drive | close_day
+pub type Move =
+  | collect(List<Person>)
+  | give(Payment)
+  | join(Plan)
+  | favor(Favor)
+  | drive
+  | close_day
+
 pub Move is Json
 
 pub type OutOfTurn = still_on_the_road | fortnight_is_over
@@ -49,18 +56,23 @@ pub type Game {
       every story in @chronicle.stories { not story.is_news_from(seat.ticket.person) }
     }
   }
-  // A favor comes only from someone whose wish has been heard to be granted, and only once from each.
+  // A favor comes only from someone whose wish has been heard to be granted, and only once from
+  // each.
   claim @used_favors.all_distinct(used => used.favor.person)
   claim every used in @used_favors { is_heard_granted(@chronicle.stories, used.favor.person) }
   // Change becomes a gift only on the day when its owner says so.
   claim every seat in @trip.seats {
-    seat.gift == 0 or @used_favors.has(Used { day: @day, favor: Favor { person: seat.ticket.person, request: :keep_change } })
+    seat.gift == 0 or @used_favors.has(Used {
+      day: @day,
+      favor: Favor { person: seat.ticket.person, request: :keep_change },
+    })
   }
   // Word goes out to two different people, once a day at most, and never on the last day.
   claim every used in @used_favors {
-    Int(used.day) <= Int(@day) and if used.favor.request is :send_word(a, b) {
-      a != b and used.day != :last_run and favors.word_sent_on(@used_favors, used.day) == used
-    }
+    Int(used.day) <= Int(@day)
+      and if used.favor.request is :send_word(a, b) {
+        a != b and used.day != :last_run and favors.word_sent_on(@used_favors, used.day) == used
+      }
   }
   // Two who were sent for ride to one stop on the next working day, and neither has the exact fare.
   claim every used in @used_favors {
@@ -70,7 +82,9 @@ pub type Game {
   }
 
 spec fn is_heard_granted(stories: [Story], person: Person) -> Bool {
-  any story in stories { story.teller is not none and progress.fulfills(story, person) }
+  any story in stories {
+    story.teller is not none and progress.fulfills(story, person)
+  }
 }
 
 spec fn went_together(today: Trip, couple: Pair) -> Bool {
@@ -161,8 +175,9 @@ spec fn Game.may_call_in(self, favor: Favor) -> Bool {
 }
 
 spec fn Game.may_send_word(self) -> Bool {
-  @day != :last_run
-    and every used in @used_favors { used.day != @day or used.favor.request is not :send_word(_, _) }
+  @day != :last_run and every used in @used_favors {
+    used.day != @day or used.favor.request is not :send_word(_, _)
+  }
 }
 
 // They owe a favor, are aboard, have paid and are in no feud.
@@ -172,7 +187,9 @@ spec fn Game.is_willing(self, person: Person) -> Bool {
     and (any seat in @trip.seats {
       seat.ticket.person == person and seat.is_aboard_at(@trip.stop) and seat.has_paid
     })
-    and every couple: Pair { not couple.has(person) or @chronicle.ties.stage(couple) != :feud }
+    and every couple: Pair {
+      not couple.has(person) or @chronicle.ties.stage(couple) != :feud
+    }
 }
 
 // What each move does, and to whom.
@@ -301,7 +318,8 @@ fn Game.call_in(edit self, favor: Favor) {
   claim if fails {
     identical(self, old self)
   } else {
-    is_done_on(@trip, old @trip, favor) and @used_favors == old @used_favors + [Used { day: @day, favor }]
+    is_done_on(@trip, old @trip, favor)
+      and @used_favors == old @used_favors + [Used { day: @day, favor }]
   }
 
   claim identical(self, Game { ..old self, trip: @trip, used_favors: @used_favors })
@@ -349,7 +367,9 @@ pub fn Game.favor_used_by(self, person: Person) -> Used? {
 
 // Who sent for this person to ride today, if anyone did.
 pub fn Game.sender_for(self, person: Person) -> Person? {
-  used = try @used_favors.first_where(it => it.day.next() == @day and it.sent_for() is some(couple) and couple.has(person))
+  used = try @used_favors.first_where(
+    it => it.day.next() == @day and it.sent_for() is some(couple) and couple.has(person)
+  )
   used.favor.person
 }
 

@@ -101,7 +101,9 @@ spec fn have_been_paid(after: Trip, before: Trip, payments: [Payment]) -> Bool {
     and after.shared_notes == before.shared_notes
     and have_received(after, before, payments)
     and (every at, seat in before.seats {
-      after.seats[at].has_paid == seat.has_paid and after.seats[at].share == seat.share and after.seats[at].gift == seat.gift
+      after.seats[at].has_paid == seat.has_paid
+        and after.seats[at].share == seat.share
+        and after.seats[at].gift == seat.gift
     })
     and every note: Note {
       after.till.hand.count(note) == before.till.hand.count(note) - notes_in(payments, note)

@@ -93,7 +93,8 @@ pub fn Wad.minus(self, other: Wad) -> Wad {
 pub fn Note.broken(self) -> Wad? {
   claim (result is none) == (@value < 500)
   claim if result is some(pieces) {
-    pieces.value() == @value and (pieces.hundreds, pieces.two_hundreds, pieces.thousands) == (1, 2, 0)
+    pieces.value() == @value
+      and (pieces.hundreds, pieces.two_hundreds, pieces.thousands) == (1, 2, 0)
   }
 
   match self {

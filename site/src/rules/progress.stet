@@ -22,12 +22,13 @@ table goal(need: Need) -> Stage {
 
 // Whether this story leaves this person with what they were looking for.
 pub fn fulfills(story: Story, person: Person) -> Bool {
-  claim result == (story.couple.has(person) and match story.after {
-    :hired => person.need is :work(_) | :worker(_)
-    :engaged => person.need is :husband | :wife
-    :friends => person.need == :company
-    else => false
-  })
+  claim result
+    == (story.couple.has(person) and match story.after {
+      :hired => person.need is :work(_) | :worker(_)
+      :engaged => person.need is :husband | :wife
+      :friends => person.need == :company
+      else => false
+    })
 
   story.couple.has(person) and story.after == goal(person.need)
 }
@@ -38,7 +39,15 @@ pub fn wish_granted_by(heard: [Story], person: Person) -> Person? {
   story.couple.other(person)
 }
 
-pub data Tally { wishes: Int, jobs: Int, engagements: Int, friendships: Int, feuds: Int, owed: Int, good_name: Int }
+pub data Tally {
+  wishes: Int,
+  jobs: Int,
+  engagements: Int,
+  friendships: Int,
+  feuds: Int,
+  owed: Int,
+  good_name: Int,
+}
 
 pub fn tally(game: Game) -> Tally {
   heard = game.heard()

@@ -33,7 +33,10 @@ pub fn deed_on_reaching(seat: Seat, next: Stop) -> Deed? {
       and seat.share is not none
       and seat.ticket.person.temper is :proud | :fiery)
   claim (result == :paid_properly)
-    == (is_leaving and seat.owed() <= 0 and seat.share is none and (seat.received > 0 or seat.gift > 0))
+    == (is_leaving
+      and seat.owed() <= 0
+      and seat.share is none
+      and (seat.received > 0 or seat.gift > 0))
   claim result is none | some(:kept_waiting | :left_unpaid | :made_to_share | :paid_properly)
 
   temper = seat.ticket.person.temper

@@ -34,7 +34,13 @@ pub fn Ticket.change(self) -> Int { @offer.value() - @fare + @old_debt }
 pub data Share { group: Int, amount: Count }
 
 // `gift` is change that the passenger has told the conductor to keep.
-pub data Seat { ticket: Ticket, has_paid: Bool = false, received: Count = 0, share: Share? = none, gift: Count = 0 }
+pub data Seat {
+  ticket: Ticket,
+  has_paid: Bool = false,
+  received: Count = 0,
+  share: Share? = none,
+  gift: Count = 0,
+}
 
 pub fn Seat.owed(self) -> Int {
   if @has_paid { @ticket.change() - @received - @shared_amount() - @gift } else { 0 }
@@ -89,10 +95,10 @@ pub spec fn Till.has_given(self, before: Till, paid_out: Wad, shared: Wad) -> Bo
   (@float, @collected) == (before.float, before.collected)
     and (@swapped_out, @swapped_in) == (before.swapped_out, before.swapped_in)
     and every note: Note {
-    @paid_out.count(note) == before.paid_out.count(note) + paid_out.count(note)
-      and @shared.count(note) == before.shared.count(note) + shared.count(note)
-      and @hand.count(note) == before.hand.count(note) - paid_out.count(note) - shared.count(note)
-  }
+      @paid_out.count(note) == before.paid_out.count(note) + paid_out.count(note)
+        and @shared.count(note) == before.shared.count(note) + shared.count(note)
+        and @hand.count(note) == before.hand.count(note) - paid_out.count(note) - shared.count(note)
+    }
 }
 
 // Says that this note has been swapped for its pieces, and that nothing else has changed.
@@ -102,7 +108,8 @@ pub spec fn Till.has_broken(self, before: Till, large: Note) -> Bool {
     and (@paid_out, @shared) == (before.paid_out, before.shared)
     and @hand.value() == before.hand.value()
     and every note: Note {
-      @swapped_out.count(note) == before.swapped_out.count(note) + (if note == large { 1 } else { 0 })
+      @swapped_out.count(note)
+          == before.swapped_out.count(note) + (if note == large { 1 } else { 0 })
         and @swapped_in.count(note) == before.swapped_in.count(note) + pieces.count(note)
     }
 }
@@ -129,7 +136,8 @@ pub type Trip {
   claim every seat in @seats { not (seat.has_paid and @stop.is_before(seat.ticket.from)) }
   // Nobody gets or gives away more than their change, or does either before paying.
   claim every seat in @seats {
-    seat.owed() >= 0 and (seat.has_paid or (seat.received == 0 and seat.share is none and seat.gift == 0))
+    seat.owed() >= 0
+      and (seat.has_paid or (seat.received == 0 and seat.share is none and seat.gift == 0))
   }
   // A shared note is held by two or more people, and their parts add up to it exactly.
   claim every group, shared in @shared_notes {
@@ -313,7 +321,8 @@ pub fn Trip.keep_change(edit self, person: Person) {
 pub spec fn Trip.has_kept_change(self, before: Trip, person: Person) -> Bool {
   @seats.size == before.seats.size and every at, seat in before.seats {
     @seats[at] == Seat { ..seat, gift: @seats[at].gift }
-      and @seats[at].gift == seat.gift + (if seat.ticket.person == person { seat.owed() } else { 0 })
+      and @seats[at].gift
+        == seat.gift + (if seat.ticket.person == person { seat.owed() } else { 0 })
   }
 }
 
@@ -436,7 +445,9 @@ pub spec fn Trip.may_break(self, note: Note) -> Bool {
 }
 
 pub spec fn Trip.may_keep_change(self, person: Person) -> Bool {
-  any seat in @seats { seat.ticket.person == person and seat.is_aboard_at(@stop) and seat.owed() > 0 }
+  any seat in @seats {
+    seat.ticket.person == person and seat.is_aboard_at(@stop) and seat.owed() > 0
+  }
 }
 
 // The bus moves once everyone aboard has paid, whatever change is still owed.
