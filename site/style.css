@@ -4,6 +4,7 @@
 @import "./styles/welcome.css";
 @import "./styles/frame.css";
 @import "./styles/riders.css";
+@import "./styles/favors.css";
 @import "./styles/pouch.css";
 @import "./styles/evening.css";
 @import "./styles/stories.css";

@@ -1,6 +1,7 @@
 // Steps and readings that the page's tests share.
 import json
 import test_tabs { BrowserTab, css, open_tab }
+import ./rules/cast { Person }
 import ./rules/game { Game, Move }
 import ./rules/players
 
@@ -62,4 +63,18 @@ pub fn work_the_first_day(tab: BrowserTab) {
   tab.click("Take all fares")
   tab.click("Pay Ngozi")
   tab.click("Drive to CMS")
+}
+
+pub fn is_aboard(played: Game, person: Person, has_paid: Bool) -> Bool {
+  played.trip.aboard().any(seat => seat.ticket.person == person and seat.has_paid == has_paid)
+}
+
+// The matchmaker plays until this person is owed change, and would do their favor if asked.
+pub fn open_with_favor_from(person: Person) -> BrowserTab {
+  open_saved(played => played.objection_of(person) is none and played.owed_to(person) > 0)
+}
+
+// What the foot of this passenger's card says of their favor.
+pub fn favor(tab: BrowserTab, person: Str) -> Text {
+  tab.texts(css(".rider[data-person={person}] .favor-status")).join("")
 }

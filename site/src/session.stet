@@ -16,10 +16,10 @@ live store = storage.slot("fortnight", Saved {}, on.outside_change: picking.clea
 pub live has_started = @store.found is not none
 pub live current = game.replay(@store.value.seed, @store.value.moves)
 
-// Notes can be taken back until the bus moves or another fare comes in.
+// Notes and favors can be taken back until the bus moves or another fare comes in.
 pub live can_undo = ends_in_handover(@store.value.moves)
 
-fn ends_in_handover(moves: [Move]) -> Bool { moves.last() is some(:give(_) | :join(_)) }
+fn ends_in_handover(moves: [Move]) -> Bool { moves.last() is some(:give(_) | :join(_) | :favor(_)) }
 
 pub fn undo() {
   change_shown(saved => if ends_in_handover(saved.moves) { _ = saved.moves.pop() })

@@ -8,6 +8,7 @@
   --faint: #6b5f4e;
   --good: #17714a;
   --bad: #b3261e;
+  --favor: #0b6470;
   --radius: 10px;
   --font-heading: "Avenir Next Condensed", "Roboto Condensed", "Arial Narrow", "Liberation Sans Narrow", sans-serif;
 }

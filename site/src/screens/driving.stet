@@ -50,7 +50,7 @@ pub view Driving(trip: Trip, next: Stop) {
       <button
         class="icon"
         aria-label="Take it back"
-        data-tip="Take back the last notes"
+        data-tip="Take back the last notes or favor"
         disabled={not session.can_undo}
         on.click={session.undo()}
       >

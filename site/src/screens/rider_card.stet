@@ -12,6 +12,7 @@ import ../rules/progress
 import ../rules/trip { Seat, Trip }
 import ../session
 import ../words/people
+import ./favor { FavorRow }
 import ./news
 import ./wish { Wish }
 
@@ -57,6 +58,7 @@ pub view RiderCard(seat: Seat, game: Game) {
     </button>
     if @status == :fare_due and game.has_news(@person) { <span class="has-news">"Has news"</span> }
     <Money seat={seat} trip={game.trip}/>
+    <FavorRow seat={seat} game={game}/>
   </li>
 }
 
@@ -94,7 +96,12 @@ view Money(seat: Seat, trip: Trip) {
       :owed => <ChangeDue seat={seat} trip={trip}/>
       :joined => <SharedPart seat={seat} trip={trip}/>
       :settled => <span class="account">
-        if seat.received > 0 { "Got {naira(seat.received)} change" } else { "Paid the exact fare" }
+        match (seat.received, seat.gift) {
+          (0, 0) => "Paid the exact fare"
+          (change, 0) => "Got {naira(change)} change"
+          (0, gift) => "Let you keep {naira(gift)}"
+          (change, gift) => "Got {naira(change)}, and let you keep {naira(gift)}"
+        }
       </span>
       :left_unpaid => <span class="account">"Left, still owed {naira(seat.owed())}"</span>
     }

@@ -1,0 +1,8 @@
+.favor-status { color: var(--favor); font-size: 0.85rem; font-weight: 700 }
+.favor-status.is-used { color: var(--faint); font-weight: 400 }
+
+.favor { display: flex; flex-wrap: wrap; align-items: center; gap: 0.2rem 0.3rem; margin-inline: 0.6rem; padding-block: 0.25rem; border-top: 1px dashed var(--line); line-height: 1.25 }
+.favor .favor-status { margin-right: auto; font-size: 0.75rem }
+.favor button { height: auto; min-height: 1.8rem; padding: 0.15rem 0.35rem; border: 1px solid var(--favor); background: #fff; color: var(--favor); font-size: 0.75rem; font-weight: 700 }
+.favor button:hover { background: var(--favor); color: #fff }
+.favor q { flex-basis: 100%; font: italic 0.88rem/1.25 Georgia, serif }
