@@ -18,6 +18,7 @@ import ./screens/keys { Shortcut }
 import ./screens/news { NewsDialog }
 import ./screens/regulars { Regulars }
 import ./screens/welcome { Welcome }
+import ./screens/word { WordDialog }
 import ./session
 import ./words/people
 
@@ -76,6 +77,7 @@ view Page() {
       <Welcome on.start={session.start()}/>
     }
     if @shows_help { <Help on.close={@shows_help = false}/> }
+    if picking.sender is some(sender) { <WordDialog sender={sender} game={session.current}/> }
     <NewsDialog/>
     <dialog.ConfirmDialog/>
     <toasts.ToastList/>

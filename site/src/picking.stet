@@ -1,9 +1,12 @@
-// The passengers whom the player has picked, to hand a note to.
+// The passengers whom the player has picked, to hand a note to or to send word by.
 import ./rules/cast { Person }
 import ./rules/trip { Seat }
 import ./session
 
 var picked: List<Person> = []
+
+// Who is waiting to be told whom to send word to.
+pub var sender: Person? = none
 
 // Someone stops counting as picked once they're paid or have left.
 pub live chosen =
@@ -20,4 +23,9 @@ pub fn toggle(seat: Seat) {
   @picked = companions.map(other => other.ticket.person) + [person]
 }
 
-pub fn clear() { @picked = [] }
+pub fn set_sender(person: Person?) { @sender = person }
+
+pub fn clear() {
+  @picked = []
+  @sender = none
+}

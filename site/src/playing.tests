@@ -78,3 +78,13 @@ pub fn open_with_favor_from(person: Person) -> BrowserTab {
 pub fn favor(tab: BrowserTab, person: Str) -> Text {
   tab.texts(css(".rider[data-person={person}] .favor-status")).join("")
 }
+
+// Takes the fares and drives on to CMS, without giving any change.
+pub fn finish_the_day(tab: BrowserTab) {
+  while tab.is_visible(css(".pouch")) {
+    tab.press("t")
+    if tab.is_visible(css(".news")) { tab.click("Back to work") }
+    tab.press("d")
+    if tab.is_visible("Drive anyway") { tab.click("Drive anyway") }
+  }
+}

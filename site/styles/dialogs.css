@@ -1,7 +1,7 @@
 dialog { border: 2px solid var(--ink); background: var(--sheet); color: var(--ink) }
-dialog:is(.news, .help) { display: grid; gap: 0.7rem; width: 38rem; max-width: calc(100vw - 1.5rem) }
-dialog:is(.news, .help) > * { margin: 0 }
-dialog:is(.news, .help) h2 { font-size: 1.6rem; text-transform: uppercase; outline: none }
+dialog:is(.news, .help, .word) { display: grid; gap: 0.7rem; width: 38rem; max-width: calc(100vw - 1.5rem) }
+dialog:is(.news, .help, .word) > * { margin: 0 }
+dialog:is(.news, .help, .word) h2 { font-size: 1.6rem; text-transform: uppercase; outline: none }
 dialog.news .stage { animation: stamp 0.35s 0.4s backwards }
 
 dialog.help { font-size: 0.92rem }

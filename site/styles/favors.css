@@ -6,3 +6,6 @@
 .favor button { height: auto; min-height: 1.8rem; padding: 0.15rem 0.35rem; border: 1px solid var(--favor); background: #fff; color: var(--favor); font-size: 0.75rem; font-weight: 700 }
 .favor button:hover { background: var(--favor); color: #fff }
 .favor q { flex-basis: 100%; font: italic 0.88rem/1.25 Georgia, serif }
+.sent-for { color: var(--favor); font-size: 0.78rem; font-weight: 700; line-height: 1.2 }
+
+.choice { --portrait: 3rem; display: grid; grid-template-columns: minmax(0, 1fr) 3rem minmax(0, 1fr); align-items: end; gap: 0.6rem; min-height: 4.2rem }

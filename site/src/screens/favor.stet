@@ -6,6 +6,7 @@ import ../rules/money { Note, naira }
 import ../rules/trip { Seat }
 import ../session
 import ../words/thanks
+import ./word
 
 fn ask(person: Person, request: Request) { session.play(:favor(Favor { person, request })) }
 
@@ -53,6 +54,12 @@ view FavorButtons(person: Person) {
     >
       "Keep the change"
     </button>
-    :send_word => {}
+    :send_word => <button
+      class="small"
+      aria-label="Send word, as {person.label}'s favor"
+      on.click={word.ask(person)}
+    >
+      "Send word…"
+    </button>
   }
 }

@@ -53,6 +53,9 @@ pub view RiderCard(seat: Seat, game: Game) {
       <span class="about">
         <span class="name-line"><b>{@person.label}</b> <TemperTag temper={@person.temper}/></span>
         <Wish person={@person} heard={game.heard()}/>
+        if game.sender_for(@person) is some(sender) {
+          <span class="sent-for">"Sent for by {sender.label}"</span>
+        }
         if @status is :waiting_ahead | :fare_due | :owed { <TiesAtStop seat={seat} game={game}/> }
       </span>
     </button>
