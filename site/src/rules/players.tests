@@ -1,5 +1,6 @@
 // Conductors who play by themselves, for tests that need a whole fortnight.
 import ./chronicle { Story }
+import ./favors { Favor, Request }
 import ./game { Game, Move }
 import ./joining { Payment }
 import ./progress
@@ -45,6 +46,24 @@ fn promise(game: Game, seats: [Seat]) -> Int {
     if couple.prospect() != :nothing { return 10 }
     if couple.first.need == :company or couple.second.need == :company { 1 } else { 0 }
   })
+}
+
+// Plays as the matchmaker does, but first calls in every favor that's to be had.
+pub fn collector(game: Game) -> Move {
+  for seat in game.trip.aboard() {
+    person = seat.ticket.person
+    if game.objection_of(person) is not none { continue }
+    request: Request = match favors.kind_for(person.need) {
+      :break_note if game.trip.till.hand.thousands > 0 => :break_note(:thousand)
+      :keep_change if seat.owed() > 0 => :keep_change
+      :send_word => :send_word(:ekaette, :mama_ejima)
+      else => continue
+    }
+
+    return :favor(Favor { person, request })
+  }
+
+  matchmaker(game)
 }
 
 // Never pays anyone alone, and joins whoever will fight.

@@ -1,5 +1,7 @@
-// The end of a day: who went off together, what people thought, and where every note went.
+// The end of a day: who went off together, who did a favor, what people thought, and where every
+// note went.
 import extra/data_table
+import ../art/portrait { Portrait }
 import ../rules/cashbook
 import ../rules/game { Game }
 import ../rules/money { Note, naira }
@@ -8,6 +10,7 @@ import ../rules/route
 import ../rules/trip { Trip }
 import ../session
 import ../words/people
+import ../words/thanks
 import ./outings { Outings }
 
 pub view Evening(game: Game) {
@@ -18,20 +21,27 @@ pub view Evening(game: Game) {
       <h2>"That's {game.day.weekday} done"</h2>
       <button class="primary" on.click={session.play(:close_day)}>"On to {@next_day}"</button>
     </header>
-    <section class="sheet">
-      <h3>"Gone together"</h3>
-      for stop in route.destinations { <Outings game={game} stop={stop}/> }
-      if game.trip.shared_notes.is_empty() {
-        <p class="aside">"You joined nobody today, so there will be nothing to hear about."</p>
-      } else if game.day.next() is none {
-        <p class="aside">"You'll hear what came of it on Sunday."</p>
-      } else {
-        <p class="aside">"You'll hear what came of it when one of them rides again."</p>
-      }
-    </section>
+    <div class="stack">
+      <GoneTogether game={game}/>
+      <Favors game={game}/>
+    </div>
     <Opinions game={game}/>
     <Accounts trip={game.trip}/>
   </div>
+}
+
+view GoneTogether(game: Game) {
+  <section class="sheet">
+    <h3>"Gone together"</h3>
+    for stop in route.destinations { <Outings game={game} stop={stop}/> }
+    if game.trip.shared_notes.is_empty() {
+      <p class="aside">"You joined nobody today, so there will be nothing to hear about."</p>
+    } else if game.day.next() is none {
+      <p class="aside">"You'll hear what came of it on Sunday."</p>
+    } else {
+      <p class="aside">"You'll hear what came of it when one of them rides again."</p>
+    }
+  </section>
 }
 
 view Opinions(game: Game) {
@@ -66,24 +76,44 @@ view Opinions(game: Game) {
   </section>
 }
 
+view Favors(game: Game) {
+  live today = game.used_favors.filter(used => used.day == game.day).map(used => used.favor)
+
+  if @today.is_empty() { return }
+  <section class="sheet favors-done">
+    <h3>"Favors"</h3>
+    <ul>
+      for favor in @today key favor.person {
+        <li>
+          <Portrait person={favor.person} mood={:glad}/>
+          <div><p>{thanks.report(favor, game.trip)}</p><q>{thanks.line(favor.person)}</q></div>
+        </li>
+      }
+    </ul>
+  </section>
+}
+
 fn count_column(field: Str, label: Str) -> data_table.Column {
   data_table.column(field, label, sortable: false, numeric: true)
 }
 
 view Accounts(trip: Trip) {
+  live has_swaps = trip.till.swapped_out.value() > 0
   live columns = [
     data_table.column("note", "Note", sortable: false),
     count_column("float", "Morning"),
     count_column("collected", "Taken"),
     count_column("paid_out", "Paid"),
     count_column("shared", "Shared"),
+    count_column("swapped_out", "Swapped out"),
+    count_column("swapped_in", "Swapped in"),
     count_column("in_hand", "Left"),
-  ]
+  ].filter(column => @has_swaps or not column.field.starts_with("swapped"))
   live lines = Note.all.map(note => cashbook.line_for(trip, note))
   live table = data_table.table(@lines, line => "{line.note}", @columns, is_paged: false)
   live balance = cashbook.balance(trip)
 
-  <section class="sheet accounts">
+  <section class="sheet accounts" class.has-swaps={@has_swaps}>
     <h3>"Every note"</h3>
     <data_table.Table table={@table} label="Today's notes" cards={false}>
       view cell(line, field) {
@@ -93,6 +123,7 @@ view Accounts(trip: Trip) {
     <dl class="balance">
       <Amount label="Morning float" amount={@balance.float}/>
       <Amount label="Fares" amount={@balance.fares}/>
+      if @balance.gifts > 0 { <Amount label="Gifts" amount={@balance.gifts}/> }
       if @balance.owed_now > 0 {
         <Amount label="Plus change you still owe" amount={@balance.owed_now}/>
       }

@@ -1,4 +1,4 @@
-import test_tabs { css }
+import test_tabs { BrowserTab, css }
 import ../playing { account, good_name, hand, open_saved, pick, start_work, work_the_first_day }
 import ../rules/players
 
@@ -86,4 +86,40 @@ test "an evening counts only that day's remarks" {
 
   // This conductor's name stood at +6 the evening before.
   expect good_name(tab) == "0" and tab.is_visible("−6 today")
+}
+
+// On this Thursday, four people each break ₦1,000, and Ngozi says keep the change.
+fn open_after_five_favors() -> BrowserTab {
+  open_saved(it => it.day == :flood and it.trip.is_over(), player: players.collector)
+}
+
+test "the evening lists just that day's favors, and its table and balance still add up" {
+  set_time_limit(60s)
+  tab = open_after_five_favors()
+  expect tab.texts(css(".favors-done p")) == [
+    "Tunde broke ₦1,000.", "Chief Okafor broke ₦1,000.", "Musa broke ₦1,000.",
+    "Barrister Funke broke ₦1,000.", "Ngozi let you keep ₦600.",
+  ]
+  expect tab.texts(css(".accounts thead th"))
+    == ["Note", "Morning", "Taken", "Paid", "Shared", "Swapped out", "Swapped in", "Left"]
+  expect tab.texts(css(".accounts tbody td")).chunks(8).map(row => row.join(" "))
+    == ["₦100 4 2 0 0 0 4 10", "₦200 2 2 8 0 0 8 4", "₦500 0 1 3 0 0 4 2", "₦1,000 0 8 0 1 4 0 3"]
+  expect tab.texts(css(".balance dt")) == ["Morning float", "Fares", "Gifts", "Handed to the owner"]
+  expect tab.texts(css(".balance dd")) == ["₦800", "₦4,400", "₦600", "₦5,800"]
+}
+
+test "the evening says whom word went to" {
+  tab = open_saved(it => it.day == :downpour and it.trip.is_over(), player: players.collector)
+  expect tab.texts(css(".favors-done p")) == ["Sister Joy sent word to Ekaette and Mama Ejima."]
+}
+
+test "the table's eight columns fit, in a window of any width" {
+  set_time_limit(120s)
+  tab = open_after_five_favors()
+  for width in [360, 600, 980, 1280] {
+    tab.resize(width, 740)
+    (sheet, table) = (tab.bounding_box(css(".accounts")), tab.bounding_box(css(".accounts table")))
+    expect table.x + table.width <= sheet.x + sheet.width
+    expect not tab.overflows_horizontally(css(".accounts td", text: "₦1,000"))
+  }
 }

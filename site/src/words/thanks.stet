@@ -1,6 +1,9 @@
 // What's said about the favors, and what each regular says on doing theirs.
 import ../rules/cast { Person }
-import ../rules/favors { Kind }
+import ../rules/favors { Favor, Kind }
+import ../rules/money { naira }
+import ../rules/trip { Trip }
+import ./people
 
 pub table name_of(kind: Kind) -> Str {
   :break_note  => "Break a note"
@@ -9,6 +12,19 @@ pub table name_of(kind: Kind) -> Str {
 }
 
 pub fn favor_of(person: Person) -> Text { name_of(favors.kind_for(person.need)).lower_ascii() }
+
+// Says what was done. `trip` is that day's, which has the amount of a gift.
+pub fn report(favor: Favor, trip: Trip) -> Text {
+  name = favor.person.label
+  match favor.request {
+    :break_note(note) => "{name} broke {naira(note.value)}."
+    :keep_change => {
+      gift = trip.seats.filter(seat => seat.ticket.person == favor.person).sum(seat => seat.gift)
+      "{name} let you keep {naira(gift)}."
+    }
+    :send_word(a, b) => "{name} sent word to {people.names([a, b])}."
+  }
+}
 
 pub table line(person: Person) -> Str {
   :tunde      => "I've counted it twice, and I've written you a receipt."
