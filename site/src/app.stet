@@ -77,7 +77,9 @@ view Page() {
       <Welcome on.start={session.start()}/>
     }
     if @shows_help { <Help on.close={@shows_help = false}/> }
-    if picking.sender is some(sender) { <WordDialog sender={sender} game={session.current}/> }
+    if picking.sender is some(sender) {
+      <WordDialog sender={sender} heard={session.current.heard()}/>
+    }
     <NewsDialog/>
     <dialog.ConfirmDialog/>
     <toasts.ToastList/>

@@ -7,5 +7,3 @@
 .favor button:hover { background: var(--favor); color: #fff }
 .favor q { flex-basis: 100%; font: italic 0.88rem/1.25 Georgia, serif }
 .sent-for { color: var(--favor); font-size: 0.78rem; font-weight: 700; line-height: 1.2 }
-
-.choice { --portrait: 3rem; display: grid; grid-template-columns: minmax(0, 1fr) 3rem minmax(0, 1fr); align-items: end; gap: 0.6rem; min-height: 4.2rem }

@@ -1,15 +1,14 @@
 // Naming the two regulars whom someone will send word to.
 import widgets/dialog
 import widgets/toasts
-import ../art/portrait { Portrait }
 import ../picking
 import ../rules/cast { Person }
+import ../rules/chronicle { Story }
 import ../rules/favors { Favor }
-import ../rules/game { Game }
+import ../rules/progress
 import ../session
+import ../words/people
 import ../words/refusals
-import ./rider_card { TemperTag }
-import ./wish { Wish }
 
 // Someone who would refuse says so at once, before the player has gone to the trouble of choosing.
 pub fn ask(sender: Person) {
@@ -20,7 +19,7 @@ pub fn ask(sender: Person) {
   }
 }
 
-pub view WordDialog(sender: Person, game: Game) {
+pub view WordDialog(sender: Person, heard: [Story]) {
   var one: Person? = none
   var other: Person? = none
 
@@ -37,8 +36,8 @@ pub view WordDialog(sender: Person, game: Game) {
       "On the next working day, both will ride to one stop, and neither will have the exact fare."
     </p>
     <form on.submit={send()}>
-      <Choice label="Send word to" person={edit @one} game={game}/>
-      <Choice label="And to" person={edit @other} game={game}/>
+      <Choice label="Send word to" person={edit @one} heard={heard}/>
+      <Choice label="And to" person={edit @other} heard={heard}/>
       <footer>
         <button type="button" on.click={picking.set_sender(none)}>"Not now"</button>
         <button class="primary" disabled={@one is none or @other is none}>"Send word"</button>
@@ -47,21 +46,20 @@ pub view WordDialog(sender: Person, game: Game) {
   </dialog.Dialog>
 }
 
-view Choice(label: Str, edit person: Person?, game: Game) {
-  <div class="choice">
-    <label>
-      {label}
-      <select value={edit @person}>
-        <option value="">"Choose someone"</option>
-        for regular in Person.all { <option value={regular.name}>{regular.label}</option> }
-      </select>
-    </label>
-    if @person is some(chosen) {
-      <Portrait person={chosen}/>
-      <div class="about">
-        <span><TemperTag temper={chosen.temper}/></span>
-        <Wish person={chosen} heard={game.heard()}/>
-      </div>
-    }
-  </div>
+view Choice(label: Str, edit person: Person?, heard: [Story]) {
+  <label>
+    {label}
+    <select value={edit @person}>
+      <option value="">"Choose someone"</option>
+      for regular in Person.all {
+        <option value={regular.name}>{describe(regular, heard)}</option>
+      }
+    </select>
+  </label>
+}
+
+fn describe(person: Person, heard: [Story]) -> Text {
+  wish = progress.wish_granted_by(heard, person).map(by => people.wish_granted(person.need, by))
+    else people.wish(person.need)
+  "{person.label} ({person.temper.name}): {wish}"
 }

@@ -17,7 +17,7 @@ fn send_word(tab: BrowserTab, sender: Str, one: Str, other: Str) {
 test "word goes out once a day, and after a reload the two cards say who sent for them" {
   set_time_limit(60s)
   tab = open_saved(it => is_willing(it, :terna) and is_willing(it, :pa_coker))
-  send_word(tab, "Terna", "Ekaette", "Mama Ejima")
+  send_word(tab, "Terna", "ekaette", "mama_ejima")
   expect not tab.is_visible(role(:dialog)) and favor(tab, "terna") == "Favor used: send word"
   tab.click("Send word, as Pa Coker's favor")
   expect tab.is_visible("Word has gone out once today already.")
@@ -35,10 +35,10 @@ test "word goes out once a day, and after a reload the two cards say who sent fo
 test "word to one person twice is refused, and word that's taken back brings nobody" {
   set_time_limit(60s)
   tab = open_saved(it => is_willing(it, :sister_joy))
-  send_word(tab, "Sister Joy", "Femi", "Femi")
+  send_word(tab, "Sister Joy", "femi", "femi")
   expect tab.is_visible("Word has to go to two different people.")
-  tab.type("And to", "Zainab")
-  expect tab.texts(css(".choice .wish")) == ["Hopes for a wife", "Hopes for a husband"]
+  tab.type("And to", "zainab")
+  expect tab.has_text(role(:dialog), "Zainab (shy): Hopes for a husband")
   tab.click("Send word")
   tab.click("Take it back")
   expect favor(tab, "sister_joy") == "Owes a favor"
