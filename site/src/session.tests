@@ -13,11 +13,18 @@ test "a game that was saved earlier still ends as it did" {
   tab = open_tab("/")
   tab.store(:local, "fortnight", old_save)
   tab.reload()
-  expect tab.texts(css(".totals dd")) == ["4", "2", "8", "0", "₦0", "+21"]
+  expect tab.texts(css(".totals dd")) == ["4", "2", "8", "0", "₦0", "+21", "0"]
   expect tab.texts(css(".wishes dd")) == ["16 of 16"] and good_name(tab) == "+21"
 
   // It was The Legend, before that took a good name too.
   expect tab.texts(css(".ending h2")) == ["The Matchmaker of Ojota"]
+
+  // It has the favors that it earned.
+  tab.click("The regulars")
+  expect tab.texts(css(".favors-earned dd"))[1..] == [
+    "Owed: Ngozi, Femi, Zainab and Ibrahim",
+    "Owed: Pa Coker, Terna, Sergeant Bassey and Sister Joy",
+  ]
 }
 
 // A tab that's frozen, or in the back/forward cache, doesn't hear what other tabs save.

@@ -7,3 +7,6 @@
 .favor button:hover { background: var(--favor); color: #fff }
 .favor q { flex-basis: 100%; font: italic 0.88rem/1.25 Georgia, serif }
 .sent-for { color: var(--favor); font-size: 0.78rem; font-weight: 700; line-height: 1.2 }
+
+.favors-earned dl { display: grid; grid-template-columns: auto 1fr; align-items: baseline; gap: 0.3rem 0.8rem; margin: 0 }
+.favors-earned :is(dt, dd) { margin: 0; color: inherit; font-size: 0.85rem }

@@ -26,6 +26,7 @@ pub view Ending(game: Game, on.browse, on.restart) {
         <div><dt>"Feuds"</dt><dd>{@tally.feuds}</dd></div>
         <div><dt>"Still owed"</dt><dd>{naira(@tally.owed)}</dd></div>
         <div><dt>"Good name"</dt><dd>{people.signed(@tally.good_name)}</dd></div>
+        <div><dt>"Favors used"</dt><dd>{game.used_favors.size}</dd></div>
       </dl>
       <div class="choices">
         <button class="again" on.click={on.restart()}>"Work another two weeks"</button>

@@ -23,7 +23,7 @@ test "the last Sunday counts what happened, including what nobody had told yet" 
 
   tab = open_saved(it => it.day == :last_run and it.trip.is_over(), seed: 2)
   tab.click("On to the last Sunday")
-  expect tab.texts(css(".totals dd")) == ["4", "2", "{friendships}", "0", owed, good_name(tab)]
+  expect tab.texts(css(".totals dd")) == ["4", "2", "{friendships}", "0", owed, good_name(tab), "0"]
 
   // In this game, the matchmaker finds something for everyone but the sergeant.
   expect tab.texts(css(".fates li:not(.is-granted) b")) == ["Sergeant Bassey"]
@@ -54,7 +54,14 @@ test "feuds and debts are counted too" {
 
   tab = open_saved(it => it.is_over, player: players.troublemaker)
   expect tab.texts(css(".totals dd"))[3..]
-    == ["{feuds}", money.naira(owed), "−{-finished.good_name()}"]
+    == ["{feuds}", money.naira(owed), "−{-finished.good_name()}", "0"]
   tab.click("Read the last of the gist")
   expect tab.count(css(`.thread[data-tie$=" feud"]`)) == feuds
+}
+
+test "the ending counts the favors that were used, and not those that were earned" {
+  set_time_limit(60s)
+  tab = open_saved(it => it.is_over, player: players.collector)
+  expect tab.texts(css(".wishes dd")) == ["15 of 16"]
+  expect tab.texts(css(".totals dd"))[5..] == [good_name(tab), "14"]
 }

@@ -3,10 +3,13 @@ import ../art/portrait { Portrait }
 import ../art/web { Web }
 import ../rules/cast { Person }
 import ../rules/chronicle { Story }
+import ../rules/favors { Kind }
 import ../rules/game { Game }
 import ../rules/money { naira }
 import ../words/lives
 import ../words/people
+import ../words/thanks
+import ./favor { FavorStatus }
 import ./rider_card { TemperTag }
 import ./story_card { StoryCard }
 import ./wish { Wish }
@@ -29,6 +32,7 @@ pub view Regulars(game: Game) {
           empty="You've heard nothing about {person.label} yet."
         />
       } else {
+        <Favors game={game}/>
         <h2>"The gist so far"</h2>
         <Stories
           stories={@heard}
@@ -52,7 +56,32 @@ view Profile(person: Person, game: Game) {
     </header>
     <p>{lives.biography(person)}</p>
     <p class="aside"><TemperTag temper={person.temper}/> " {people.nature(person.temper)}"</p>
+    <FavorStatus person={person} game={game}/>
     if @owed > 0 { <p class="bad">"You owe {person.label} {naira(@owed)}."</p> }
+  </section>
+}
+
+view Favors(game: Game) {
+  live grateful = Person.all.filter(person => game.has_earned_favor(person))
+
+  if @grateful.is_empty() { return }
+  <section class="sheet favors-earned">
+    <h3>"Favors"</h3>
+    <dl>
+      for kind in Kind.all {
+        theirs = @grateful.filter(person => favors.kind_for(person.need) == kind)
+        if theirs.is_empty() { continue }
+        owing = theirs.filter(person => game.favor_used_by(person) is none)
+        done = theirs.filter(person => not owing.has(person))
+        <dt>{thanks.name_of(kind)}</dt>
+        <dd>
+          if not owing.is_empty() { <p class="favor-status">"Owed: {people.names(owing)}"</p> }
+          if not done.is_empty() {
+            <p class="favor-status is-used">"Used: {people.names(done)}"</p>
+          }
+        </dd>
+      }
+    </dl>
   </section>
 }
 

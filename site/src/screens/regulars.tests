@@ -43,3 +43,19 @@ test "a profile says what the person is owed" {
   tab.click("About Blessing")
   expect tab.is_visible("You owe Blessing ₦700.")
 }
+
+test "the regulars show who owes which favor, and who has done theirs" {
+  tab = open_saved(it => it.used_favors.size == 1, player: players.collector)
+  tab.click("The regulars")
+  expect tab.texts(css(".favors-earned dt")) == ["Break a note"]
+  expect tab.texts(css(".favors-earned p")) == ["Owed: Blessing", "Used: Alhaja Risi"]
+
+  for (name, shown) in [
+    ("Blessing", "Owes you a favor: break a note"),
+    ("Alhaja Risi", "Favor used: break a note"),
+    ("Tunde", ""),
+  ] {
+    tab.click("About {name}")
+    expect tab.texts(css(".profile .favor-status")).join("") == shown
+  }
+}
