@@ -10,3 +10,5 @@
 
 .favors-earned dl { display: grid; grid-template-columns: auto 1fr; align-items: baseline; gap: 0.3rem 0.8rem; margin: 0 }
 .favors-earned :is(dt, dd) { margin: 0; color: inherit; font-size: 0.85rem }
+
+dialog.news .favor-status { margin: -0.4rem 1rem 0; font-size: 0.95rem }

@@ -2,6 +2,7 @@ import ./cashbook
 import ./game { Game, board, send_off }
 import ./joining { Payment, Plan }
 import ./money { Count, Wad }
+import ./progress
 import ./ties
 import ./trip { Refusal, Ticket }
 
@@ -86,8 +87,25 @@ test "a job earns both of them a favor, but only once it has been heard of" {
   expect not Person.all.any(person => played.has_earned_favor(person))
   expect played.ask(:musa, :break_note(:thousand)) fails Objection.not_earned
 
+  before = played.heard()
   played.play(:collect([:funke]))
   expect Person.all.filter(person => played.has_earned_favor(person)) == [:musa, :funke]
+  expect progress.news_since(before, played.heard()).map(it => (it.story.after, it.granted))
+    == [(:hired, [:musa, :funke]), (:nodding, [])]
+}
+
+test "the news announces a favor once, whichever of two friendships is heard of first" {
+  var played = Game(1)
+  send_off(edit played, [:blessing, :terna, :musa], times: 2)
+  tellers: List<Person> = each([:blessing, :musa], [:musa, :blessing], [:terna])
+  board(edit played, tellers.map(person => to_yaba(person)))
+  var announced = List<Person>()
+  for teller in tellers {
+    before = played.heard()
+    played.play(:collect([teller]))
+    announced += progress.news_since(before, played.heard()).flat_map(it => it.granted)
+    expect announced == [:terna]
+  }
 }
 
 test "a friend earns no favor from someone who wanted something else" {

@@ -39,6 +39,25 @@ pub fn wish_granted_by(heard: [Story], person: Person) -> Person? {
   story.couple.other(person)
 }
 
+// A story that has just been heard, and those whose wish it's the first word of.
+pub data News { story: Story, granted: List<Person> }
+
+// Lists what has been heard since `before`. Stories that grant a wish come first.
+pub fn news_since(before: [Story], heard: [Story]) -> List<News> {
+  claim every later in 1..result.size {
+    result[later].granted.is_empty() or not result[later - 1].granted.is_empty()
+  }
+
+  fresh = heard.filter(story => not before.has(story))
+  wishing = Person.all.filter(person => wish_granted_by(before, person) is none)
+  fresh
+    .map(story => News {
+      story,
+      granted: wishing.filter(person => fresh.first_where(it => fulfills(it, person)) == story),
+    })
+    .sorted_by(news => news.granted.is_empty())
+}
+
 pub data Tally {
   wishes: Int,
   jobs: Int,

@@ -23,6 +23,9 @@ test "the last Sunday counts what happened, including what nobody had told yet" 
 
   tab = open_saved(it => it.day == :last_run and it.trip.is_over(), seed: 2)
   tab.click("On to the last Sunday")
+  untold = players.all_stories(last_evening).count(story => story.teller is none)
+  expect tab.count(css(".news .story")) == untold
+  tab.click("And what do they call me?")
   expect tab.texts(css(".totals dd")) == ["4", "2", "{friendships}", "0", owed, good_name(tab), "0"]
 
   // In this game, the matchmaker finds something for everyone but the sergeant.

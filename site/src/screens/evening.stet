@@ -8,9 +8,9 @@ import ../rules/money { Note, naira }
 import ../rules/reputation { Deed }
 import ../rules/route
 import ../rules/trip { Trip }
-import ../session
 import ../words/people
 import ../words/thanks
+import ./news
 import ./outings { Outings }
 
 pub view Evening(game: Game) {
@@ -19,7 +19,7 @@ pub view Evening(game: Game) {
   <div class="evening">
     <header>
       <h2>"That's {game.day.weekday} done"</h2>
-      <button class="primary" on.click={session.play(:close_day)}>"On to {@next_day}"</button>
+      <button class="primary" on.click={news.close_day()}>"On to {@next_day}"</button>
     </header>
     <div class="stack">
       <GoneTogether game={game}/>

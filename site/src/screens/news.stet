@@ -1,24 +1,45 @@
-// Taking fares, and the news that passengers tell as they pay.
+// The news that passengers tell as they pay, and that comes out on the last Sunday.
 import widgets/dialog
 import ../rules/cast { Person }
-import ../rules/chronicle { Story }
+import ../rules/game { Move }
+import ../rules/progress { News }
 import ./story_card { StoryCard }
 import ../session
+import ../words/thanks
 
-var fresh: List<Story> = []
+var fresh: List<News> = []
 
-pub fn take_fares(take people: List<Person>) {
+pub fn take_fares(take people: List<Person>) { play_and_listen(:collect(people)) }
+
+pub fn close_day() { play_and_listen(:close_day) }
+
+fn play_and_listen(move: Move) {
   heard_before = copy session.current.heard()
-  if session.play(:collect(people)) {
-    @fresh = session.current.heard().filter(story => not heard_before.has(story))
+  if session.play(move) {
+    @fresh = progress.news_since(heard_before, session.current.heard())
   }
 }
 
 pub view NewsDialog() {
+  live is_over = session.current.is_over
+
   if @fresh.is_empty() { return }
   <dialog.Dialog class="news" aria-labelledby="news-title" on.close={@fresh = []}>
     <h2 id="news-title" tabindex="-1" autofocus>"Conductor, come and hear!"</h2>
-    for i, story in @fresh key i { <StoryCard story={story}/> }
-    <button class="primary" on.click={@fresh = []}>"Back to work"</button>
+    for i, news in @fresh key i {
+      <StoryCard story={news.story}/>
+      for person in news.granted {
+        <p class="favor-status">
+          if @is_over {
+            "{person.label} owes you a favor, too late to call in."
+          } else {
+            "{person.label} now owes you a favor: {thanks.favor_of(person)}."
+          }
+        </p>
+      }
+    }
+    <button class="primary" on.click={@fresh = []}>
+      if @is_over { "And what do they call me?" } else { "Back to work" }
+    </button>
   </dialog.Dialog>
 }

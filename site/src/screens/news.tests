@@ -50,3 +50,26 @@ test "a double click doesn't close the news unread" {
   tab.double_click("Take all fares")
   expect tab.is_visible(css(".news"))
 }
+
+test "the news puts a job before the small talk, and says who now owes a favor" {
+  // Terna, Musa and Funke shared a note, and none of them has paid a fare since.
+  tab = open_saved(it => it.day.number() == 8 and is_about_to_pay(it, :funke), seed: 9)
+  expect tab.count(css(".rider:is([data-person=musa], [data-person=funke]) .favor")) == 0
+  tab.click("Take Barrister Funke's fare")
+  expect tab.texts(css(".news h3")) == ["Barrister Funke on Musa", "Barrister Funke on Terna"]
+  expect tab.texts(css(".news .favor-status")) == [
+    "Musa now owes you a favor: break a note.",
+    "Barrister Funke now owes you a favor: break a note.",
+  ]
+  tab.click("Back to work")
+  expect tab.count(css(".rider:is([data-person=musa], [data-person=funke]) .favor")) == 2
+}
+
+test "a wish that comes out on the last Sunday leads the news, too late for its favor" {
+  set_time_limit(60s)
+  tab = open_saved(it => it.day == :last_run and it.trip.is_over(), seed: 5)
+  tab.click("On to the last Sunday")
+  expect tab.has_text(css(".news .story:first-of-type + .favor-status"), "too late to call in")
+  tab.press("escape")
+  expect not tab.is_visible(css(".news")) and tab.is_visible(css(".ending"))
+}
