@@ -3,7 +3,8 @@
 import ../rules/cast { Person, Temper }
 import ../rules/chronicle { Story }
 import ../rules/meeting { Stage }
-import ../rules/ties
+import ../rules/ties { Pair }
+import ./people
 
 pub fn quote(story: Story, teller: Person) -> Text {
   other = story.couple.other(teller)
@@ -118,6 +119,34 @@ pub fn reason(story: Story) -> Text {
     :on_trial => "One needs work and the other a worker. One more meeting would settle it."
     :smitten => "They're both looking for love. Another meeting could make it serious."
     :courting => "They picked up where they left off. One more meeting might bring a ring."
-    else => "They picked up where they left off."
+    :hired if story.before == :hired =>
+      "They already work together, so there was nothing to settle."
+    :engaged if story.before == :engaged => "They're already engaged, so there was nothing to ask."
+    :friends if story.before == :friends => "They're already friends, and that's for good."
+    :hired => reason_for_job(story.couple)
+    :engaged =>
+      "They both hoped to marry, and were courting already. This meeting brought the ring."
+    else => reason_for_friendship(story.couple)
   }
+}
+
+fn reason_for_job(couple: Pair) -> Text {
+  (worker, employer, trade) = match (couple.first.need, couple.second.need) {
+    (:work(trade), _) => (couple.first, couple.second, trade)
+    (_, :work(trade)) => (couple.second, couple.first, trade)
+    else => panic("nobody is hired who wasn't looking for work")
+  }
+
+  "{employer.label} needed a {people.worker_in(trade)}, and {worker.label} needed the work. The trial went well."
+}
+
+fn reason_for_friendship(couple: Pair) -> Text {
+  lonely = [couple.first, couple.second].filter(person => person.need == :company)
+  why = if lonely.is_empty() {
+    "There was no job or romance in it, but"
+  } else {
+    "{people.names(lonely)} wanted company, and"
+  }
+
+  "{why} they had got talking before. This meeting made it last."
 }

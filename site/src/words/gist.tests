@@ -28,3 +28,29 @@ test "the reason names the tempers, and whoever kept the peace" {
   expect reason(story_of(:chief, :alhaja, :feud, [:chief, :alhaja, :musa]))
     == "Proud and fiery would have clashed, but Musa kept the peace."
 }
+
+fn reason_after(a: Person, b: Person, before: Stage) -> Text {
+  reason(story_of(a, b, before, [a, b]))
+}
+
+test reason_after {
+  :tunde, :chief, :on_trial => "Chief Okafor needed a bookkeeper, and Tunde needed the work. The trial went well."
+  :femi, :zainab, :courting => "They both hoped to marry, and were courting already. This meeting brought the ring."
+  :terna, :musa, :friendly  => "Terna wanted company, and they had got talking before. This meeting made it last."
+  :femi, :musa, :friendly   => "There was no job or romance in it, but they had got talking before. This meeting made it last."
+  :tunde, :chief, :hired    => "They already work together, so there was nothing to settle."
+  :femi, :zainab, :engaged  => "They're already engaged, so there was nothing to ask."
+  :terna, :musa, :friends   => "They're already friends, and that's for good."
+}
+
+test "every two who can meet have a reason for whatever lasts between them" (couple: Pair) {
+  group: List<Person> = [couple.first, couple.second, :musa]
+  var stage = Stage.strangers
+  for _ in 0..5 {
+    story = story_of(couple.first, couple.second, stage, group)
+    stage = story.after
+    if stage.is_lasting { expect not reason(story).contains("picked up where") }
+  }
+
+  expect stage.is_lasting
+}

@@ -1,7 +1,7 @@
 // What the page says about the regulars.
 import ../rules/cast { Need, Person, Temper, Trade }
 
-table worker_in(trade: Trade) -> Str {
+pub table worker_in(trade: Trade) -> Str {
   :accounts => "bookkeeper"
   :sewing   => "tailor"
   :driving  => "driver"
