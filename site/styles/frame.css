@@ -21,6 +21,11 @@ main [role="tabpanel"] { margin: 0; padding: 0 }
 
 .toasts { --toasts-inset: 4rem 1rem auto auto }
 
+/* Warnings pile up, and would reach the evening's button. So there only the newest shows, and it
+   scrolls away with the street. A plain rule loses to the widget's own position. */
+.app:has(.evening) .toasts { position: absolute !important }
+.app:has(.evening) .toast:has(~ .toast) { display: none }
+
 @media (max-width: 60rem) {
   .top-bar { column-gap: 0.5rem; padding-inline: 0.75rem }
   .top-bar h1 { display: none }

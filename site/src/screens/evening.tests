@@ -1,5 +1,7 @@
 import test_tabs { BrowserTab, css }
-import ../playing { account, good_name, hand, open_saved, pick, start_work, work_the_first_day }
+import ../playing {
+  account, finish_the_day, good_name, hand, open_saved, pick, start_work, work_the_first_day,
+}
 import ../rules/players
 
 with test_tabs
@@ -121,5 +123,20 @@ test "the table's eight columns fit, in a window of any width" {
     (sheet, table) = (tab.bounding_box(css(".accounts")), tab.bounding_box(css(".accounts table")))
     expect table.x + table.width <= sheet.x + sheet.width
     expect not tab.overflows_horizontally(css(".accounts td", text: "₦1,000"))
+  }
+}
+
+test "warnings from the road never cover the evening's button, however the page is scrolled" {
+  set_time_limit(120s)
+  tab = open_saved(it => it.trip.stop == :yaba)
+  for _ in 0..7 { tab.press("d") }
+  finish_the_day(tab)
+  for (width, height) in [(1280, 720), (360, 740), (740, 300)] {
+    tab.resize(width, height)
+    for scrolled in [-1000.0, 180.0] {
+      tab.scroll_by(css(".app"), 0.0, scrolled)
+      (button, warnings) = (tab.bounding_box("On to Tuesday"), tab.bounding_boxes(css(".toast")))
+      expect not warnings.is_empty() and not warnings.any(warning => warning.overlaps(button))
+    }
   }
 }
