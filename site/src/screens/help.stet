@@ -4,6 +4,7 @@ import widgets/shortcuts
 import ../rules/cast { Temper }
 import ../rules/reputation { Deed }
 import ../words/people
+import ../words/verdict
 import ./keys
 import ./rider_card { TemperTag }
 
@@ -34,9 +35,32 @@ pub view Help(on.close) {
     </p>
     <dl class="tempers">
       for temper in Temper.all {
-        <dt><TemperTag temper={temper}/></dt><dd>{people.nature(temper)}</dd>
+        <dt><TemperTag temper={temper}/></dt>
+        <dd>"{people.nature(temper)} {people.wait_for_change(temper)}"</dd>
       }
     </dl>
+    <h3>"Favors"</h3>
+    <p>
+      "Once you hear that someone's wish is granted, they owe you one favor in the whole fortnight. Call it in from their card, while they're aboard and have paid their fare. A feud holds it up until there's a truce. You can take a favor back just as you can notes."
+    </p>
+    <ul>
+      <li>
+        <b>"Break a note. "</b>
+        "Whoever was hired, or has hired, turns a ₦500 in your hand into two ₦200s and a ₦100, or a ₦1,000 into those and a ₦500."
+      </li>
+      <li>
+        <b>"Keep the change. "</b>
+        "Whoever is engaged makes you a gift of all that they're still owed, and gets off as if paid properly ({points(:paid_properly)})."
+      </li>
+      <li>
+        <b>"Send word. "</b>
+        "Whoever needed a friend sends for any two regulars. On the next working day they ride to one stop, and neither has the exact fare. Word goes out once a day at most, and never on the last day."
+      </li>
+    </ul>
+    <h3>"The Legend"</h3>
+    <p>
+      "To be {verdict.Verdict.legend.title}, grant all sixteen wishes and end with a good name of {people.signed(verdict.legendary_name)} or more."
+    </p>
     <div class="wide-only">
       <h3>"Keys"</h3>
       <shortcuts.Sheet commands={keys.commands}/>

@@ -35,6 +35,12 @@ pub table nature(temper: Temper) -> Str {
   :fiery  => "Clashes with the fiery, the proud and the shy. Hates to wait or share."
 }
 
+pub table wait_for_change(temper: Temper) -> Str {
+  :proud or :fiery => "Waits no stops for their change, and complains at the first."
+  :chatty          => "Waits one stop for their change, and complains at the second."
+  :gentle or :shy  => "Waits two stops for their change, so never complains while aboard."
+}
+
 // Joins names as in "Femi, Zainab and Musa". Someone who's listed again is given a count.
 pub fn names(people: [Person]) -> Text {
   var counts = Map<Person, Int>()

@@ -25,3 +25,9 @@ test "the help says who hates to wait or share" {
   hates_both = nature(temper).contains("Hates to wait or share")
   expect (temper.patience == 0) == hates_both and temper.minds_sharing == hates_both
 }
+
+test "the help says how many stops each temperament waits" {
+  temper = each(Temper.all)
+  stops = ["no stops", "one stop", "two stops"][temper.patience]
+  expect wait_for_change(temper).starts_with("Waits {stops} ")
+}
