@@ -74,7 +74,7 @@ view Page() {
     if session.has_started {
       <Fortnight game={session.current}/>
     } else {
-      <Welcome on.start={session.start()}/>
+      <Welcome is_save_unreadable={session.is_unreadable} on.start={session.start()}/>
     }
     if @shows_help { <Help on.close={@shows_help = false}/> }
     if picking.sender is some(sender) {

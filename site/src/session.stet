@@ -14,6 +14,7 @@ Saved is Json
 live store = storage.slot("fortnight", Saved {}, on.outside_change: picking.clear())
 
 pub live has_started = @store.found is not none
+pub live is_unreadable = @store.is_unreadable
 pub live current = game.replay(@store.value.seed, @store.value.moves)
 
 // Notes and favors can be taken back until the bus moves or another fare comes in.

@@ -27,6 +27,14 @@ test "a game that was saved earlier still ends as it did" {
   ]
 }
 
+test "a save that can't be read isn't dropped without a word" {
+  tab = open_tab("/")
+  expect not tab.is_visible(css(".lost-game"))
+  tab.store(:local, "fortnight", `{"seed":1,"moves":["a_move_from_a_later_release"]}`)
+  tab.reload()
+  expect tab.has_text(css(".lost-game"), "Your saved game can't be read.")
+}
+
 // A tab that's frozen, or in the back/forward cache, doesn't hear what other tabs save.
 test "starting work in a tab that slept doesn't wipe the game that was played meanwhile" {
   tab = open_tab("/")

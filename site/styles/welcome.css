@@ -13,6 +13,7 @@
 .pitch h1 { font-size: clamp(3rem, 7vw, 5.5rem); line-height: 0.95; text-transform: uppercase }
 .pitch em { color: var(--yellow); font-style: normal }
 .pitch p { margin-bottom: 0.8rem; font-size: 1.05rem }
+.pitch .lost-game { color: var(--yellow); font-weight: 700 }
 .pitch button.primary { height: auto; padding: 0.75rem 2.25rem; background: var(--yellow); color: var(--ink); font-size: 1.15rem }
 
 .lineup { display: flex; flex-wrap: wrap; justify-content: center; gap: 0.75rem 0.25rem; margin: 0; padding: 0 1rem 2rem; list-style: none }

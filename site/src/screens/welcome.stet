@@ -4,7 +4,7 @@ import ../art/street { Street }
 import ../rules/cast { Person }
 import ../rules/game { Game }
 
-pub view Welcome(on.start) {
+pub view Welcome(is_save_unreadable: Bool, on.start) {
   <main class="welcome">
     <Street trip={Game(0).trip} sky={:dawn}/>
     <div class="pitch">
@@ -16,6 +16,11 @@ pub view Welcome(on.start) {
         <p>
           "Ten minutes of looking for change can lead to a job, a wedding or a feud. You have two weeks, and sixteen regulars who all want something."
         </p>
+        if is_save_unreadable {
+          <p class="lost-game" role="alert">
+            "Your saved game can't be read. Reloading the page may help. If you start work, a new game takes its place."
+          </p>
+        }
         <button class="primary" on.click={on.start()}>"Start work"</button>
       </div>
     </div>
