@@ -101,3 +101,19 @@ test "the game can be played in a browser that can't save" {
   tab.click("Pay Pa Coker")
   expect hand(tab) == "2 0 1 3"
 }
+
+test "pressing things at random never breaks the page when there are favors to call in" {
+  set_time_limit(120s)
+  tab = open_saved(played => played.day.number() == 10)
+  tab.run_random_steps(80)
+}
+
+test "the favors fit a phone" {
+  set_time_limit(60s)
+  tab = open_saved(played => played.objection_of(:terna) is none)
+  tab.resize(360, 740)
+  expect not tab.overflows_horizontally(css("html"))
+  tab.click("Send word, as Terna's favor")
+  tab.type("Send word to", "funke")
+  expect not tab.overflows_horizontally(css("dialog.word"))
+}

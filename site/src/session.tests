@@ -55,6 +55,7 @@ table Change | moves_before: Size | presses: List<Text> {
   take_back  | 2                  | ["Take it back"]
   drive      | 2                  | ["Drive to Maryland"]
   close_day  | 11                 | ["On to Tuesday"]
+  favor      | 24                 | ["Break ₦500, as Blessing's favor"]
   start_over | 2                  | ["Start again", "Start over"]
 }
 
@@ -62,7 +63,7 @@ table Change | moves_before: Size | presses: List<Text> {
 test "a tab changes only the game that it shows, and otherwise catches up" {
   set_time_limit(120s)
   (change, lead) = (each(Change.all), each(1, 12))
-  moves = players.moves_until(1, it => it.day.number() == 4)
+  moves = players.moves_until(1, it => it.day.number() == 5)
   newest = save_with(1, moves[..change.moves_before + lead])
   tab = open_tab("/")
   tab.store(:local, "fortnight", save_with(1, moves[..change.moves_before]))

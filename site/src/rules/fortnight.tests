@@ -1,14 +1,15 @@
-// Whole fortnights, compared move by move with a plain model of who meets, who tells of it, and
-// what that does for the conductor's name. The model goes by the moves that were accepted, and
-// never looks at the trip's shared notes.
+// Whole fortnights, compared move by move with a plain model of who meets, who tells of it,
+// what that does for the conductor's name, and which favors they'll do. The model goes by the moves
+// that were accepted, and never looks at the trip's shared notes.
 import random { Rng }
 import ./cast { Person }
 import ./days { Day }
 import ./chronicle { Story }
+import ./favors { Favor, Request }
 import ./game { Game, Move }
 import ./joining { Plan }
 import ./meeting { Chemistry, Prospect, Stage }
-import ./money { Wad }
+import ./money { Note, Wad }
 import ./players
 import ./progress
 import ./route { Stop }
@@ -22,13 +23,22 @@ type Model {
   stories: List<Story> = [],
   good_name: Int = 0,
   crowded_stops: Int = 0,
+  obliged: List<Person> = [],
+  givers_today: List<Person> = [],
+  word_today: Favor? = none,
+  word_yesterday: Favor? = none,
 }
 
 // `played` is the game as it was before the move.
 fn Model.follow(edit self, played: Game, move: Move) {
   match move {
     :collect(people) => for person in people { @tell(person) }
-    :give(_) | :favor(_) => {}
+    :give(_) => {}
+    :favor(favor) => {
+      @obliged.push(favor.person)
+      if favor.request == :keep_change { @givers_today.push(favor.person) }
+      if favor.request is :send_word(_, _) { @word_today = favor }
+    }
     :join(plan) => {
       seat = played.trip.seats.first_where(it => it.ticket.person == plan.people[0])
       @outings.push(Outing { plan, stop: seat?.ticket.to else panic("they have a seat") })
@@ -42,6 +52,8 @@ fn Model.follow(edit self, played: Game, move: Move) {
     }
     :close_day => {
       @outings.clear()
+      @givers_today.clear()
+      @word_yesterday = @word_today.take()
       if played.day == :last_run {
         for person in Person.all { @tell(person) }
       }
@@ -77,7 +89,7 @@ fn Model.points_from(self, seat: Seat, stop: Stop) -> Int {
     return if is_touchy { -1 } else { 0 }
   }
 
-  if seat.received > 0 { 2 } else { 0 }
+  if seat.received > 0 or @givers_today.has(person) { 2 } else { 0 }
 }
 
 fn Model.has_wish(self, person: Person) -> Bool {
@@ -88,6 +100,22 @@ fn Model.has_wish(self, person: Person) -> Bool {
   }
 
   Person.all.any(other => other != person and @stage(person, other) == wanted)
+}
+
+// Someone who has paid has told all their news, so this can go by what has really happened.
+fn Model.allows(self, played: Game, favor: Favor) -> Bool {
+  person = favor.person
+  seat = played.trip.aboard().first_where(it => it.ticket.person == person and it.has_paid)
+    else return false
+  is_feuding = Person.all.any(other => other != person and @stage(person, other) == :feud)
+  if is_feuding or @obliged.has(person) or not @has_wish(person) { return false }
+  match (person.need, favor.request) {
+    (:work(_) | :worker(_), :break_note(note)) =>
+      note.value >= 500 and played.trip.till.hand.count(note) > 0
+    (:husband | :wife, :keep_change) => seat.owed() > 0
+    (:company, :send_word(a, b)) => a != b and @word_today is none and played.day.number() < 12
+    else => false
+  }
 }
 
 fn Model.pairs_at(self, stage: Stage) -> Int {
@@ -136,6 +164,30 @@ fn busybody(played: Game, edit rng: Rng) -> Move {
   players.matchmaker(played)
 }
 
+// Asks anyone on today's trip for any favor, which will mostly be refused.
+fn any_favor(played: Game, edit rng: Rng) -> Favor {
+  seats = played.trip.seats
+  request: Request = match rng.below(3) {
+    0 => :break_note(Note.all[rng.below(4)])
+    1 => :keep_change
+    else => :send_word(Person.all[rng.below(16)], Person.all[rng.below(16)])
+  }
+
+  Favor { person: seats[rng.below(seats.size)].ticket.person, request }
+}
+
+fn try_favor(edit played: Game, edit model: Model, favor: Favor) {
+  if not model.allows(played, favor) {
+    expect played.play(:favor(favor)) fails _
+    return
+  }
+
+  in_hand = played.trip.till.hand.value()
+  model.follow(played, :favor(favor))
+  expect played.play(:favor(favor)) succeeds
+  expect played.trip.till.hand.value() == in_hand
+}
+
 fn in_cast_order(stories: [Story]) -> List<Story> {
   stories.map(story => Story { ..story, group: story.group.sorted_by(person => Int(person)) })
 }
@@ -145,8 +197,21 @@ fn expect_a_fair_morning(played: Game, model: Model) {
   expect played.trip.till.hand
     == Wad { hundreds: played.day.hundreds + spared, two_hundreds: played.day.two_hundreds }
 
-  // Up to six seats go to those who have business with each other. The rest go first to those who
-  // are owed money, and then to those with news.
+  var sent_for = List<Person>()
+  if model.word_yesterday is some(word) and word.request is :send_word(a, b) {
+    sent_for = [a, b]
+    [one, other] = played.trip.seats.map(seat => seat.ticket).filter(it => sent_for.has(it.person))
+      else panic("they don't both ride")
+    expect one.to == other.to and one.offer.value() > one.fare and other.offer.value() > other.fare
+  }
+
+  for person in Person.all {
+    expect played.sender_for(person)
+      == (if sent_for.has(person) { model.word_yesterday?.person } else { none })
+  }
+
+  // Up to six seats go to those who have business with each other, and three more when word has
+  // gone out. The rest go first to those who are owed money, and then to those with news.
   urgency = Person.all.map(person => if played.owed_to(person) > 0 {
     2
   } else {
@@ -155,14 +220,24 @@ fn expect_a_fair_morning(played: Game, model: Model) {
 
   riders = played.trip.seats.map(seat => seat.ticket.person)
   for absent in Person.all.filter(person => not riders.has(person)) {
-    expect riders.count(rider => urgency[Int(rider)] < urgency[Int(absent)]) <= 6
+    expect riders.count(rider => urgency[Int(rider)] < urgency[Int(absent)])
+      <= (if sent_for.is_empty() { 6 } else { 9 })
   }
 }
 
-// Plays a fortnight beside the model, and counts the stops where two groups got off.
-fn compare_with_model(seed: Int, player: fn(Game, edit Rng) -> Move = busybody) -> Int {
+// Plays a fortnight beside the model, and returns the model. `asks` favors are tried before each
+// move.
+fn compare_with_model(
+  seed: Int,
+  player: fn(Game, edit Rng) -> Move = busybody,
+  asks: Int = 0,
+) -> Model {
   var played = Game(seed), model = Model {}, rng = random.new(seed)
   while not played.is_over {
+    for _ in 0..asks {
+      try_favor(edit played, edit model, any_favor(played, edit rng))
+    }
+
     move = player(played, edit rng)
     model.follow(played, move)
     played.play(move)
@@ -183,7 +258,7 @@ fn compare_with_model(seed: Int, player: fn(Game, edit Rng) -> Move = busybody) 
   expect tally.wishes == Person.all.count(person => model.has_wish(person))
   expect [tally.jobs, tally.engagements, tally.friendships, tally.feuds]
     == [Stage.hired, :engaged, :friends, :feud].map(stage => model.pairs_at(stage))
-  model.crowded_stops
+  model
 }
 
 test "a fortnight's stories, good name and wishes are those of a plain model" (seed: Int) {
@@ -194,5 +269,15 @@ test "a fortnight's stories, good name and wishes are those of a plain model" (s
 }
 
 test "that comparison reaches stops where two groups get off" {
-  expect List.filled_by(8, seed => compare_with_model(seed)).sum() >= 8
+  expect List.filled_by(8, seed => compare_with_model(seed).crowded_stops).sum() >= 8
+}
+
+test "favors are done and refused as the plain model says" (seed: Int) {
+  set_time_limit(120s)
+  _ = compare_with_model(seed, asks: 6)
+}
+
+test "that comparison reaches a favor from every regular" {
+  models = List.filled_by(16, seed => compare_with_model(seed, asks: 6))
+  expect Set.of(models.flat_map(model => model.obliged)).size == 16
 }

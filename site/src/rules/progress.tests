@@ -32,11 +32,11 @@ fn careless_move(played: Game, edit rng: random.Rng) -> Move {
     1 => :join(joining.Plan { people: group.map(it => it.ticket.person), top_ups: [], note })
     2 => :collect([seat.ticket.person])
     3 => :drive
-    else => players.matchmaker(played)
+    else => players.collector(played)
   }
 }
 
-test "over a careless fortnight, each passenger is owed what they paid less fares and change" {
+test "over a careless fortnight, each passenger is owed what they paid less fares, change and gifts" {
   seed = each(0..25)
   var played = Game(seed), rng = random.new(seed), balances = Map<Person, Int>()
   while not played.is_over {
@@ -47,6 +47,7 @@ test "over a careless fortnight, each passenger is owed what they paid less fare
           - seat.ticket.fare
           - seat.received
           - seat.shared_amount()
+          - seat.gift
       }
 
       played.play(move)
