@@ -326,12 +326,14 @@ fn Game.call_in(edit self, favor: Favor) {
 
   if @objection_of(favor.person) is some(objection) { fail objection }
   if favor.request.kind() != favors.kind_for(favor.person.need) { fail Objection.another_kind }
+  spec before = @trip
   match favor.request {
     :break_note(note) => @trip.break_note(note)
     :keep_change => @trip.keep_change(favor.person)
     :send_word(a, b) => if a == b { fail Objection.named_twice }
   }
 
+  prove every person: Person { @trip.note_taken_by(person) == before.note_taken_by(person) }
   @used_favors.push(Used { day: @day, favor })
 }
 

@@ -7,6 +7,7 @@ pub data Pair { first: Person, second: Person } where Int(first) < Int(second)
 
 pub fn pair(a: Person, b: Person) -> Pair {
   require a != b
+  claim result.has(a) and result.has(b)
 
   if Int(a) < Int(b) { Pair { first: a, second: b } } else { Pair { first: b, second: a } }
 }

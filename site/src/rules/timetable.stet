@@ -62,6 +62,10 @@ pub fn later_day(seed: Int, day: Day, past: Past) -> List<Ticket> {
 
   for i, to in route.destinations {
     invariant every it in tickets { it.old_debt == (past.debts.get(it.person) else 0) }
+    invariant tickets.size == [0, 3, 7, 11][i]
+    invariant every done in 0..i {
+      every it in parties[done] { is_due_change(tickets, it, route.destinations[done]) }
+    }
 
     // Each person is in one place at most: in a seat, on standby or in a party for a later stop.
     invariant every it: Person {
@@ -71,6 +75,7 @@ pub fn later_day(seed: Int, day: Day, past: Past) -> List<Ticket> {
     stops = boarding_stops(to)
     var riders = copy parties[i]
     while riders.size < stops.size {
+      invariant every it in parties[i] { riders.has(it) }
       invariant every it: Person {
         seats_of(tickets, it)
             + times(riders, it)
@@ -84,6 +89,12 @@ pub fn later_day(seed: Int, day: Day, past: Past) -> List<Ticket> {
 
     rng.shuffle(edit riders)
     for seat, person in riders {
+      invariant seat <= stops.size and tickets.size == [0, 3, 7, 11][i] + seat
+      invariant every it in riders[..seat] { is_due_change(tickets, it, to) }
+      invariant every done in 0..i {
+        every it in parties[done] { is_due_change(tickets, it, route.destinations[done]) }
+      }
+
       invariant every it: Person {
         seats_of(tickets, it)
             + times(riders[seat..], it)
@@ -104,11 +115,28 @@ pub fn later_day(seed: Int, day: Day, past: Past) -> List<Ticket> {
   // Someone who's owed nothing can't be joined, so those who were invited keep their large notes.
   bystanders = tickets.map(ticket => ticket.person).filter(person => not invited.has(person))
   exact = rng.sample(bystanders, day.exact)
-  tickets.map(ticket => if exact.has(ticket.person) {
+  prove every it in exact { not invited.has(it) }
+  prove every party in parties {
+    every it in party { invited.has(it) }
+  }
+
+  issued = tickets.map(ticket => if exact.has(ticket.person) {
     Ticket { ..ticket, offer: exact_fare(ticket.fare) }
   } else {
     ticket
   })
+
+  prove every it in invited {
+    every stop: Stop {
+      if is_due_change(tickets, it, stop) { is_due_change(issued, it, stop) }
+    }
+  }
+
+  prove every i, party in parties {
+    every it in party { is_due_change(issued, it, route.destinations[i]) }
+  }
+
+  issued
 }
 
 // Says that these two ride to one stop, and that neither has the exact fare.
@@ -127,6 +155,7 @@ spec fn is_due_change(tickets: [Ticket], person: Person, stop: Stop) -> Bool {
 // Gives each destination a party of people who have business with each other. Some are empty.
 fn choose_parties(past: Past, edit rng: Rng) -> List<List<Person>> {
   claim every person: Person { invitations(result, person) <= 1 }
+  claim result.size == route.destinations.size
   claim if past.sent_for is some(couple) {
     any party in result { couple.is_among(party) }
   }
