@@ -22,8 +22,8 @@ test "a game that was saved earlier still ends as it did" {
   // It has the favors that it earned.
   tab.click("The regulars")
   expect tab.texts(css(".favors-earned dd"))[1..] == [
-    "Owed: Ngozi, Femi, Zainab and Ibrahim",
-    "Owed: Pa Coker, Terna, Sergeant Bassey and Sister Joy",
+    "Unused: Ngozi, Femi, Zainab and Ibrahim",
+    "Unused: Pa Coker, Terna, Sergeant Bassey and Sister Joy",
   ]
 }
 

@@ -75,7 +75,7 @@ view Favors(game: Game) {
         done = theirs.filter(person => not owing.has(person))
         <dt>{thanks.name_of(kind)}</dt>
         <dd>
-          if not owing.is_empty() { <p class="favor-status">"Owed: {people.names(owing)}"</p> }
+          if not owing.is_empty() { <p class="favor-status">"Unused: {people.names(owing)}"</p> }
           if not done.is_empty() {
             <p class="favor-status is-used">"Used: {people.names(done)}"</p>
           }

@@ -48,7 +48,7 @@ test "the regulars show who owes which favor, and who has done theirs" {
   tab = open_saved(it => it.used_favors.size == 1, player: players.collector)
   tab.click("The regulars")
   expect tab.texts(css(".favors-earned dt")) == ["Break a note"]
-  expect tab.texts(css(".favors-earned p")) == ["Owed: Blessing", "Used: Alhaja Risi"]
+  expect tab.texts(css(".favors-earned p")) == ["Unused: Blessing", "Used: Alhaja Risi"]
 
   for (name, shown) in [
     ("Blessing", "Owes you a favor: break a note"),
