@@ -35,6 +35,9 @@ in a feud with anyone, and a truce frees it. One that's refused says why, and ch
   come as well as the two pairs that luck sends, and are the first to get gentle company if they would
   fight. The bus still has eleven seats. Word goes out once a day at most, and never on the last day.
 
+Whoever does a favor says a line of their own, which stays on their card for the day. The evening lists
+the day's favors, and has columns for swapped notes and a line for gifts on days when there were any.
+
 ## The verdict
 The first of these that fits is what they call you.
 
@@ -73,6 +76,7 @@ The first of these that fits is what they call you.
 - Notes and favors can be taken back until the bus moves or another fare comes in. The favor is then unused.
 - A story that grants a wish comes first in the news, and says who now owes a favor. A second friendship
   grants nothing new. What's still untold on the last Sunday is shown as news, too late for its favors.
+- In the evening only the newest warning shows, above the button.
 - Every tab has the same game. A tab that has missed another's moves catches up at the next press,
   and doesn't act on that press. A move in one tab clears the picks in the others.
 
@@ -80,14 +84,20 @@ The first of these that fits is what they call you.
 These are proved, nearly all in site/src/rules, for every call that returns. No proof says that a call won't
 panic, and none covers what the page draws or which move a button makes.
 
-- **Every note is accounted for.** For each value of note, the morning's notes plus those taken equal
-  those paid, shared and still in hand. The sums taken, paid and shared are the sums recorded against
-  the passengers, and nobody gets more than their change. The evening's figures add up to what's in
-  hand. (trip.stet, cashbook.stet)
+- **Every note is accounted for.** For each value of note, the morning's notes plus those taken and
+  swapped in equal those paid, shared, swapped out and still in hand. Breaking a note gives the pieces
+  listed above, and changes neither the sum in hand nor anyone's account. The sums taken, paid and
+  shared are the sums recorded against the passengers, and nobody gets more than their change. The
+  evening's figures add up to what's in hand. (trip.stet, money.stet, cashbook.stet)
 - **Change that's owed is never lost.** What someone is owed changes only by what they hand over,
-  their fare, and what they're handed. It's the same in the morning as the night before, whether or
-  not they ride, and their ticket asks for just that. Nobody has two seats on a trip. (game.stet,
-  timetable.stet)
+  their fare, what they're handed and what they give as a gift. A gift is all that they were still
+  owed, and is made only by their own favor. What they're owed is the same in the morning as the night
+  before, whether or not they ride, and their ticket asks for just that. Nobody has two seats on a trip.
+  (game.stet, timetable.stet)
+- **A favor comes only from someone whose wish you've heard was granted, and only once from each.** It's
+  accepted just when the rules under Favors allow it, and is used up only by being done. (game.stet)
+- **Two people who were sent for ride to one stop on the next working day,** and neither has the exact
+  fare. Every day after the first has eleven passengers. (game.stet, timetable.stet)
 - **A proper request is accepted, and no other.** A fare is taken just when that passenger is aboard
   and hasn't paid. Notes are paid just when they're in hand, and the passenger is aboard, owed change,
   and owed at least that much. Only the named passenger's account changes, by those very notes. The
@@ -115,6 +125,10 @@ panic, and none covers what the page draws or which move a button makes.
   then tells it. Nothing else in it ever changes. Anyone aboard who has paid has no news left, and the
   game's list of heard stories has just those that were told. (game.stet)
 - In the list of hunches about a group, the warnings come first. (words/hunches.stet)
+- In the news, the stories that are marked as granting a wish come first. Marking them is only tested.
+  (progress.stet)
+- Given the final counts, you're The Legend or The One They Warn You About just when the table above
+  says so. The counting and the other verdicts are only tested. (words/verdict.stet)
 - If the notes in hand can make an amount, the search for change finds them. (money.stet)
 
 These are only tested:
@@ -123,6 +137,9 @@ These are only tested:
 - The order in which a group's pairs meet, adding up the good name, each morning's notes, and the
   count of wishes. Whole fortnights are compared with a plain model in rules/fortnight.tests.
 - Who rides, where to and for what fare, and that those who are owed or have news come back first.
+- That two who were sent for get gentle company first, that luck's pairs still come, and who is named
+  as having sent for them.
+- Taking back notes and favors, and that an old save replays as it did.
 - That a join with a top-up is offered whenever one is possible, against a search of every way.
 - That no move in a damaged save makes the game panic.
 - That a careful player can grant most wishes.
@@ -149,4 +166,6 @@ ends differently.
 
 The page uses Stet's look, dialogs, tabs, toasts, tooltips, shortcuts, icons and data table. It leaves
 out extra/undo, since the saved moves are already the history and that one wouldn't outlast a reload,
-and avatar, since everyone has a drawn face in place of initials.
+and avatar, since everyone has a drawn face in place of initials. Word is sent from two plain selects,
+and not combobox's MultiSelect or the menus' Select, since it takes exactly two of sixteen names, and a
+phone's own list needs no typing.
