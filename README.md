@@ -38,8 +38,22 @@ in a feud with anyone, and a truce frees it. One that's refused says why, and ch
 Whoever does a favor says a line of their own, which stays on their card for the day. The evening lists
 the day's favors, and has columns for swapped notes and a line for gifts on days when there were any.
 
+### A hunch before word is sent
+Once two different people are chosen, these lines show under the lists, with names in the cast's order.
+
+1. Where the two stand: "Now: Feud".
+2. What sharing a note should bring: "Should bring: Truce, with someone gentle along". The gentle
+   company is counted on only if they would fight. Friends, the hired and the engaged get "nothing new".
+3. If one wants a husband and the other a wife, whichever of them is courting or engaged to somebody
+   else: "Zainab is spoken for".
+4. Whose open wish the meeting should grant, if anyone's: "Would grant a wish for Sergeant Bassey".
+
+A hunch follows the same rules as a real meeting. It's only advice, so word can go to any two, and
+looking at one changes nothing: not the favor, the saved game, or who rides tomorrow.
+
 ## The verdict
-The first of these that fits is what they call you.
+The ending stays out of sight until the last Sunday's news is closed. With no news, or after a reload,
+it shows at once. The first of these that fits is what they call you.
 
 | | |
 |-|-|
@@ -76,6 +90,10 @@ The first of these that fits is what they call you.
 - Notes and favors can be taken back until the bus moves or another fare comes in. The favor is then unused.
 - A story that grants a wish comes first in the news, and says who now owes a favor. A second friendship
   grants nothing new. What's still untold on the last Sunday is shown as news, too late for its favors.
+- The hunch before word is sent goes by the stories that you've heard, as The regulars does, so it gives
+  away none that's untold. Such a story, or a meeting that comes first, can make it wrong.
+- Two people "would fight" if their temperaments clash and they're strangers, or in a quarrel or a feud.
+  So a quarrel between two who need each other gets gentle company too, though it would end without.
 - In the evening only the newest warning shows, above the button.
 - Every tab has the same game. A tab that has missed another's moves catches up at the next press,
   and doesn't act on that press. A move in one tab clears the picks in the others.
