@@ -118,7 +118,7 @@ pub fn reason(story: Story) -> Text {
     :friendly => "They got talking. One more meeting would make them friends."
     :on_trial => "One needs work and the other a worker. One more meeting would settle it."
     :smitten => "They're both looking for love. Another meeting could make it serious."
-    :courting => "They picked up where they left off. One more meeting might bring a ring."
+    :courting => "They both hope to marry, were smitten already, and neither was spoken for. One more meeting might bring a ring."
     :hired if story.before == :hired =>
       "They already work together, so there was nothing to settle."
     :engaged if story.before == :engaged => "They're already engaged, so there was nothing to ask."

@@ -35,6 +35,7 @@ fn reason_after(a: Person, b: Person, before: Stage) -> Text {
 
 test reason_after {
   :tunde, :chief, :on_trial => "Chief Okafor needed a bookkeeper, and Tunde needed the work. The trial went well."
+  :femi, :zainab, :smitten  => "They both hope to marry, were smitten already, and neither was spoken for. One more meeting might bring a ring."
   :femi, :zainab, :courting => "They both hoped to marry, and were courting already. This meeting brought the ring."
   :terna, :musa, :friendly  => "Terna wanted company, and they had got talking before. This meeting made it last."
   :femi, :musa, :friendly   => "There was no job or romance in it, but they had got talking before. This meeting made it last."
@@ -43,13 +44,13 @@ test reason_after {
   :terna, :musa, :friends   => "They're already friends, and that's for good."
 }
 
-test "every two who can meet have a reason for whatever lasts between them" (couple: Pair) {
+test "every two who can meet have a reason for each step to something that lasts" (couple: Pair) {
   group: List<Person> = [couple.first, couple.second, :musa]
   var stage = Stage.strangers
   for _ in 0..5 {
     story = story_of(couple.first, couple.second, stage, group)
     stage = story.after
-    if stage.is_lasting { expect not reason(story).contains("picked up where") }
+    expect not reason(story).contains("picked up where")
   }
 
   expect stage.is_lasting
