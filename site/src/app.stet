@@ -92,11 +92,10 @@ view Fortnight(game: Game) {
   <main>
     <tabs.Panel id="screens">
       match @screen {
-        :bus if game.is_over => <Ending
-          game={game}
-          on.browse={@screen = :regulars}
-          on.restart={restart()}
-        />
+        // The last news leads up to the verdict, which mustn't show behind it.
+        :bus if game.is_over => if not news.is_open {
+          <Ending game={game} on.browse={@screen = :regulars} on.restart={restart()}/>
+        }
         :bus => <Bus game={game}/>
         :regulars => <Regulars game={game}/>
       }

@@ -1,4 +1,4 @@
-import test_tabs { css }
+import test_tabs { BrowserTab, css }
 import ../playing { good_name, hand, open_saved, start_work }
 import ../rules/cast { Person }
 import ../rules/game
@@ -37,6 +37,35 @@ test "the last Sunday counts what happened, including what nobody had told yet" 
   tab.click("Work another two weeks")
   tab.click("Start over")
   expect tab.is_visible("Day 1 of 12") and hand(tab) == "1 1 0 0"
+}
+
+// How many verdicts, totals and fates are on the page.
+fn ending_shown(tab: BrowserTab) -> List<Int> {
+  [tab.count(css(".ending h2")), tab.count(css(".totals dd")), tab.count(css(".fates li"))]
+}
+
+type WayOut = button | escape | reload
+
+test "the ending is out of sight until the last news is closed, or the page is reloaded" {
+  set_time_limit(60s)
+  tab = open_saved(it => it.day == :last_run and it.trip.is_over(), seed: 2)
+  always(() => ending_shown(tab) == [0, 0, 0], () => tab.click("On to the last Sunday"))
+  expect tab.has_text(css(".news"), "Day 12")
+
+  match each(WayOut.all) {
+    :button => tab.click("And what do they call me?")
+    :escape => tab.press("escape")
+    :reload => tab.reload()
+  }
+
+  expect ending_shown(tab) == [1, 7, 16] and not tab.is_visible(css(".news"))
+}
+
+test "with no news on the last Sunday, the ending shows at once" {
+  set_time_limit(60s)
+  tab = open_saved(it => it.day == :last_run and it.trip.is_over(), player: players.cashier)
+  tab.click("On to the last Sunday")
+  expect ending_shown(tab) == [1, 7, 16] and not tab.is_visible(css(".news"))
 }
 
 test "starting again can be called off" {

@@ -9,6 +9,8 @@ import ../words/thanks
 
 var fresh: List<News> = []
 
+pub live is_open = not @fresh.is_empty()
+
 pub fn take_fares(take people: List<Person>) { play_and_listen(:collect(people)) }
 
 pub fn close_day() { play_and_listen(:close_day) }
@@ -23,7 +25,7 @@ fn play_and_listen(move: Move) {
 pub view NewsDialog() {
   live is_over = session.current.is_over
 
-  if @fresh.is_empty() { return }
+  if not @is_open { return }
   <dialog.Dialog class="news" aria-labelledby="news-title" on.close={@fresh = []}>
     <h2 id="news-title" tabindex="-1" autofocus>"Conductor, come and hear!"</h2>
     for i, news in @fresh key i {
