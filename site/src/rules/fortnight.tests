@@ -6,6 +6,7 @@ import ./cast { Person }
 import ./days { Day }
 import ./chronicle { Story }
 import ./favors { Favor, Request }
+import ./forecast { Forecast }
 import ./game { Game, Move }
 import ./joining { Plan }
 import ./meeting { Chemistry, Prospect, Stage }
@@ -15,6 +16,7 @@ import ./progress
 import ./route { Stop }
 import ./ties { Pair }
 import ./trip { Seat }
+import ./timetable
 
 data Outing { plan: Plan, stop: Stop }
 
@@ -280,4 +282,73 @@ test "favors are done and refused as the plain model says" (seed: Int) {
 test "that comparison reaches a favor from every regular" {
   models = List.filled_by(16, seed => compare_with_model(seed, asks: 6))
   expect Set.of(models.flat_map(model => model.obliged)).size == 16
+}
+
+// Holds the meeting that word should bring, in a model that knows only what has been heard.
+fn modeled_forecast(heard: [Story], couple: Pair) -> Forecast {
+  var model = Model { stories: heard }
+  (a, b) = (couple.first, couple.second)
+  both: List<Person> = [a, b]
+  before = model.stage(a, b)
+  wishing = both.filter(person => not model.has_wish(person))
+  is_match = both.any(it => it.need == :husband) and both.any(it => it.need == :wife)
+  spoken_for = both.filter(
+    person => is_match
+      and Person.all.any(
+        other => not both.has(other) and model.stage(person, other) is :courting | :engaged
+      )
+  )
+
+  has_gentle_company =
+    meeting.chemistry(a.temper, b.temper) == :clash and before is :strangers | :quarrel | :feud
+  people = if has_gentle_company { both + [Person.sister_joy] } else { both }
+  model.send_off(:market, Outing {
+    plan: Plan { people, top_ups: [], note: :thousand },
+    stop: :cms,
+  })
+
+  // A friendship with the gentle companion is no part of the hunch.
+  model.stories.retain(story => heard.has(story) or story.couple == couple)
+  granted = wishing.filter(person => model.has_wish(person))
+  Forecast { before, after: model.stage(a, b), has_gentle_company, spoken_for, granted }
+}
+
+test "each evening, the hunch about any two is what the plain model makes of their meeting" {
+  set_time_limit(120s)
+  seed = each(0..6)
+  var played = Game(seed), rng = random.new(seed)
+  while not played.is_over {
+    move = if seed % 3 == 0 { players.troublemaker(played) } else { busybody(played, edit rng) }
+    played.play(move)
+    if move != :close_day { continue }
+    heard = played.heard()
+    for couple in ties.pairs_among(Person.all) {
+      expect forecast.if_sent_for(couple, heard) == modeled_forecast(heard, couple)
+    }
+  }
+}
+
+test "word brings the gentle company that the hunch counts on, and the meeting goes as it said" (
+  seed: Int,
+  couple: Pair,
+) {
+  set_time_limit(120s)
+  var played = Game(seed), rng = random.new(seed)
+  while played.day != :flood { played.play(busybody(played, edit rng)) }
+  game.send_off(edit played, [], teller: couple.first)
+  game.send_off(edit played, [], teller: couple.second)
+  hunch = forecast.if_sent_for(couple, played.heard())
+
+  past = timetable.Past { ties: played.chronicle.ties, sent_for: couple }
+  owed = timetable.later_day(seed, :empty_banks, past).filter(ticket => ticket.change() > 0)
+  stop = owed.first_where(ticket => ticket.person == couple.first)?.to
+  var group: List<Person> = [couple.first, couple.second]
+  if hunch.has_gentle_company {
+    keeper = owed.first_where(it => it.to == stop and it.person.temper == :gentle)
+    group.push(keeper?.person else panic("nobody gentle came"))
+  }
+
+  game.send_off(edit played, group)
+  story = played.chronicle.stories.last_where(it => it.couple == couple) else panic("they met")
+  expect (story.before, story.after) == (hunch.before, hunch.after)
 }

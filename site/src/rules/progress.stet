@@ -14,7 +14,7 @@ pub fn stage_of(heard: [Story], couple: Pair) -> Stage {
   heard.last_where(story => story.couple == couple)?.after else :strangers
 }
 
-table goal(need: Need) -> Stage {
+pub table goal(need: Need) -> Stage {
   :work(_) or :worker(_) => :hired
   :husband or :wife      => :engaged
   :company               => :friends

@@ -68,6 +68,12 @@ pub fn Pair.chemistry_in(self, group: [Person]) -> Chemistry {
   if alone == :clash and peacemaker(group) is not none { :calmed } else { alone }
 }
 
+// Whether the two would clash at this stage, with nobody there to keep the peace.
+pub fn Pair.would_fight(self, stage: Stage) -> Bool {
+  meeting.chemistry(@first.temper, @second.temper) == :clash
+    and stage is :strangers | :quarrel | :feud
+}
+
 pub fn peacemaker(group: [Person]) -> Person? {
   claim if result is some(keeper) {
     keeper.temper == :gentle and group.has(keeper)

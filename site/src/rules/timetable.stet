@@ -209,7 +209,7 @@ fn party_for(couple: Pair, known: Ties, busy: [Person], edit rng: Rng) -> List<P
   }
 
   var party: List<Person> = [couple.first, couple.second]
-  if couple.chemistry_in(party) == :clash and known.stage(couple) is :strangers | :quarrel | :feud {
+  if couple.would_fight(known.stage(couple)) {
     party.extend(rng.sample(Person.all.filter(it => it.temper == :gentle and not busy.has(it)), 1))
   }
 
