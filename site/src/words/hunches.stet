@@ -1,9 +1,12 @@
-// What the conductor can guess about two people before joining them.
+// What the conductor can guess about two people before joining them, or having word sent to them.
 import ../rules/cast { Person }
+import ../rules/chronicle { Story }
+import ../rules/forecast
 import ../rules/game { Game }
 import ../rules/meeting { Prospect, Stage }
 import ../rules/progress
 import ../rules/ties { Pair }
+import ./people
 
 pub data Hunch { text: Text, is_trouble: Bool = false }
 
@@ -40,6 +43,25 @@ fn hunch(couple: Pair, stage: Stage, prospect: Prospect, group: [Person]) -> Hun
     :awkward => Hunch { text: "{both} will be slow to talk." }
     else => Hunch { text: "{both} should get on." }
   }
+}
+
+// The lines of the hunch about sending word to these two.
+pub fn before_word(one: Person, other: Person, heard: [Story]) -> List<Text> {
+  if one == other { return [] }
+  likely = forecast.if_sent_for(ties.pair(one, other), heard)
+  outcome = if likely.before.is_lasting { "nothing new" } else { likely.after.label }
+  company = if likely.has_gentle_company { ", with someone gentle along" } else { "" }
+  var lines: List<Text> = ["Now: {likely.before.label}", "Should bring: {outcome}{company}"]
+  if not likely.spoken_for.is_empty() {
+    verb = if likely.spoken_for.size == 1 { "is" } else { "are" }
+    lines.push("{people.names(likely.spoken_for)} {verb} spoken for")
+  }
+
+  if not likely.granted.is_empty() {
+    lines.push("Would grant a wish for {people.names(likely.granted)}")
+  }
+
+  lines
 }
 
 test "a hunch smells trouble just when the meeting will end in it" (

@@ -1,0 +1,75 @@
+import ../rules/game { send_off }
+
+// The lines for these two, which are the same whichever of them was chosen first.
+fn lines(played: Game, a: Person, b: Person) -> List<Text> {
+  expect before_word(a, b, played.heard()) == before_word(b, a, played.heard())
+  before_word(a, b, played.heard())
+}
+
+test "two fiery people need someone gentle to start a job trial, and nobody to finish it" {
+  var played = Game(1)
+  expect lines(played, :ekaette, :mama_ejima)
+    == ["Now: Strangers", "Should bring: Job trial, with someone gentle along"]
+  send_off(edit played, [:ekaette, :mama_ejima, :musa], teller: :ekaette)
+  expect lines(played, :ekaette, :mama_ejima)
+    == ["Now: Job trial", "Should bring: Hired", "Would grant a wish for Ekaette and Mama Ejima"]
+}
+
+test "the shy and the proud are slow to talk, though they need each other" {
+  expect lines(Game(1), :tunde, :chief) == ["Now: Strangers", "Should bring: On nodding terms"]
+}
+
+test "a feud needs someone gentle, and a truce doesn't" {
+  var played = Game(1)
+  send_off(edit played, [:alhaja, :sergeant], times: 2, teller: :alhaja)
+  expect lines(played, :alhaja, :sergeant)
+    == ["Now: Feud", "Should bring: Truce, with someone gentle along"]
+  send_off(edit played, [:alhaja, :sergeant, :musa], teller: :alhaja)
+  expect lines(played, :alhaja, :sergeant) == ["Now: Truce", "Should bring: Friendly"]
+}
+
+test "word brings someone gentle to a quarrel, even between two who need each other" {
+  var played = Game(1)
+  send_off(edit played, [:ekaette, :mama_ejima], teller: :ekaette)
+  expect lines(played, :ekaette, :mama_ejima)
+    == ["Now: Quarrel", "Should bring: Truce, with someone gentle along"]
+}
+
+test "a friendship grants a wish only to the one who has no friend yet" {
+  var played = Game(1)
+  send_off(edit played, [:pa_coker, :terna], times: 2, teller: :pa_coker)
+  send_off(edit played, [:pa_coker, :sergeant], teller: :pa_coker)
+  expect lines(played, :pa_coker, :sergeant)
+    == ["Now: Friendly", "Should bring: Friends", "Would grant a wish for Sergeant Bassey"]
+}
+
+test "the smitten should court, unless either is spoken for" {
+  var played = Game(1)
+  send_off(edit played, [:femi, :zainab], teller: :femi)
+  expect lines(played, :femi, :zainab) == ["Now: Smitten", "Should bring: Courting"]
+  send_off(edit played, [:zainab, :ibrahim], times: 4, teller: :zainab)
+  expect lines(played, :zainab, :ibrahim) == ["Now: Engaged", "Should bring: nothing new"]
+  expect lines(played, :femi, :zainab)
+    == ["Now: Smitten", "Should bring: Friends", "Zainab is spoken for"]
+
+  send_off(edit played, [:femi, :ngozi, :musa], times: 2, teller: :femi)
+  expect lines(played, :femi, :ngozi)
+    == ["Now: Courting", "Should bring: Engaged", "Would grant a wish for Ngozi and Femi"]
+  expect lines(played, :femi, :zainab)
+    == ["Now: Smitten", "Should bring: Friends", "Femi and Zainab are spoken for"]
+
+  // That's said only between someone who wants a husband and someone who wants a wife.
+  expect lines(played, :femi, :ibrahim) == ["Now: Strangers", "Should bring: Friendly"]
+  send_off(edit played, [:femi, :zainab], teller: :femi)
+  expect lines(played, :femi, :zainab)
+    == ["Now: Friends", "Should bring: nothing new", "Femi and Zainab are spoken for"]
+}
+
+test "a meeting brings the hired nothing new, and a job leaves nobody spoken for" {
+  var played = Game(1)
+  send_off(edit played, [:blessing, :alhaja], times: 2, teller: :blessing)
+  expect lines(played, :blessing, :alhaja) == ["Now: Hired", "Should bring: nothing new"]
+  expect lines(played, :blessing, :femi) == ["Now: Strangers", "Should bring: Friendly"]
+}
+
+test "one person chosen twice has no lines" { expect lines(Game(1), :femi, :femi).is_empty() }
