@@ -8,6 +8,8 @@
 .favor q { flex-basis: 100%; font: italic 0.88rem/1.25 Georgia, serif }
 .sent-for { color: var(--favor); font-size: 0.78rem; font-weight: 700; line-height: 1.2 }
 
+.word-hunch:has(p) { padding: 0.55rem 0.7rem; border-radius: 10px; background: var(--paper); color: var(--favor); font-size: 0.95rem; font-weight: 700; line-height: 1.35 }
+
 .favors-earned dl { display: grid; grid-template-columns: auto 1fr; align-items: baseline; gap: 0.3rem 0.8rem; margin: 0 }
 .favors-earned :is(dt, dd) { margin: 0; color: inherit; font-size: 0.85rem }
 

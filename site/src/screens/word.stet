@@ -7,6 +7,7 @@ import ../rules/chronicle { Story }
 import ../rules/favors { Favor }
 import ../rules/progress
 import ../session
+import ../words/hunches
 import ../words/people
 import ../words/refusals
 
@@ -38,6 +39,12 @@ pub view WordDialog(sender: Person, heard: [Story]) {
     <form on.submit={send()}>
       <Choice label="Send word to" person={edit @one} heard={heard}/>
       <Choice label="And to" person={edit @other} heard={heard}/>
+      // This is there while it's empty too, or a screen reader would miss the first lines.
+      <div class="word-hunch" aria-live="polite" aria-atomic="true">
+        if (@one, @other) is (some(a), some(b)) {
+          for line in hunches.before_word(a, b, heard) { <p>{line}</p> }
+        }
+      </div>
       <footer>
         <button type="button" on.click={picking.set_sender(none)}>"Not now"</button>
         <button class="primary" disabled={@one is none or @other is none}>"Send word"</button>
