@@ -53,7 +53,9 @@ looking at one changes nothing: not the favor, the saved game, or who rides tomo
 
 ## The verdict
 The ending stays out of sight until the last Sunday's news is closed. With no news, or after a reload,
-it shows at once. The first of these that fits is what they call you.
+it shows at once. The top bar keeps its running scores throughout.
+
+The first of these that fits is what they call you.
 
 | | |
 |-|-|
@@ -142,6 +144,11 @@ panic, and none covers what the page draws or which move a button makes.
 - **A story is untold until one of its two people pays a fare,** or the last Sunday, and that person
   then tells it. Nothing else in it ever changes. Anyone aboard who has paid has no news left, and the
   game's list of heard stories has just those that were told. (game.stet)
+- **The hunch before word is sent follows the rules of a real meeting.** If neither of the two has a
+  story untold, it has the stage that they're really at, and the one that meeting now would bring, so
+  long as any gentle company that it counts on is there. It never foresees a quarrel or a feud. By the
+  stories heard, it picks out just those who are spoken for, and those whose open wish that stage would
+  grant. Putting it into lines is only tested. (forecast.stet)
 - In the list of hunches about a group, the warnings come first. (words/hunches.stet)
 - In the news, the stories that are marked as granting a wish come first. Marking them is only tested.
   (progress.stet)
@@ -157,6 +164,10 @@ These are only tested:
 - Who rides, where to and for what fare, and that those who are owed or have news come back first.
 - That two who were sent for get gentle company first, that luck's pairs still come, and who is named
   as having sent for them.
+- When a hunch counts on gentle company, that word then brings it, and that a hunch gives away nothing
+  untold. The hunches about every two are compared with the plain model.
+- That looking at a hunch changes nothing. It's worked out in markup, where Stet lets nothing be changed
+  or saved, and a test reads the save and the favor afterward.
 - Taking back notes and favors, and that an old save replays as it did.
 - That a join with a top-up is offered whenever one is possible, against a search of every way.
 - That no move in a damaged save makes the game panic.

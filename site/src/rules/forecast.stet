@@ -1,7 +1,7 @@
 // What should come of sending word to two people. It goes by the stories that have been heard, and
 // never by the ties, since those who aren't aboard may have news that it mustn't give away.
 import ./cast { Person }
-import ./chronicle { Story }
+import ./chronicle { Chronicle, Story }
 import ./meeting { Chemistry, Prospect, Stage }
 import ./progress
 import ./ties { Pair }
@@ -16,6 +16,22 @@ pub data Forecast {
 }
 
 pub fn if_sent_for(couple: Pair, heard: [Story]) -> Forecast {
+  // Nobody is led to spend the favor on a fight, or on a wish that's granted already.
+  claim result.after.tone != :trouble
+  claim every person: Person {
+    result.granted.has(person)
+      == (couple.has(person)
+        and result.after == progress.goal(person.need)
+        and every story in heard { not progress.fulfills(story, person) })
+  }
+
+  claim every person: Person {
+    result.spoken_for.has(person)
+      == (couple.has(person) and couple.prospect() == :romance and any other: Pair {
+        other != couple and other.has(person) and progress.stage_of(heard, other).is_commitment()
+      })
+  }
+
   both: List<Person> = [couple.first, couple.second]
   before = progress.stage_of(heard, couple)
   has_gentle_company = couple.would_fight(before)
@@ -41,4 +57,40 @@ fn is_taken(heard: [Story], person: Person, couple: Pair) -> Bool {
     other => not couple.has(other)
       and progress.stage_of(heard, ties.pair(person, other)).is_commitment()
   )
+}
+
+// If neither of the two has a story untold, the forecast is just what `Ties.meet` would make of
+// them, in any group that has the gentle company that it counts on.
+pub proof fn comes_true(history: Chronicle, couple: Pair, group: [Person]) {
+  spec heard = history.stories.filter(story => story.teller is not none)
+  spec likely = if_sent_for(couple, heard)
+  spec stage = history.ties.stage(couple)
+
+  require every story in history.stories {
+    story.teller is not none or not story.couple.overlaps(couple)
+  }
+
+  require if likely.has_gentle_company {
+    any person in group { person.temper == :gentle }
+  }
+
+  claim likely.before == stage
+  claim likely.after
+    == meeting.next_stage(stage, couple.chemistry_in(group), history.ties.prospect(couple))
+
+  prove every other: Pair {
+    if other.overlaps(couple) { progress.stage_of(heard, other) == history.ties.stage(other) }
+  } by {
+    if other.overlaps(couple) { all_was_heard(history.stories, history.stories.size, other) }
+  }
+}
+
+// The stories that were told of a pair leave it where all of them do, unless one is untold.
+proof fn all_was_heard(stories: [Story], count: Int, couple: Pair) {
+  require 0 <= count <= stories.size
+  require every story in stories { story.teller is not none or story.couple != couple }
+  claim progress.stage_of(stories[..count].filter(story => story.teller is not none), couple)
+    == chronicle.stage_after(stories, count, couple)
+
+  if count > 0 { all_was_heard(stories, count - 1, couple) }
 }
