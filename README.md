@@ -101,8 +101,8 @@ The first of these that fits is what they call you.
   and doesn't act on that press. A move in one tab clears the picks in the others.
 
 ## The rules, and how they're checked
-These are proved, nearly all in site/src/rules, for every call that returns. No proof says that a call won't
-panic, and none covers what the page draws or which move a button makes.
+These rules are proved, nearly all in site/src/rules. No proof covers what the page draws, which move a
+button makes, or saving a game and loading it again. Nor is it proved that the game won't panic.
 
 - **Every note is accounted for.** For each value of note, the morning's notes plus those taken and
   swapped in equal those paid, shared, swapped out and still in hand. Breaking a note gives the pieces
@@ -117,7 +117,8 @@ panic, and none covers what the page draws or which move a button makes.
 - **A favor comes only from someone whose wish you've heard was granted, and only once from each.** It's
   accepted just when the rules under Favors allow it, and is used up only by being done. (game.stet)
 - **Two people who were sent for ride to one stop on the next working day,** and neither has the exact
-  fare. Every day after the first has eleven passengers. (game.stet, timetable.stet)
+  fare. You may still lack the notes to join them. The timetable has eleven passengers for every day
+  after the first. (game.stet, timetable.stet)
 - **A proper request is accepted, and no other.** A fare is taken just when that passenger is aboard
   and hasn't paid. Notes are paid just when they're in hand, and the passenger is aboard, owed change,
   and owed at least that much. Only the named passenger's account changes, by those very notes. The
@@ -127,29 +128,33 @@ panic, and none covers what the page draws or which move a button makes.
   parts add up to it, and none of them is owed anything more. (trip.stet)
 - **Only passengers leaving at the same stop can be joined.** A join is accepted just when they're
   all aboard, all owed change and all going to one stop, and the note is in hand and fits. They and
-  nobody else then hold that note. With top-ups, each of those has to be a proper payment too, and
-  goes to the person named. (trip.stet, joining.stet)
+  nobody else then hold that note. Any part of their change that's paid first follows the rules for
+  paying, and goes to the person named. (trip.stet, joining.stet)
 - **Each two holders of a note meet exactly once,** when the bus reaches their stop, and nobody else
   meets, even where several groups get off together. Their story has that day, stop, note and group.
   (game.stet)
 - **What develops follows from needs, temperaments and earlier meetings.** A story starts where that
-  pair's last one left them, or with strangers, and moves them on by a fixed table of those three. Each
-  pair stands where its last story left it. Work and romance only come between people whose needs
-  match. Nobody is hired by, employs, courts or is engaged to two people. Only a clash makes trouble,
-  and a feud is never a first meeting. (chronicle.stet, meeting.stet, ties.stet)
+  pair's last one left them, or with strangers. A fixed table then moves them on, by their needs, their
+  temperaments, any gentle company and whether either is spoken for. Nothing else moves them. Work and
+  romance only come between people whose needs match. Nobody is hired by, employs, courts or is engaged
+  to two people. Only a clash makes trouble, and a first meeting never ends in a feud. (chronicle.stet,
+  meeting.stet, ties.stet)
 - **The temperaments are as described.** Who clashes, who is awkward, that someone gentle in the group
-  calms a clash, and how many meetings each outcome takes are as the help says. What one passenger
-  would say at the next stop follows the help and the waits above. (meeting.stet, ties.stet,
-  reputation.stet)
+  calms a clash, and how many meetings each outcome takes are as the help says. Passengers praise you,
+  complain or say nothing as the help says too, though scoring that is only tested. (meeting.stet,
+  ties.stet, reputation.stet)
 - **A story is untold until one of its two people pays a fare,** or the last Sunday, and that person
   then tells it. Nothing else in it ever changes. Anyone aboard who has paid has no news left, and the
   game's list of heard stories has just those that were told. (game.stet)
-- **The hunch before word is sent follows the rules of a real meeting.** If neither of the two has a
-  story untold, it has the stage that they're really at, and the one that meeting now would bring, so
-  long as any gentle company that it counts on is there. It never foresees a quarrel or a feud. By the
-  stories heard, it picks out just those who are spoken for, and those whose open wish that stage would
-  grant. Putting it into lines is only tested. (forecast.stet)
-- In the list of hunches about a group, the warnings come first. (words/hunches.stet)
+- **The hunch before word is sent follows the rules of a real meeting.** It's right about where the two
+  stand and what their meeting would bring, provided that neither has a story untold, neither meets
+  anyone else first (even in the same group), and any gentle company that it counts on shares the note.
+  What it says a meeting should bring is never a quarrel or a feud. Going by the stories heard, it names
+  just those who are spoken for, and those whose open wish would be granted. The proof assumes that it's
+  given the heard stories oldest first. That order, and the hunch's wording, are only tested.
+  (forecast.stet)
+- In the hunches on the bus, those marked as warnings come first. Marking them, and what they say, are
+  only tested. (words/hunches.stet)
 - In the news, the stories that are marked as granting a wish come first. Marking them is only tested.
   (progress.stet)
 - Given the final counts, you're The Legend or The One They Warn You About just when the table above
@@ -159,8 +164,8 @@ panic, and none covers what the page draws or which move a button makes.
 These are only tested:
 
 - That the help's sentences on the temperaments still say what was proved. A test reads their words.
-- The order in which a group's pairs meet, adding up the good name, each morning's notes, and the
-  count of wishes. Whole fortnights are compared with a plain model in rules/fortnight.tests.
+- The order in which a group's pairs meet, the points that go to your good name, each morning's notes,
+  and the count of wishes. Whole fortnights are compared with a plain model in rules/fortnight.tests.
 - Who rides, where to and for what fare, and that those who are owed or have news come back first.
 - That two who were sent for get gentle company first, that luck's pairs still come, and who is named
   as having sent for them.
@@ -169,7 +174,7 @@ These are only tested:
 - That looking at a hunch changes nothing. It's worked out in markup, where Stet lets nothing be changed
   or saved, and a test reads the save and the favor afterward.
 - Taking back notes and favors, and that an old save replays as it did.
-- That a join with a top-up is offered whenever one is possible, against a search of every way.
+- That a join is offered whenever paying part of the change first would allow one.
 - That no move in a damaged save makes the game panic.
 - That a careful player can grant most wishes.
 - Everything that the page shows, and its buttons, keys and saving, in one tab or two. A view can't
