@@ -28,3 +28,42 @@
 3. **Open news outlives its game.** Leave the news open in one tab, and start again in another. The first
    tab moves to "Day 1 of 12", but still says "Blessing now owes you a favor: break a note." Closing the
    news puts it right, and the save is unharmed.
+
+## 2027-01-09, at cbc0b80
+**One bug found,** in what a screen reader is told. I looked where the review above didn't, on the built
+page, in Chromium.
+
+### The bug
+1. **A screen reader is told that a granted wish is still open.**
+   - Input: save seed 5 and the first 127 moves of site/src/saved_fortnight.json under "fortnight", and
+     reload. It's day 12. Read the button "Pick Zainab" in Chromium's accessibility tree.
+   - Right answer: that she's engaged to Femi. Her card shows "✓ Engaged to Femi", and the player chooses
+     whom to join by who still wants what.
+   - What it did: the button's description is "Shy. Hopes for a husband". Ten of the eleven cards are
+     wrong in this way. Blessing, who works for Alhaja Risi, is "Chatty. Wants work as a tailor", and is
+     so by day 4 (37 moves). The true words are inside the button, but in neither its name nor its
+     description, which are what's announced when it gets the focus. Those also leave out the card's
+     ties, such as "Smitten · Ngozi". I read the tree, and didn't listen with a real screen reader.
+
+### Also tried, with nothing wrong
+- Twenty random fortnights played on a build of the first release (657d323), and loaded into this one.
+  The totals, good name, fates and each story's teller and outcome were the same.
+- The two verdicts that the last review never reached. The Legend came at +30 and not at +29, also where
+  Sunday's news tipped it. The Central Bank came at ₦6,200, and at ₦45,800 from never giving change.
+- The reasons given for 2,194 stories in 30 games, read against the stages before and after.
+- A phone with debts of over ₦5,000 on a card. With the processor slowed four times, no press that I
+  timed took over half a second, there or late in a game of 101 stories.
+- The shortcuts after the focused button has gone, high-contrast colors, closing and reopening the
+  browser, and storage that's blocked outright, where the game plays to its end and says it isn't saved.
+
+### For the owner to decide
+1. **A browser that's killed loses the latest moves, without a word.** I played to day 7 (80 moves) in
+   about a minute, and killed Chromium. It reopened on day 2 (11 moves). A person plays more slowly, and
+   would lose less. `stet doc PAGES.saving` says that up to a minute can go. Does "never dropped without
+   a word" cover a crash?
+2. **Holding D buries the controls.** While a fare is unpaid, each repeat of the key adds a warning. At
+   1366 by 768, half a second's worth makes 15 of them, which cover the hand and "Take all fares" for
+   about five seconds.
+3. **Day 12 promises what can't happen.** Driving on says "they'll ask for it when they next ride", though
+   there's no next ride and the debt now counts toward the verdict. The news says "Pa Coker now owes you
+   a favor: send word.", though word never goes out on the last day. Only Sunday's news adds "too late".
