@@ -29,8 +29,12 @@ pub fn open_saved(
   seed: Int = 1,
   player: fn(Game) -> Move = players.matchmaker,
 ) -> BrowserTab {
+  open_with(save_of(is_far_enough, seed: seed, player: player))
+}
+
+pub fn open_with(save: Str) -> BrowserTab {
   tab = open_tab("/")
-  tab.store(:local, "fortnight", save_of(is_far_enough, seed: seed, player: player))
+  tab.store(:local, "fortnight", save)
   tab.reload()
   tab
 }

@@ -1,11 +1,16 @@
-import test_tabs { css, open_tab }
-import ./playing { good_name, hand, save_of, save_with }
+import test_tabs { BrowserTab, css, open_tab }
+import ./playing { good_name, hand, open_with, save_of, save_with }
 import ./rules/players
 
 with test_tabs
 
 // A whole fortnight as the first release saved it, with one day on each line.
 const old_save: Str = embed "saved_fortnight.json"
+
+pub fn open_old_save(move_count: Size) -> BrowserTab {
+  saved = json.decode<Saved>(old_save)
+  open_with(save_with(saved.seed, saved.moves[..move_count]))
+}
 
 // If this fails, then people's saved games have changed too. Don't just record it again: keep the
 // old rules for old saves, or tell the player that their game can't go on.
