@@ -1,6 +1,8 @@
+import sim { Sim }
 import test_tabs { BrowserTab, css }
-import ../playing { open_saved }
+import ../playing { open_saved, open_with, save_with }
 import ../rules/cast { Person }
+import ../rules/game
 import ../rules/players
 import ../session { open_old_save }
 
@@ -23,4 +25,22 @@ test "a screen reader is told who sent for a passenger" {
   set_time_limit(60s)
   tab = open_saved(it => it.sender_for(:ekaette) == :pa_coker, player: players.collector)
   expect announced(tab, :ekaette).contains(". Sent for by Pa Coker")
+}
+
+// This reads every piece of text in the button, so one that's added later has to be announced too.
+test "a screen reader is told just what each passenger's button shows, at any point of a game" (
+  seed: Int,
+) {
+  set_time_limit(120s)
+  moves = players.moves_until(seed, it => it.is_over, player: players.collector)
+  made = moves[..Sim.below(moves.size)]
+  trip = game.replay(seed, made).trip
+  if trip.is_over() { return }
+
+  tab = open_with(save_with(seed, made))
+  for person in trip.seats.map(seat => seat.ticket.person) {
+    shown = tab.texts(css("[data-person={person.name}] .who > :not(svg) :not(:has(*))"))
+    expect shown[0] == person.label
+    expect announced(tab, person) == shown[1..].join(". ").replace(" · ", " with ")
+  }
 }
