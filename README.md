@@ -21,6 +21,9 @@ Take the fares at each stop. Then, for each passenger who is owed change:
 When one of them next pays a fare, you hear what came of it. The driver talks you through the first
 day, and the ? button explains the temperaments. The game is saved in the browser as you go.
 
+A screen reader calls each passenger's button "Pick Zainab", and then says all that it shows: their
+temperament, their wish as it now stands, who sent for them, and their ties.
+
 ## Favors
 Once you've heard that someone's wish is granted, they owe you one favor in the whole fortnight. Call
 it in from their card, while they're aboard and have paid their fare. They won't do it while they're
@@ -177,6 +180,8 @@ These are only tested:
 - That a join is offered whenever paying part of the change first would allow one.
 - That no move in a damaged save makes the game panic.
 - That a careful player can grant most wishes.
+- That what a screen reader is told of a passenger agrees with their card. A test compares the two at
+  drawn points of drawn games. Nobody has listened with a real screen reader.
 - Everything that the page shows, and its buttons, keys and saving, in one tab or two. A view can't
   read an untold story, since those are private to the rules, but that it gives none away by a hint is
   only tested.

@@ -4,9 +4,10 @@ import ../art/banknote { Notes }
 import ../art/portrait { Portrait }
 import ../art/street
 import ../picking
-import ../rules/cast { Temper }
+import ../rules/cast { Person, Temper }
 import ../rules/game { Game }
 import ../rules/joining { Payment }
+import ../rules/meeting { Stage }
 import ../rules/money { Wad, naira }
 import ../rules/progress
 import ../rules/trip { Seat, Trip }
@@ -29,6 +30,16 @@ fn status_of(seat: Seat, trip: Trip) -> Status {
 pub view RiderCard(seat: Seat, game: Game) {
   live person = seat.ticket.person
   live status = status_of(seat, game.trip)
+  live sent_for = game.sender_for(@person).map(sender => "Sent for by {sender.label}")
+  live ties = ties_at_stop(seat, game)
+
+  // The button's label hides its text from a screen reader, so this says all of that again.
+  live description = {
+    var facts: List<Text> = [@person.temper.label, wish.as_it_stands(@person, game.heard())]
+    if @sent_for is some(words) { facts.push(words) }
+    facts += @ties.map(tie => "{tie.stage.label} with {tie.other.label}")
+    facts.join(". ")
+  }
 
   fn pick() {
     match @status {
@@ -44,7 +55,7 @@ pub view RiderCard(seat: Seat, game: Game) {
     <button
       class="who plain"
       aria-label="Pick {@person.label}"
-      aria-description="{@person.temper.label}. {people.wish(@person.need)}"
+      aria-description={@description}
       aria-pressed={picking.people.has(@person)}
       aria-disabled={@status != :owed}
       on.click={pick()}
@@ -53,10 +64,12 @@ pub view RiderCard(seat: Seat, game: Game) {
       <span class="about">
         <span class="name-line"><b>{@person.label}</b> <TemperTag temper={@person.temper}/></span>
         <Wish person={@person} heard={game.heard()}/>
-        if game.sender_for(@person) is some(sender) {
-          <span class="sent-for">"Sent for by {sender.label}"</span>
+        if @sent_for is some(words) { <span class="sent-for">{words}</span> }
+        for tie in @ties key tie.other {
+          <span class="tie tone-{tie.stage.tone.name}">
+            "{tie.stage.label} · {tie.other.label}"
+          </span>
         }
-        if @status is :waiting_ahead | :fare_due | :owed { <TiesAtStop seat={seat} game={game}/> }
       </span>
     </button>
     if @status == :fare_due and game.has_news(@person) { <span class="has-news">"Has news"</span> }
@@ -65,18 +78,17 @@ pub view RiderCard(seat: Seat, game: Game) {
   </li>
 }
 
-// Recalls how this passenger stands with the others who get off at the same stop.
-view TiesAtStop(seat: Seat, game: Game) {
-  person = seat.ticket.person
+data Tie { other: Person, stage: Stage }
 
-  for story in progress.latest(game.heard()) key story.couple {
-    other = story.couple.other(person)
-    is_near =
-      game.trip.seats.any(it => it.ticket.person == other and it.ticket.to == seat.ticket.to)
-    if story.couple.has(person) and is_near and not story.after.is_lasting {
-      <span class="tie tone-{story.after.tone.name}">"{story.after.label} · {other.label}"</span>
-    }
-  }
+// Recalls how a passenger who may yet be joined stands with the others who get off at their stop.
+fn ties_at_stop(seat: Seat, game: Game) -> List<Tie> {
+  if status_of(seat, game.trip) is :joined | :settled | :left_unpaid { return [] }
+  person = seat.ticket.person
+  near = game.trip.seats.filter(it => it.ticket.to == seat.ticket.to).map(it => it.ticket.person)
+  progress.latest(game.heard())
+    .filter(story => story.couple.has(person) and not story.after.is_lasting)
+    .map(story => Tie { other: story.couple.other(person), stage: story.after })
+    .filter(tie => near.has(tie.other))
 }
 
 view Money(seat: Seat, trip: Trip) {

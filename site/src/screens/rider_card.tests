@@ -1,7 +1,6 @@
 import sim { Sim }
 import test_tabs { BrowserTab, css }
 import ../playing { open_saved, open_with, save_with }
-import ../rules/cast { Person }
 import ../rules/game
 import ../rules/players
 import ../session { open_old_save }

@@ -4,10 +4,13 @@ import ../rules/chronicle { Story }
 import ../rules/progress
 import ../words/people
 
+pub fn as_it_stands(person: Person, heard: [Story]) -> Text {
+  progress.wish_granted_by(heard, person).map(by => people.wish_granted(person.need, by))
+    else people.wish(person.need)
+}
+
 pub view Wish(person: Person, heard: [Story]) {
-  if progress.wish_granted_by(heard, person) is some(other) {
-    <span class="wish is-granted">{people.wish_granted(person.need, other)}</span>
-  } else {
-    <span class="wish">{people.wish(person.need)}</span>
-  }
+  <span class="wish" class.is-granted={progress.wish_granted_by(heard, person) is not none}>
+    {as_it_stands(person, heard)}
+  </span>
 }

@@ -5,11 +5,10 @@ import ../picking
 import ../rules/cast { Person }
 import ../rules/chronicle { Story }
 import ../rules/favors { Favor }
-import ../rules/progress
 import ../session
 import ../words/hunches
-import ../words/people
 import ../words/refusals
+import ./wish
 
 // Someone who would refuse says so at once, before the player has gone to the trouble of choosing.
 pub fn ask(sender: Person) {
@@ -66,7 +65,5 @@ view Choice(label: Str, edit person: Person?, heard: [Story]) {
 }
 
 fn describe(person: Person, heard: [Story]) -> Text {
-  wish = progress.wish_granted_by(heard, person).map(by => people.wish_granted(person.need, by))
-    else people.wish(person.need)
-  "{person.label} ({person.temper.name}): {wish}"
+  "{person.label} ({person.temper.name}): {wish.as_it_stands(person, heard)}"
 }
