@@ -1,5 +1,5 @@
 import test_tabs { BrowserTab, css, role }
-import ../playing { favor, finish_the_day, open_saved, save_of }
+import ../playing { favor, finish_the_day, open_saved, open_with, save_of, save_with }
 import ../rules/cast { Person }
 import ../rules/game { Game }
 import ../rules/players
@@ -66,6 +66,8 @@ test "word can be called off, and another tab's move calls it off too" {
   expect not tab.is_visible(role(:dialog))
 }
 
+const wait_for_news = "They've shared a note since, so wait for their news"
+
 fn hunch(tab: BrowserTab) -> List<Text> { tab.texts(css(".word-hunch p")) }
 
 // By now Blessing is hired, Ekaette is on trial, Femi is courting Ngozi and Zainab is engaged.
@@ -108,7 +110,24 @@ test "the hunch doesn't give away a job that nobody has told of" {
   )
   tab.click("Send word, as Pa Coker's favor")
   choose(tab, "ekaette", "mama_ejima")
-  expect hunch(tab)[..2] == ["Now: Job trial", "Should bring: Hired"]
+  expect hunch(tab) == ["Last heard: Job trial", wait_for_news]
+}
+
+test "two who have shared a note get no forecast, aboard or not, until it's taken back" {
+  set_time_limit(60s)
+  tab = open_with(save_with(1, players.moves_until(1, it => it.is_over)[..62]))
+  tab.click("Send word, as Sister Joy's favor")
+  choose(tab, "musa", "funke")
+  expect hunch(tab) == ["Last heard: Job trial", wait_for_news] and not tab.is_disabled("Send word")
+  choose(tab, "zainab", "ibrahim")
+  expect hunch(tab) == ["Last heard: Courting", wait_for_news]
+
+  tab.click("Not now")
+  tab.click("Take it back")
+  tab.click("Send word, as Sister Joy's favor")
+  choose(tab, "musa", "funke")
+  expect hunch(tab)
+    == ["Now: Job trial", "Should bring: Hired", "Would grant a wish for Musa and Barrister Funke"]
 }
 
 test "word can go to two for whom it should bring nothing new" {

@@ -72,4 +72,28 @@ test "a meeting brings the hired nothing new, and a job leaves nobody spoken for
   expect lines(played, :blessing, :femi) == ["Now: Strangers", "Should bring: Friendly"]
 }
 
+test "strangers who have shared a note read the same however it went, until one of them tells" {
+  (other, outcome) = each((Person.musa, "Friendly"), (Person.ngozi, "Quarrel"))
+  var played = Game(1)
+  send_off(edit played, [:chief, other])
+  expect lines(played, :chief, other)
+    == ["Last heard: Strangers", "They've shared a note since, so wait for their news"]
+  send_off(edit played, [], teller: other)
+  expect lines(played, :chief, other)[0] == "Now: {outcome}"
+}
+
+test "two who are known to be hired keep their lines, though they've shared a note since" {
+  var played = Game(1)
+  send_off(edit played, [:blessing, :alhaja], times: 2, teller: :blessing)
+  send_off(edit played, [:blessing, :alhaja])
+  expect lines(played, :blessing, :alhaja) == ["Now: Hired", "Should bring: nothing new"]
+}
+
+test "a note that one of them shared with somebody else changes no line" {
+  var played = Game(1)
+  send_off(edit played, [:femi, :zainab], teller: :femi)
+  send_off(edit played, [:zainab, :ibrahim], times: 3)
+  expect lines(played, :femi, :zainab) == ["Now: Smitten", "Should bring: Courting"]
+}
+
 test "one person chosen twice has no lines" { expect lines(Game(1), :femi, :femi).is_empty() }
