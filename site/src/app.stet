@@ -78,7 +78,7 @@ view Page() {
     }
     if @shows_help { <Help on.close={@shows_help = false}/> }
     if picking.sender is some(sender) {
-      <WordDialog sender={sender} heard={session.current.heard()}/>
+      <WordDialog sender={sender} game={session.current}/>
     }
     <NewsDialog/>
     <dialog.ConfirmDialog/>

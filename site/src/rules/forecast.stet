@@ -2,6 +2,7 @@
 // never by the ties, since those who aren't aboard may have news that it mustn't give away.
 import ./cast { Person }
 import ./chronicle { Chronicle, Story }
+import ./game { Game }
 import ./meeting { Chemistry, Prospect, Stage }
 import ./progress
 import ./ties { Pair }
@@ -15,7 +16,24 @@ pub data Forecast {
   granted: List<Person>,
 }
 
-pub fn if_sent_for(couple: Pair, heard: [Story]) -> Forecast {
+// What the player may be told of these two.
+pub fn about(couple: Pair, game: Game) -> Forecast? {
+  spec is_settled = progress.stage_of(game.heard(), couple) is :friends | :hired | :engaged
+  claim (result is none) == (game.has_unheard_note(couple) and not is_settled)
+  claim if result is some(likely) { likely == if_sent_for(couple, game.heard()) }
+
+  // The player is never told that two people stand where they no longer do.
+  claim if result is some(likely) { likely.before == game.true_stage(couple) }
+
+  // Nor is the favor spent on what a note that's been given will bring anyway.
+  claim if result is some(likely) and game.has_unheard_note(couple) {
+    likely.after == likely.before and likely.granted.is_empty()
+  }
+
+  if_sent_for(couple, game.heard())
+}
+
+internal fn if_sent_for(couple: Pair, heard: [Story]) -> Forecast {
   // Nobody is led to spend the favor on a fight, or on a wish that's granted already.
   claim result.after.tone != :trouble
   claim every person: Person {

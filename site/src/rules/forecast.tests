@@ -1,4 +1,4 @@
-import ./game { Game, send_off }
+import ./game { send_off }
 
 fn Game.foresee(self, a: Person, b: Person) -> Forecast { if_sent_for(ties.pair(a, b), @heard()) }
 

@@ -328,6 +328,27 @@ test "each evening, the hunch about any two is what the plain model makes of the
   }
 }
 
+test "after any move, there's no forecast for just those whose note hasn't been heard of" (
+  seed: Int,
+) {
+  set_time_limit(120s)
+  var played = Game(seed), model = Model {}, rng = random.new(seed)
+  while not played.is_over {
+    move = busybody(played, edit rng)
+    model.follow(played, move)
+    played.play(move)
+
+    known = Model { stories: model.stories.filter(story => story.teller is not none) }
+    aboard = model.outings.filter(outing => played.trip.stop.is_before(outing.stop))
+    unheard = aboard.flat_map(outing => ties.pairs_among(outing.plan.people))
+      + model.stories.filter(story => story.teller is none).map(story => story.couple)
+    for couple in unheard + rng.sample(ties.pairs_among(Person.all), 5) {
+      is_settled = known.stage(couple.first, couple.second) is :friends | :hired | :engaged
+      expect (forecast.about(couple, played) is none) == (unheard.has(couple) and not is_settled)
+    }
+  }
+}
+
 test "word brings the gentle company that the hunch counts on, and the meeting goes as it said" (
   seed: Int,
   couple: Pair,

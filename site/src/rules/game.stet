@@ -5,7 +5,7 @@ import ./chronicle { Chronicle, Story }
 import ./days { Day }
 import ./favors { Favor, Objection, Used }
 import ./joining { Payment, Plan }
-import ./meeting { Prospect }
+import ./meeting { Prospect, Stage }
 import ./money { Count, Wad }
 import ./progress
 import ./reputation { Remark }
@@ -500,6 +500,19 @@ pub fn Game.prospect(self, couple: Pair) -> Prospect { @chronicle.ties.prospect(
 pub fn Game.has_news(self, person: Person) -> Bool {
   @chronicle.stories.any(story => story.is_news_from(person))
 }
+
+// These two are aboard with one note, or have got off with one and not told of it.
+pub spec fn Game.has_unheard_note(self, couple: Pair) -> Bool {
+  is_aboard_with_one = @trip.note_held_by(couple.first) is some(group)
+    and @trip.note_held_by(couple.second) == group
+    and @trip.note_taken_by(couple.first) is none
+  is_aboard_with_one or any story in @chronicle.stories {
+    story.couple == couple and story.teller is none
+  }
+}
+
+// Where these two really stand, whatever the player has heard.
+pub spec fn Game.true_stage(self, couple: Pair) -> Stage { @chronicle.ties.stage(couple) }
 
 // All that this person is owed right now, from today and from earlier days.
 pub fn Game.owed_to(self, person: Person) -> Int {

@@ -5,6 +5,7 @@ import ../picking
 import ../rules/cast { Person }
 import ../rules/chronicle { Story }
 import ../rules/favors { Favor }
+import ../rules/game { Game }
 import ../session
 import ../words/hunches
 import ../words/refusals
@@ -19,7 +20,7 @@ pub fn ask(sender: Person) {
   }
 }
 
-pub view WordDialog(sender: Person, heard: [Story]) {
+pub view WordDialog(sender: Person, game: Game) {
   var one: Person? = none
   var other: Person? = none
 
@@ -36,12 +37,12 @@ pub view WordDialog(sender: Person, heard: [Story]) {
       "On the next working day, both will ride to one stop, and neither will have the exact fare."
     </p>
     <form on.submit={send()}>
-      <Choice label="Send word to" person={edit @one} heard={heard}/>
-      <Choice label="And to" person={edit @other} heard={heard}/>
+      <Choice label="Send word to" person={edit @one} heard={game.heard()}/>
+      <Choice label="And to" person={edit @other} heard={game.heard()}/>
       // This is there while it's empty too, or a screen reader would miss the first lines.
       <div class="word-hunch" aria-live="polite" aria-atomic="true">
         if (@one, @other) is (some(a), some(b)) {
-          for line in hunches.before_word(a, b, heard) { <p>{line}</p> }
+          for line in hunches.before_word(a, b, game) { <p>{line}</p> }
         }
       </div>
       <footer>

@@ -1,6 +1,5 @@
 // What the conductor can guess about two people before joining them, or having word sent to them.
 import ../rules/cast { Person }
-import ../rules/chronicle { Story }
 import ../rules/forecast
 import ../rules/game { Game }
 import ../rules/meeting { Prospect, Stage }
@@ -46,9 +45,9 @@ fn hunch(couple: Pair, stage: Stage, prospect: Prospect, group: [Person]) -> Hun
 }
 
 // The lines of the hunch about sending word to these two.
-pub fn before_word(one: Person, other: Person, heard: [Story]) -> List<Text> {
+pub fn before_word(one: Person, other: Person, game: Game) -> List<Text> {
   if one == other { return [] }
-  likely = forecast.if_sent_for(ties.pair(one, other), heard)
+  likely = forecast.about(ties.pair(one, other), game) else return []
   outcome = if likely.before.is_lasting { "nothing new" } else { likely.after.label }
   company = if likely.has_gentle_company { ", with someone gentle along" } else { "" }
   var lines: List<Text> = ["Now: {likely.before.label}", "Should bring: {outcome}{company}"]

@@ -2,8 +2,8 @@ import ../rules/game { send_off }
 
 // The lines for these two, which are the same whichever of them was chosen first.
 fn lines(played: Game, a: Person, b: Person) -> List<Text> {
-  expect before_word(a, b, played.heard()) == before_word(b, a, played.heard())
-  before_word(a, b, played.heard())
+  expect before_word(a, b, played) == before_word(b, a, played)
+  before_word(a, b, played)
 }
 
 test "two fiery people need someone gentle to start a job trial, and nobody to finish it" {
