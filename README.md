@@ -51,6 +51,13 @@ Once two different people are chosen, these lines show under the lists, with nam
    else: "Zainab is spoken for".
 4. Whose open wish the meeting should grant, if anyone's: "Would grant a wish for Sergeant Bassey".
 
+If the two have been given one note and you haven't heard that story, there are only two lines, whether
+they're still aboard or have got off: "Last heard: Job trial", and "They've shared a note since, so wait
+for their news". Two whom you know to be friends, hired or engaged keep the lines above.
+
+A note that one of them shared with somebody else changes no line. So a hunch can still be wrong, if that
+meeting has left one of them spoken for or granted their wish, and you have yet to hear of it.
+
 A hunch follows the same rules as a real meeting. It's only advice, so word can go to any two, and
 looking at one changes nothing: not the favor, the saved game, or who rides tomorrow.
 
@@ -96,7 +103,8 @@ The first of these that fits is what they call you.
 - A story that grants a wish comes first in the news, and says who now owes a favor. A second friendship
   grants nothing new. What's still untold on the last Sunday is shown as news, too late for its favors.
 - The hunch before word is sent goes by the stories that you've heard, as The regulars does, so it gives
-  away none that's untold. Such a story, or a meeting that comes first, can make it wrong.
+  away none that's untold. Such a story about one of the two and somebody else, or a meeting that comes
+  first, can make it wrong.
 - Two people "would fight" if their temperaments clash and they're strangers, or in a quarrel or a feud.
   So a quarrel between two who need each other gets gentle company too, though it would end without.
 - In the evening only the newest warning shows, above the button.
@@ -149,13 +157,15 @@ button makes, or saving a game and loading it again. Nor is it proved that the g
 - **A story is untold until one of its two people pays a fare,** or the last Sunday, and that person
   then tells it. Nothing else in it ever changes. Anyone aboard who has paid has no news left, and the
   game's list of heard stories has just those that were told. (game.stet)
-- **The hunch before word is sent follows the rules of a real meeting.** It's right about where the two
-  stand and what their meeting would bring, provided that neither has a story untold, neither meets
-  anyone else first (even in the same group), and any gentle company that it counts on shares the note.
-  What it says a meeting should bring is never a quarrel or a feud. Going by the stories heard, it names
-  just those who are spoken for, and those whose open wish would be granted. The proof assumes that it's
-  given the heard stories oldest first. That order, and the hunch's wording, are only tested.
-  (forecast.stet)
+- **The hunch before word is sent follows the rules of a real meeting.** It's right about what their
+  meeting would bring, provided that neither has a story untold, neither meets anyone else first (even in
+  the same group), and any gentle company that it counts on shares the note. What it says a meeting should
+  bring is never a quarrel or a feud. Going by the stories heard, it names just those who are spoken for,
+  and those whose open wish would be granted. The hunch's wording is only tested. (forecast.stet)
+- **A hunch never foretells a meeting of two whose own last note you haven't heard of,** unless you know
+  them to be friends, hired or engaged, and it then promises nothing new. Every other two get a forecast.
+  A forecast is made from the heard stories alone, and is always right about where the two stand. The
+  two lines that show in place of one are only tested. (forecast.stet, game.stet)
 - In the hunches on the bus, those marked as warnings come first. Marking them, and what they say, are
   only tested. (words/hunches.stet)
 - In the news, the stories that are marked as granting a wish come first. Marking them is only tested.

@@ -16,21 +16,30 @@ pub data Forecast {
   granted: List<Person>,
 }
 
-// What the player may be told of these two.
+// There's no forecast for two whose last note hasn't been heard of, unless it can change nothing.
 pub fn about(couple: Pair, game: Game) -> Forecast? {
   spec is_settled = progress.stage_of(game.heard(), couple) is :friends | :hired | :engaged
   claim (result is none) == (game.has_unheard_note(couple) and not is_settled)
   claim if result is some(likely) { likely == if_sent_for(couple, game.heard()) }
 
   // The player is never told that two people stand where they no longer do.
-  claim if result is some(likely) { likely.before == game.true_stage(couple) }
+  claim if result is some(likely) { likely.before == game.history().ties.stage(couple) }
 
   // Nor is the favor spent on what a note that's been given will bring anyway.
   claim if result is some(likely) and game.has_unheard_note(couple) {
     likely.after == likely.before and likely.granted.is_empty()
   }
 
-  if_sent_for(couple, game.heard())
+  heard = game.heard()
+  if game.awaits_news_of(couple) and not progress.stage_of(heard, couple).is_lasting { return none }
+
+  spec stories = game.history().stories
+  proof what_lasts_stays(game.history(), stories.size, couple)
+  if not game.awaits_news_of(couple) {
+    proof all_was_heard(stories, stories.size, couple)
+  }
+
+  if_sent_for(couple, heard)
 }
 
 internal fn if_sent_for(couple: Pair, heard: [Story]) -> Forecast {
@@ -111,4 +120,16 @@ proof fn all_was_heard(stories: [Story], count: Int, couple: Pair) {
     == chronicle.stage_after(stories, count, couple)
 
   if count > 0 { all_was_heard(stories, count - 1, couple) }
+}
+
+// Two who were heard to be friends, hired or engaged still are, whatever is untold.
+proof fn what_lasts_stays(history: Chronicle, count: Int, couple: Pair) {
+  require 0 <= count <= history.stories.size
+
+  spec heard = history.stories[..count].filter(story => story.teller is not none)
+  claim if progress.stage_of(heard, couple).is_lasting {
+    chronicle.stage_after(history.stories, count, couple) == progress.stage_of(heard, couple)
+  }
+
+  if count > 0 { what_lasts_stays(history, count - 1, couple) }
 }

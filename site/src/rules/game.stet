@@ -5,7 +5,7 @@ import ./chronicle { Chronicle, Story }
 import ./days { Day }
 import ./favors { Favor, Objection, Used }
 import ./joining { Payment, Plan }
-import ./meeting { Prospect, Stage }
+import ./meeting { Prospect }
 import ./money { Count, Wad }
 import ./progress
 import ./reputation { Remark }
@@ -501,6 +501,14 @@ pub fn Game.has_news(self, person: Person) -> Bool {
   @chronicle.stories.any(story => story.is_news_from(person))
 }
 
+// This gives nothing away, since the player handed over that note.
+pub fn Game.awaits_news_of(self, couple: Pair) -> Bool {
+  claim result == @has_unheard_note(couple)
+
+  @chronicle.stories.any(story => story.couple == couple and story.teller is none)
+    or @trip.is_carrying_together(couple.first, couple.second)
+}
+
 // These two are aboard with one note, or have got off with one and not told of it.
 pub spec fn Game.has_unheard_note(self, couple: Pair) -> Bool {
   is_aboard_with_one = @trip.note_held_by(couple.first) is some(group)
@@ -511,8 +519,8 @@ pub spec fn Game.has_unheard_note(self, couple: Pair) -> Bool {
   }
 }
 
-// Where these two really stand, whatever the player has heard.
-pub spec fn Game.true_stage(self, couple: Pair) -> Stage { @chronicle.ties.stage(couple) }
+// What has really happened, whatever the player has heard.
+pub spec fn Game.history(self) -> Chronicle { @chronicle }
 
 // All that this person is owed right now, from today and from earlier days.
 pub fn Game.owed_to(self, person: Person) -> Int {
@@ -531,6 +539,7 @@ spec fn Game.balance(self, person: Person) -> Int {
 pub fn Game.heard(self) -> List<Story> {
   claim every story in result { story.teller is not none and @chronicle.stories.has(story) }
   claim every story in @chronicle.stories { story.teller is none or result.has(story) }
+  claim result == @history().stories.filter(story => story.teller is not none)
 
   @chronicle.stories.filter(story => story.teller is not none)
 }

@@ -229,6 +229,13 @@ pub fn Trip.holders(self, group: Int) -> List<Person> {
   @group(group).map(seat => seat.ticket.person)
 }
 
+// Whether these two have been given one note, and have yet to get off with it.
+pub fn Trip.is_carrying_together(self, one: Person, other: Person) -> Bool {
+  seat = @seats.first_where(it => it.ticket.person == one) else return false
+  share = seat.share else return false
+  @stop.is_before(seat.ticket.to) and @holders(share.group).has(other)
+}
+
 pub fn Trip.is_over(self) -> Bool { @stop.next() is none }
 
 fn Trip.place_of(self, person: Person) -> Size {

@@ -54,7 +54,7 @@ pub view Help(on.close) {
       </li>
       <li>
         <b>"Send word. "</b>
-        "Whoever needed a friend sends for any two regulars. On the next working day they ride to one stop, and neither has the exact fare. Word goes out once a day at most, and never on the last day. Once you've chosen two, a hunch says where they stand, what sharing a note should bring, who is spoken for and whose wish it would grant. It goes by what you've heard, and costs nothing to look at."
+        "Whoever needed a friend sends for any two regulars. On the next working day they ride to one stop, and neither has the exact fare. Word goes out once a day at most, and never on the last day. Once you've chosen two, a hunch says where they stand, what sharing a note should bring, who is spoken for and whose wish it would grant. It goes by what you've heard, and costs nothing to look at. If the two have shared a note since, it may tell you to wait for their news."
       </li>
     </ul>
     <h3>"The Legend"</h3>

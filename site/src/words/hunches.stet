@@ -47,7 +47,12 @@ fn hunch(couple: Pair, stage: Stage, prospect: Prospect, group: [Person]) -> Hun
 // The lines of the hunch about sending word to these two.
 pub fn before_word(one: Person, other: Person, game: Game) -> List<Text> {
   if one == other { return [] }
-  likely = forecast.about(ties.pair(one, other), game) else return []
+  couple = ties.pair(one, other)
+  likely = forecast.about(couple, game) else return [
+    "Last heard: {progress.stage_of(game.heard(), couple).label}",
+    "They've shared a note since, so wait for their news",
+  ]
+
   outcome = if likely.before.is_lasting { "nothing new" } else { likely.after.label }
   company = if likely.has_gentle_company { ", with someone gentle along" } else { "" }
   var lines: List<Text> = ["Now: {likely.before.label}", "Should bring: {outcome}{company}"]
