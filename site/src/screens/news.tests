@@ -1,9 +1,10 @@
 import test_tabs { BrowserTab, css }
-import ../playing { open_saved }
+import ../playing { open_saved, open_with, save_with }
 import ../rules/cast { Person }
 import ../rules/game { Game }
 import ../rules/meeting { Stage }
 import ../rules/players
+import ../session { open_old_save }
 
 with test_tabs
 
@@ -72,4 +73,38 @@ test "a wish that comes out on the last Sunday leads the news, too late for its 
   expect tab.has_text(css(".news .story:first-of-type + .favor-status"), "too late to call in")
   tab.press("escape")
   expect not tab.is_visible(css(".news")) and tab.is_visible(css(".ending"))
+}
+
+fn favor_lines(tab: BrowserTab) -> List<Text> { tab.texts(css(".news .favor-status")) }
+
+test "on the last day it's too late to send word, and there's no next ride" {
+  set_time_limit(60s)
+  tab = open_old_save(126)
+  tab.click("Take all fares")
+  expect favor_lines(tab) == ["Pa Coker owes you a favor, too late to call in."]
+  tab.click("Back to work")
+  tab.click("Drive to Maryland")
+  expect tab.has_text(
+    css("dialog"),
+    "You'll still owe ₦2,200, and there's no next ride to put it right.",
+  )
+}
+
+test "on the last day there's time for a favor from someone who is aboard or still to board" {
+  set_time_limit(60s)
+  tab = open_with(save_with(1, players.moves_until(1, it => it.is_over)[..124]))
+  expect tab.is_visible("Day 12 of 12")
+  expect tab.has_text(css("[data-person=tunde]"), "Boards at Maryland")
+  tab.click("Take all fares")
+  expect favor_lines(tab) == [
+    "Tunde now owes you a favor: break a note.",
+    "Chief Okafor now owes you a favor: break a note.",
+  ]
+}
+
+test "Sunday's news doesn't speak of another meeting" {
+  set_time_limit(60s)
+  tab = open_saved(it => it.day == :last_run and it.trip.is_over())
+  tab.click("On to the last Sunday")
+  expect tab.texts(css(".news .story .aside")) == ["They got talking."]
 }
