@@ -1,10 +1,12 @@
 import test_tabs { BrowserTab, css }
 import ../playing { open_saved, open_with, save_with }
 import ../rules/cast { Person }
+import ../rules/days { Day }
 import ../rules/game { Game }
 import ../rules/meeting { Stage }
 import ../rules/players
 import ../session { open_old_save }
+import ../words/gist
 
 with test_tabs
 
@@ -107,4 +109,72 @@ test "Sunday's news doesn't speak of another meeting" {
   tab = open_saved(it => it.day == :last_run and it.trip.is_over())
   tab.click("On to the last Sunday")
   expect tab.texts(css(".news .story .aside")) == ["They got talking."]
+}
+
+// Plays on to the end, and looks for a moment when nothing but a feud would hold up this favor.
+fn gets_a_chance_to_ask(take played: Game, person: Person) -> Bool {
+  while not played.is_over {
+    if played.objection_of(person) is none | some(:in_feud(_)) { return true }
+    played.play(players.cashier(played))
+  }
+
+  false
+}
+
+test "the news offers a favor on the last day just if there will be a chance to ask" (seed: Int) {
+  set_time_limit(120s)
+  moves = players.moves_until(seed, it => it.is_over)
+  var played = Game(seed)
+  for at, move in moves {
+    heard_before = played.heard()
+    played.play(move)
+    granted = progress.news_since(heard_before, played.heard()).flat_map(news => news.granted)
+    if granted.is_empty() or played.day.number() < 11 or played.is_over { continue }
+
+    tab = open_with(save_with(seed, moves[..at]))
+    tab.click("Take all fares")
+    expect favor_lines(tab)
+      == granted.map(person => if played.day.number() < 12 or gets_a_chance_to_ask(played, person) {
+        "{person.label} now owes you a favor: {thanks.favor_of(person)}."
+      } else {
+        "{person.label} owes you a favor, too late to call in."
+      })
+
+    tab.close()
+  }
+}
+
+test "driving on speaks of a next ride on just the days that have one" {
+  set_time_limit(120s)
+  day = each(Day.all)
+  tab = open_saved(
+    played => played.day == day
+      and played.trip.aboard().all(seat => seat.has_paid)
+      and played.trip.aboard()
+        .any(seat => seat.owed() > 0 and seat.ticket.to == played.trip.stop.next())
+  )
+  tab.press("d")
+  expect tab.has_text(css("dialog"), ", and they'll ask for it when they next ride.")
+    == (day.number() < 12)
+}
+
+fn speaks_of_a_later_meeting(sentence: Str) -> Bool {
+  sentence.lower_ascii().words().list().any(word => word is "next" | "another" | "more" | "will")
+}
+
+test "Sunday's reasons are those of any other day, less what they say of later meetings" (
+  seed: Int,
+) {
+  set_time_limit(120s)
+  moves = players.moves_until(seed, it => it.day == :last_run and it.trip.is_over())
+  usual = players.all_stories(game.replay(seed, moves))
+    .filter(story => story.teller is none)
+    .map(story => gist.reason(story).replace(". ", ".\n").lines().map(line => Text(line)))
+
+  tab = open_with(save_with(seed, moves))
+  tab.click("On to the last Sunday")
+  expect tab.texts(css(".news .story .aside")).sorted()
+    == usual
+      .map(sentences => sentences.filter(it => not speaks_of_a_later_meeting(it)).join(" "))
+      .sorted()
 }
