@@ -61,6 +61,11 @@ meeting has left one of them spoken for or granted their wish, and you have yet 
 A hunch follows the same rules as a real meeting. It's only advice, so word can go to any two, and
 looking at one changes nothing: not the favor, the saved game, or who rides tomorrow.
 
+## The last day
+Day 12's question about driving on says that there's no next ride to put a debt right. Its news says
+that a favor is too late to call in if it's sending word, or if its owner is neither aboard nor still to
+board. Sunday's news leaves out what each reason says of a later meeting, though The regulars keeps it.
+
 ## The verdict
 The ending stays out of sight until the last Sunday's news is closed. With no news, or after a reload,
 it shows at once. The top bar keeps its running scores throughout.
@@ -166,6 +171,8 @@ button makes, or saving a game and loading it again. Nor is it proved that the g
   them to be friends, hired or engaged, and it then promises nothing new. Every other two get a forecast.
   A forecast is made from the heard stories alone, and is always right about where the two stand. The
   two lines that show in place of one are only tested. (forecast.stet, game.stet)
+- A favor is judged too late to call in just when The last day says so, and never while it would be done.
+  What the news then says is only tested. (game.stet)
 - In the hunches on the bus, those marked as warnings come first. Marking them, and what they say, are
   only tested. (words/hunches.stet)
 - In the news, the stories that are marked as granting a wish come first. Marking them is only tested.

@@ -235,3 +235,17 @@ test "the sergeant won't send word during his feud, and will after the truce" {
   played.play(:collect([:sergeant]))
   expect played.ask(:sergeant, :send_word(:femi, :zainab)) succeeds
 }
+
+test "on the last day, it's too late for a favor from whoever isn't riding or has got off" {
+  var played = game_after(:tunde, :chief)
+  board(edit played, [to_yaba(:chief)], day: :empty_banks)
+  expect not played.is_too_late_for_favor(:tunde)
+
+  board(edit played, [to_yaba(:chief)], day: :last_run)
+  expect played.is_too_late_for_favor(:tunde) and not played.is_too_late_for_favor(:chief)
+  played.take_the_fares()
+  played.play(:drive)
+  expect not played.is_too_late_for_favor(:chief)
+  played.play(:drive)
+  expect played.is_too_late_for_favor(:chief)
+}

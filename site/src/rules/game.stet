@@ -3,7 +3,7 @@ import json { Json }
 import ./cast { Person }
 import ./chronicle { Chronicle, Story }
 import ./days { Day }
-import ./favors { Favor, Objection, Used }
+import ./favors { Favor, Objection, Request, Used }
 import ./joining { Payment, Plan }
 import ./meeting { Prospect }
 import ./money { Count, Wad }
@@ -354,6 +354,24 @@ pub fn Game.objection_of(self, person: Person) -> Objection? {
   }
 
   none
+}
+
+// Whether the fortnight will end before this person's favor can be called in.
+pub fn Game.is_too_late_for_favor(self, person: Person) -> Bool {
+  spec is_gone = every seat in @trip.seats {
+    seat.ticket.person != person or Int(seat.ticket.to) <= Int(@trip.stop)
+  }
+
+  claim result == (@day == :last_run and (person.need == :company or is_gone))
+
+  // Nobody is told to give up on a favor that would be done.
+  claim every request: Request {
+    not (result and @may_call_in(Favor { person, request }))
+  }
+
+  has_ride_left =
+    @trip.seats.any(seat => seat.ticket.person == person and @trip.stop.is_before(seat.ticket.to))
+  @day.next() is none and (favors.kind_for(person.need) == :send_word or not has_ride_left)
 }
 
 // Whether this person owes the conductor a favor, or has done it.

@@ -30,9 +30,15 @@ pub action drive() {
   trip = session.current.trip
   stranded = facing(trip, :left_unpaid)
   if @unpaid.is_empty() and not stranded.is_empty() {
+    afterward = if session.current.day.next() is none {
+      "there's no next ride to put it right"
+    } else {
+      "they'll ask for it when they next ride"
+    }
+
     is_sure = await dialog.confirm(
       "Let {names_of(stranded)} off without change?",
-      detail: "You'll still owe {naira(stranded.sum(seat => seat.owed()))}, and they'll ask for it when they next ride.",
+      detail: "You'll still owe {naira(stranded.sum(seat => seat.owed()))}, and {afterward}.",
       accept: "Drive anyway",
       decline: "Go back",
     )

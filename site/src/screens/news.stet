@@ -29,10 +29,10 @@ pub view NewsDialog() {
   <dialog.Dialog class="news" aria-labelledby="news-title" on.close={@fresh = []}>
     <h2 id="news-title" tabindex="-1" autofocus>"Conductor, come and hear!"</h2>
     for i, news in @fresh key i {
-      <StoryCard story={news.story}/>
+      <StoryCard story={news.story} looks_ahead={not @is_over}/>
       for person in news.granted {
         <p class="favor-status">
-          if @is_over {
+          if session.current.is_too_late_for_favor(person) {
             "{person.label} owes you a favor, too late to call in."
           } else {
             "{person.label} now owes you a favor: {thanks.favor_of(person)}."

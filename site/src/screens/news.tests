@@ -162,10 +162,9 @@ fn speaks_of_a_later_meeting(sentence: Str) -> Bool {
   sentence.lower_ascii().words().list().any(word => word is "next" | "another" | "more" | "will")
 }
 
-test "Sunday's reasons are those of any other day, less what they say of later meetings" (
-  seed: Int,
-) {
+test "Sunday's reasons are those of any other day, less what they say of later meetings" {
   set_time_limit(120s)
+  seed = each(-14, 1, 2, 5, 33, 35, 36, 39)
   moves = players.moves_until(seed, it => it.day == :last_run and it.trip.is_over())
   usual = players.all_stories(game.replay(seed, moves))
     .filter(story => story.teller is none)

@@ -11,7 +11,7 @@ table mood_for(tone: Tone) -> Mood {
   else     => :glad
 }
 
-pub view StoryCard(story: Story) {
+pub view StoryCard(story: Story, looks_ahead: Bool = true) {
   teller = story.teller else return
   other = story.couple.other(teller)
 
@@ -29,7 +29,7 @@ pub view StoryCard(story: Story) {
       <StageTag stage={story.after}/>
     </header>
     <blockquote>"“{gist.quote(story, teller)}”"</blockquote>
-    <p class="aside">{gist.reason(story)}</p>
+    <p class="aside">{gist.reason(story, looks_ahead: looks_ahead)}</p>
   </article>
 }
 

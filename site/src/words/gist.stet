@@ -93,8 +93,9 @@ table no_news(stage: Stage) -> Str {
   else     => "@ and I didn't even look for change. We bought snacks and sat down."
 }
 
-// Says which needs, temperaments or earlier meetings led to this.
-pub fn reason(story: Story) -> Text {
+// Says which needs, temperaments or earlier meetings led to this. If it looks ahead, it may add
+// what a later meeting would bring.
+pub fn reason(story: Story, looks_ahead: Bool = true) -> Text {
   (first, second) = (story.couple.first.temper, story.couple.second.temper)
   tempers = if first == second {
     "Two {first.name} people"
@@ -108,17 +109,18 @@ pub fn reason(story: Story) -> Text {
     return "{tempers} would have clashed, but {keeper.label} kept the peace."
   }
 
+  ahead = if looks_ahead and next_meeting(story.after) is some(hope) { " {hope}" } else { "" }
   match story.after {
     :quarrel => "{tempers} clash, and nobody gentle was there."
     :feud => "They had fallen out before, and nobody gentle was there."
-    :nodding => "{tempers} are slow to talk. Next time will be easier."
+    :nodding => "{tempers} are slow to talk.{ahead}"
     :truce => "They had quarreled, but each has what the other is looking for."
     :friendly | :friends if story.couple.prospect() == :romance =>
       "It might have been love, but one of them is spoken for."
-    :friendly => "They got talking. One more meeting would make them friends."
-    :on_trial => "One needs work and the other a worker. One more meeting would settle it."
-    :smitten => "They're both looking for love. Another meeting could make it serious."
-    :courting => "They both hope to marry, were smitten already, and neither was spoken for. One more meeting might bring a ring."
+    :friendly => "They got talking.{ahead}"
+    :on_trial => "One needs work and the other a worker.{ahead}"
+    :smitten => "They're both looking for love.{ahead}"
+    :courting => "They both hope to marry, were smitten already, and neither was spoken for.{ahead}"
     :hired if story.before == :hired =>
       "They already work together, so there was nothing to settle."
     :engaged if story.before == :engaged => "They're already engaged, so there was nothing to ask."
@@ -128,6 +130,15 @@ pub fn reason(story: Story) -> Text {
       "They both hoped to marry, and were courting already. This meeting brought the ring."
     else => reason_for_friendship(story.couple)
   }
+}
+
+table next_meeting(stage: Stage) -> Str? {
+  :nodding  => "Next time will be easier."
+  :friendly => "One more meeting would make them friends."
+  :on_trial => "One more meeting would settle it."
+  :smitten  => "Another meeting could make it serious."
+  :courting => "One more meeting might bring a ring."
+  else      => none
 }
 
 fn reason_for_job(couple: Pair) -> Text {

@@ -44,6 +44,23 @@ test reason_after {
   :terna, :musa, :friends   => "They're already friends, and that's for good."
 }
 
+test "a reason that doesn't look ahead loses only its sentence about a later meeting" {
+  (a, b, before, expected) = each(
+    (Person.tunde, Person.chief, Stage.strangers, "Shy and proud are slow to talk."),
+    (:femi, :musa, :strangers, "They got talking."),
+    (:musa, :funke, :strangers, "One needs work and the other a worker."),
+    (:femi, :zainab, :strangers, "They're both looking for love."),
+    (
+      :femi,
+      :zainab,
+      :smitten,
+      "They both hope to marry, were smitten already, and neither was spoken for.",
+    ),
+  )
+  story = story_of(a, b, before, [a, b])
+  expect reason(story, looks_ahead: false) == expected and reason(story).starts_with("{expected} ")
+}
+
 test "every two who can meet have a reason for each step to something that lasts" (couple: Pair) {
   group: List<Person> = [couple.first, couple.second, :musa]
   var stage = Stage.strangers
