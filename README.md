@@ -6,7 +6,7 @@ in a job, a wedding or a feud. You have twelve working days, and sixteen regular
 something.
 
     stet run --watch    # serves it at http://127.0.0.1:8080
-    stet test           # needs Node 22.15 or later, and Chromium
+    stet test           # needs Node 22.15 or later, and Chromium; --scripts adds the crash test
     stet release        # writes the site to site/dist
 
 It's written in Stet, whose pages are experimental. It has only been tried in Chromium.
@@ -81,6 +81,20 @@ The first of these that fits is what they call you.
 | The Matchmaker of Ojota | 10 wishes or more |
 | A Friend of the Route | 4 wishes or more |
 | Just the Conductor | anything else |
+
+## Saving
+Every move that's a few seconds old outlasts a crash. Afterward the page may show an earlier point for a
+moment, and then catches up. A game from an earlier release goes on from where it stood. Once it has been
+changed or replaced, the old save is never opened again.
+
+These can still be lost:
+
+- A move made in the last moment before a crash, or in the moment before the page catches up after one.
+- Moves made while the browser's storage is full or blocked. The page says that it couldn't save.
+- Moves made in a tab that still runs an earlier release, once a newer tab has saved. If that tab had a
+  game open, it says that it couldn't save.
+- One of two moves that two tabs make within a few milliseconds.
+- The whole game, if the site's data is cleared, by you or by the browser, as when a private window closes.
 
 ## Rules that the owner has settled
 - You may join people even when you could have paid them.
@@ -193,7 +207,9 @@ These are only tested:
   untold. The hunches about every two are compared with the plain model.
 - That looking at a hunch changes nothing. It's worked out in markup, where Stet lets nothing be changed
   or saved, and a test reads the save and the favor afterward.
-- Taking back notes and favors, and that an old save replays as it did.
+- Taking back notes and favors, that an old save replays as it did, and that it never comes back over a
+  newer game.
+- That moves outlast a crash. test/crash.mjs kills a real Chromium, but doesn't cut the power.
 - That a join is offered whenever paying part of the change first would allow one.
 - That no move in a damaged save makes the game panic.
 - That a careful player can grant most wishes.
@@ -217,7 +233,7 @@ overflow or a count go below zero, that an index is in range, and that a ticket'
 
 A save is replayed from its moves, so a change to the timetable or the fares changes saved games.
 When you make one, keep the old rules for old saves, or else tell the player that their game can't go
-on. A new key alone would drop it without a word. session.tests replays an old save, and fails if it
+on. A new key or storage area alone would drop it without a word. session.tests replays an old save, and fails if it
 ends differently.
 
 The page uses Stet's look, dialogs, tabs, toasts, tooltips, shortcuts, icons and data table. It leaves

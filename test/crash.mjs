@@ -11,7 +11,7 @@ import { setTimeout as sleep } from "node:timers/promises"
 
 const { SITE, PORT, CHROME, CHROME_PATH } = process.env
 const types = { ".html": "text/html", ".js": "text/javascript", ".css": "text/css" }
-const profile = fs.mkdtempSync(path.join(os.tmpdir(), "crash-"))
+const profiles = fs.mkdtempSync(path.join(os.tmpdir(), "crash-"))
 
 const server = http.createServer((request, response) => {
   const file = path.join(SITE, request.url === "/" ? "index.html" : request.url)
@@ -20,8 +20,8 @@ const server = http.createServer((request, response) => {
   response.end(fs.readFileSync(file))
 })
 
-// Starts Chromium on the profile, and talks to it through its debugging pipe.
-function startBrowser() {
+// Starts Chromium on this profile, and talks to it through its debugging pipe.
+function startBrowser(profile) {
   const child = spawn(
     CHROME ?? CHROME_PATH ?? "chromium",
     ["--headless", "--no-sandbox", "--remote-debugging-pipe", `--user-data-dir=${profile}`],
@@ -49,15 +49,15 @@ function startBrowser() {
 }
 
 // Opens the game, takes these steps, and kills the browser.
-async function visit(steps) {
-  const browser = startBrowser()
+async function visit(profile, steps) {
+  const browser = startBrowser(path.join(profiles, profile))
   try {
     const url = `http://127.0.0.1:${PORT}/`
     const { targetId } = await browser.send("Target.createTarget", { url })
     const { sessionId } = await browser.send("Target.attachToTarget", { targetId, flatten: true })
     return await steps(async (code, ...args) => {
       const expression = `(${code})(...${JSON.stringify(args)})`
-      return (await browser.send("Runtime.evaluate", { expression }, sessionId))?.result.value
+      return (await browser.send("Runtime.evaluate", { expression }, sessionId))?.result?.value
     })
   } finally {
     await browser.kill()
@@ -81,7 +81,7 @@ function pressOn() {
   choices.map(it => [...document.querySelectorAll(it)].pop()).find(it => it)?.click()
 }
 
-// Plays on to the second stop of this day, waits five seconds, and says where the game stands.
+// Plays on to this day and makes one more move, waits five seconds, and says where the game stands.
 async function playTo(run, number) {
   const end = Date.now() + 90_000
   while ((await run(day)) !== `Day ${number} of 12`) {
@@ -95,11 +95,27 @@ async function playTo(run, number) {
   return run(standing)
 }
 
+function eightOldDays() {
+  const { seed, moves } = JSON.parse(fs.readFileSync("site/src/saved_fortnight.json", "utf8"))
+  const ends = moves.flatMap((move, at) => (move === "close_day" ? [at + 1] : []))
+  return JSON.stringify({ seed, moves: moves.slice(0, ends[7]) })
+}
+
 await once(server.listen(PORT, "127.0.0.1"), "listening")
 try {
-  const played = await visit(run => playTo(run, 5))
-  await visit(run => expectSoon(run, standing, played))
+  const played = await visit("new", run => playTo(run, 5))
+  await visit("new", run => expectSoon(run, standing, played))
+
+  // The old save is on disk before the game goes on, so it's what the browser finds first.
+  const upgraded = await visit("upgraded", async run => {
+    await expectSoon(run, () => document.querySelector(".welcome") !== null, true)
+    await run(save => { localStorage.fortnight = save; location.reload() }, eightOldDays())
+    await expectSoon(run, day, "Day 9 of 12")
+    await sleep(6000)
+    return playTo(run, 10)
+  })
+  await visit("upgraded", run => expectSoon(run, standing, upgraded))
 } finally {
   server.close()
-  fs.rmSync(profile, { recursive: true, force: true, maxRetries: 5 })
+  fs.rmSync(profiles, { recursive: true, force: true, maxRetries: 5 })
 }

@@ -51,13 +51,13 @@ test "the keys take fares, take notes back and drive, but only on the bus" {
 test "a save that has been tampered with can't make money" {
   tab = start_work()
   tab.store(
-    :local,
+    :unsent,
     "fortnight",
     `{"seed":1,"moves":[{"collect":["femi"]},{"collect":["femi"]},"close_day"]}`,
   )
   tab.reload()
   expect hand(tab) == "1 1 0 1"
-  tab.store(:local, "fortnight", "not a game")
+  tab.store(:unsent, "fortnight", "not a game")
   tab.reload()
   tab.click("Start work")
   expect hand(tab) == "1 1 0 0"
@@ -67,7 +67,7 @@ test "a save that pays out an absurd number of notes still opens" {
   tab = start_work()
   payment = `{"person":"femi","notes":{"thousands":9223372036854775807}}`
   tab.store(
-    :local,
+    :unsent,
     "fortnight",
     `{"seed":1,"moves":[{"collect":["femi"]},{"give":` + payment + "}]}",
   )

@@ -34,7 +34,7 @@ pub fn open_saved(
 
 pub fn open_with(save: Str) -> BrowserTab {
   tab = open_tab("/")
-  tab.store(:local, "fortnight", save)
+  tab.store(:unsent, "fortnight", save)
   tab.reload()
   tab
 }

@@ -11,14 +11,24 @@ import ./words/refusals
 data Saved { seed: Int = 0, moves: List<Move> = [] }
 Saved is Json
 
-live store = storage.slot("fortnight", Saved {}, on.outside_change: picking.clear())
+// This area is the one that outlasts a crash.
+live store = storage.slot("fortnight", Saved {}, area: :unsent, on.outside_change: picking.clear())
 
-pub live has_started = @store.found is not none
-pub live is_unreadable = @store.is_unreadable
-pub live current = game.replay(@store.value.seed, @store.value.moves)
+// Earlier releases kept the game here. It's played from here until its next change, since a copy
+// made on opening could replace a newer game that's still on its way back from a crash.
+live old_store =
+  storage.slot("fortnight", Saved {}, on.outside_change: if not @has_moved { picking.clear() })
+
+live has_moved = @store.found is not none or @store.is_unreadable
+live found = if @has_moved { @store.found } else { @old_store.found }
+live kept = @found else Saved {}
+
+pub live has_started = @found is not none
+pub live is_unreadable = if @has_moved { @store.is_unreadable } else { @old_store.is_unreadable }
+pub live current = game.replay(@kept.seed, @kept.moves)
 
 // Notes and favors can be taken back until the bus moves or another fare comes in.
-pub live can_undo = ends_in_handover(@store.value.moves)
+pub live can_undo = ends_in_handover(@kept.moves)
 
 fn ends_in_handover(moves: [Move]) -> Bool { moves.last() is some(:give(_) | :join(_) | :favor(_)) }
 
@@ -52,16 +62,24 @@ pub fn play(move: Move) -> ignorable Bool {
 // Every save goes through here. A tab that was frozen hasn't heard what others saved meanwhile, so
 // it catches up in place of changing a game that the player hasn't seen, and returns false.
 fn change_shown<E>(make_change: pure fn(edit Saved) fails E) -> ignorable Bool fails E {
-  shown = copy @store.value
-  is_newest = @store.change(saved => {
-    if saved != shown { return false }
-    make_change(edit saved)
-    true
-  })
-
-  if not is_newest {
+  shown = copy @kept
+  @store.read_again()
+  @old_store.read_again()
+  if @kept != shown {
     toasts.show("The game had moved on in another tab. Here's where it stands.")
+    return false
   }
 
-  is_newest
+  @store.change(saved => {
+    saved = copy shown
+    make_change(edit saved)
+  })
+
+  // An earlier release can't read this. So a tab that still runs one says that it can't save, where
+  // it would otherwise go on with a game that nothing will open again.
+  if @old_store.found is not none and not @store.has_failed {
+    _ = Storage.set(:local, "fortnight", "moved")
+  }
+
+  true
 }

@@ -1,5 +1,5 @@
-import test_tabs { BrowserTab, css, open_tab }
-import ./playing { good_name, hand, open_with, save_of, save_with }
+import test_tabs { BrowserTab, TabStorageArea, css, open_tab }
+import ./playing { good_name, hand, save_of, save_with }
 import ./rules/players
 
 with test_tabs
@@ -7,9 +7,20 @@ with test_tabs
 // A whole fortnight as the first release saved it, with one day on each line.
 const old_save: Str = embed "saved_fortnight.json"
 
+// Where the game is kept, and where earlier releases kept it.
+const areas: List<TabStorageArea> = [:unsent, :local]
+
 pub fn open_old_save(move_count: Size) -> BrowserTab {
   saved = json.decode<Saved>(old_save)
-  open_with(save_with(saved.seed, saved.moves[..move_count]))
+  open_earlier(save_with(saved.seed, saved.moves[..move_count]))
+}
+
+// Opens a game where an earlier release would have left it.
+fn open_earlier(save: Str) -> BrowserTab {
+  tab = open_tab("/")
+  tab.store(:local, "fortnight", save)
+  tab.reload()
+  tab
 }
 
 // If this fails, then people's saved games have changed too. Don't just record it again: keep the
@@ -35,7 +46,7 @@ test "a game that was saved earlier still ends as it did" {
 test "a save that can't be read isn't dropped without a word" {
   tab = open_tab("/")
   expect not tab.is_visible(css(".lost-game"))
-  tab.store(:local, "fortnight", `{"seed":1,"moves":["a_move_from_a_later_release"]}`)
+  tab.store(each(areas), "fortnight", `{"seed":1,"moves":["a_move_from_a_later_release"]}`)
   tab.reload()
   expect tab.has_text(css(".lost-game"), "Your saved game can't be read.")
 }
@@ -44,10 +55,13 @@ test "a save that can't be read isn't dropped without a word" {
 test "starting work in a tab that slept doesn't wipe the game that was played meanwhile" {
   tab = open_tab("/")
   played = save_of(it => it.day.number() == 9)
-  tab.store(:local, "fortnight", played, is_heard: false)
+  area = each(areas)
+  tab.store(area, "fortnight", played, is_heard: false)
   tab.click("Start work")
   expect tab.texts(css(".day dd")) == ["Day 9 of 12"]
-  expect tab.stored(:local, "fortnight") == played
+  expect tab.stored(area, "fortnight") == played
+  tab.reload()
+  expect tab.texts(css(".day dd")) == ["Day 9 of 12"]
 }
 
 // Each way to change the game, and how many of the matchmaker's moves lead to where it's offered.
@@ -71,12 +85,72 @@ test "a tab changes only the game that it shows, and otherwise catches up" {
   moves = players.moves_until(1, it => it.day.number() == 5)
   newest = save_with(1, moves[..change.moves_before + lead])
   tab = open_tab("/")
-  tab.store(:local, "fortnight", save_with(1, moves[..change.moves_before]))
-  tab.store(:local, "fortnight", newest, is_heard: false)
+  tab.store(:unsent, "fortnight", save_with(1, moves[..change.moves_before]))
+  tab.store(:unsent, "fortnight", newest, is_heard: false)
   for press in change.presses { tab.click(press) }
-  expect tab.stored(:local, "fortnight") == newest
+  expect tab.stored(:unsent, "fortnight") == newest
 
-  shown = (tab.texts(css(".scores dd")), tab.texts(css(".account")), hand(tab))
+  shown = standing(tab)
   tab.reload()
-  expect shown == (tab.texts(css(".scores dd")), tab.texts(css(".account")), hand(tab))
+  expect shown == standing(tab)
+}
+
+fn standing(tab: BrowserTab) -> List<Text> { tab.texts(css(".scores dd, .account, .pile .count")) }
+
+test "a game from an earlier release opens where it stood, keeps a move, and can be replaced" {
+  set_time_limit(60s)
+  tab = open_earlier(save_of(it => it.day.number() == 9))
+  opened = standing(tab)
+  expect tab.is_visible("Day 9 of 12") and tab.stored(:unsent, "fortnight") is none
+  tab.click("Take all fares")
+  moved = standing(tab)
+  tab.reload()
+  expect standing(tab) == moved and moved != opened
+
+  tab.click("Start again")
+  tab.click("Start over")
+  tab.reload()
+  expect tab.is_visible("Day 1 of 12") and hand(tab) == "1 1 0 0"
+}
+
+// A crash can put the old save back, and so can a tab that still runs an earlier release.
+test "whatever first changes a game from an earlier release, the old one never comes back" {
+  set_time_limit(120s)
+  change = each(Change.all)
+  earlier = save_with(1, players.moves_until(1, it => it.day.number() == 5)[..change.moves_before])
+  tab = open_earlier(earlier)
+  other = open_tab("/")
+  opened = standing(tab)
+  for press in change.presses { tab.click(press) }
+  changed = standing(tab)
+  expect changed != opened and standing(other) == changed
+  expect tab.stored(:local, "fortnight") == "moved"
+
+  tab.store(:local, "fortnight", earlier)
+  expect standing(tab) == changed
+  tab.reload()
+  expect standing(tab) == changed
+}
+
+test "a newer game that can't be read isn't quietly replaced by an older one" {
+  tab = open_earlier(save_of(it => it.day.number() == 2))
+  tab.store(:unsent, "fortnight", "not a game")
+  tab.reload()
+  expect tab.has_text(css(".lost-game"), "Your saved game can't be read.")
+}
+
+test "a game from an earlier release stays where it is while nothing can be saved" {
+  earlier = save_with(1, [])
+  tab = open_earlier(earlier)
+  tab.set_storage_full(true)
+  tab.click("Take all fares")
+  tab.click("Pay Pa Coker")
+  expect hand(tab) == "2 0 1 3" and tab.stored(:local, "fortnight") == earlier
+}
+
+test "picks outlast the first change to a game from an earlier release" {
+  tab = open_earlier(save_of(it => it.trip.aboard().all(seat => seat.has_paid)))
+  tab.click("Pick Femi")
+  tab.click("Hand over ₦100")
+  expect tab.attribute("Pick Femi", "aria-pressed") == "true"
 }

@@ -46,10 +46,10 @@ test "Femi says keep the change, and is owed it again once that's taken back" {
 
 test "a favor that's refused says why, and changes nothing" {
   tab = open_saved(it => it.has_earned_favor(:alhaja) and is_aboard(it, :alhaja, false))
-  saved = tab.stored(:local, "fortnight")
+  saved = tab.stored(:unsent, "fortnight")
   tab.click("Break ₦500, as Alhaja Risi's favor")
   expect tab.is_visible("Take their fare before you ask a favor.")
-  expect tab.stored(:local, "fortnight") == saved and favor(tab, "alhaja") == "Owes a favor"
+  expect tab.stored(:unsent, "fortnight") == saved and favor(tab, "alhaja") == "Owes a favor"
 }
 
 test "someone who isn't aboard shows their favor, with nothing to press" {

@@ -62,7 +62,7 @@ test "word can be called off, and another tab's move calls it off too" {
 
   tab.press("enter")
   expect tab.is_visible(role(:dialog))
-  tab.store(:local, "fortnight", save_of(it => it.day == :payday))
+  tab.store(:unsent, "fortnight", save_of(it => it.day == :payday))
   expect not tab.is_visible(role(:dialog))
 }
 
@@ -148,7 +148,7 @@ test "word can go to two for whom it should bring nothing new" {
 test "the hunch fits a phone along with the buttons, and looking at it changes nothing" {
   set_time_limit(60s)
   tab = ask_pa_coker_on_day_7()
-  saved = tab.stored(:local, "fortnight")
+  saved = tab.stored(:unsent, "fortnight")
   tab.resize(390, 800)
   choose(tab, "ekaette", "mama_ejima")
   frame = tab.bounding_box(css("dialog.word"))
@@ -159,5 +159,5 @@ test "the hunch fits a phone along with the buttons, and looking at it changes n
   expect parts.all(it => it.y >= frame.y and it.y + it.height <= frame.y + frame.height)
 
   tab.click("Not now")
-  expect favor(tab, "pa_coker") == "Owes a favor" and tab.stored(:local, "fortnight") == saved
+  expect favor(tab, "pa_coker") == "Owes a favor" and tab.stored(:unsent, "fortnight") == saved
 }
