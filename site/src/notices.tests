@@ -31,3 +31,42 @@ test "quick taps on someone who hasn't paid say why once, and again when that ha
   tab.tap("Pick Pa Coker")
   expect times_shown(tab, "Take Pa Coker's fare first.") == 1
 }
+
+// Each of these is refused before the first fare is taken.
+table Press | target: Str      | answer: Str {
+  pa_coker  | "Pick Pa Coker"  | "Take Pa Coker's fare first."
+  femi      | "Pick Femi"      | "Take Femi's fare first."
+  zainab    | "Pick Zainab"    | "Take Zainab's fare first."
+  musa      | "Pick Musa"      | "Musa doesn't board until Maryland."
+  note      | "Hand over ₦100" | "First pick a passenger who is owed change."
+}
+
+type Step = press(Press) | drive | short_wait | long_wait | dismiss | point_at_notice
+type Steps = List<Step> where it.size <= 20
+
+// A notice can go early, by being dismissed or crowded out, or late, by having the pointer on it.
+test "no notice shows twice, and each refusal says why, whatever came before" (steps: Steps) {
+  set_time_limit(120s)
+  tab = start_work()
+  for step in steps {
+    has_notice = tab.count(css(".toast")) > 0
+    match step {
+      :press(press) => {
+        tab.press_in(press.target, "enter")
+        expect tab.is_visible(press.answer)
+      }
+      :drive => {
+        tab.press("d")
+        expect tab.is_visible(fares_first)
+      }
+      :short_wait => wait(1s)
+      :long_wait => wait(4s)
+      :dismiss => if has_notice { tab.click(css(".toast:last-child [aria-label=Dismiss]")) }
+      :point_at_notice => if has_notice { tab.hover(css(".toast:last-child")) }
+    }
+
+    shown = tab.texts(css(".toast"))
+    expect Set.of(shown).size == shown.size
+    expect tab.count(css(".toast[data-kind=info]")) <= 3
+  }
+}
