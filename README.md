@@ -126,6 +126,7 @@ These can still be lost:
   first, can make it wrong.
 - Two people "would fight" if their temperaments clash and they're strangers, or in a quarrel or a feud.
   So a quarrel between two who need each other gets gentle company too, though it would end without.
+- The same notice never shows twice at once. A repeat takes its place, for another five seconds.
 - In the evening only the newest warning shows, above the button.
 - Every tab has the same game. A tab that has missed another's moves catches up at the next press,
   and doesn't act on that press. A move in one tab clears the picks in the others.
@@ -215,6 +216,7 @@ These are only tested:
 - That a careful player can grant most wishes.
 - That what a screen reader is told of a passenger agrees with their card. A test compares the two at
   drawn points of drawn games. Nobody has listened with a real screen reader.
+- That no notice shows twice, and that a refusal says why, after any presses and waits.
 - Everything that the page shows, and its buttons, keys and saving, in one tab or two. A view can't
   read an untold story, since those are private to the rules, but that it gives none away by a hint is
   only tested.

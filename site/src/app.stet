@@ -5,6 +5,7 @@ import widgets/shortcuts
 import widgets/tabs
 import widgets/toasts
 import widgets/tooltips
+import ./notices
 import ./picking
 import ./rules/cast { Person }
 import ./rules/days { Day }
@@ -21,6 +22,10 @@ import ./screens/welcome { Welcome }
 import ./screens/word { WordDialog }
 import ./session
 import ./words/people
+
+// Every notice goes through the one action that keeps it from showing twice.
+claim never uses toasts.show
+claim never uses toasts.show_with_button except [notices.show]
 
 table Screen | label: Str {
   bus        | "The bus"

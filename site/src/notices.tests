@@ -32,6 +32,18 @@ test "quick taps on someone who hasn't paid say why once, and again when that ha
   expect times_shown(tab, "Take Pa Coker's fare first.") == 1
 }
 
+test "a refusal that's repeated late still has its full time, and only the one button" {
+  tab = start_work()
+  tab.press("d")
+  wait(4s)
+  tab.press("d")
+  wait(4s)
+  expect tab.texts(css(".toast")) == ["{fares_first} ×"]
+    and tab.texts(css(".toast button")) == ["×"]
+  wait(2s)
+  expect tab.count(css(".toast")) == 0
+}
+
 // Each of these is refused before the first fare is taken.
 table Press | target: Str      | answer: Str {
   pa_coker  | "Pick Pa Coker"  | "Take Pa Coker's fare first."

@@ -1,7 +1,7 @@
 // The game that's being played, which is kept in the browser as its seed and its moves.
 import json { Json }
 import storage
-import widgets/toasts
+import ./notices
 import ./picking
 import ./rules/favors { Objection }
 import ./rules/game { Game, Move, OutOfTurn }
@@ -54,7 +54,7 @@ pub fn play(move: Move) -> ignorable Bool {
       OutOfTurn(_) => "That can't be done now."
     }
 
-    toasts.show(reason, kind: :warning)
+    notices.show(reason, kind: :warning)
     false
   }
 }
@@ -66,7 +66,7 @@ fn change_shown<E>(make_change: pure fn(edit Saved) fails E) -> ignorable Bool f
   @store.read_again()
   @old_store.read_again()
   if @kept != shown {
-    toasts.show("The game had moved on in another tab. Here's where it stands.")
+    notices.show("The game had moved on in another tab. Here's where it stands.")
     return false
   }
 

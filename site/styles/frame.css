@@ -21,7 +21,12 @@ main [role="tabpanel"] { margin: 0; padding: 0 }
 
 .toasts { --toasts-inset: 4rem 1rem auto auto }
 
-/* Warnings pile up, and would reach the evening's button. So there only the newest shows, and it
+/* A notice has no button of its own (notices.stet). Nor does it fade in, since a held key replaces it
+   too often for that to finish. */
+.toast > :is(button:empty, kbd) { display: none }
+.toast { animation: none; transition: none }
+
+/* Several warnings would reach the evening's button. So there only the newest shows, and it
    scrolls away with the street. A plain rule loses to the widget's own position. */
 .app:has(.evening) .toasts { position: absolute !important }
 .app:has(.evening) .toast:has(~ .toast) { display: none }

@@ -129,7 +129,12 @@ test "the table's eight columns fit, in a window of any width" {
 test "warnings from the road never cover the evening's button, however the page is scrolled" {
   set_time_limit(120s)
   tab = open_saved(it => it.trip.stop == :yaba)
-  for _ in 0..7 { tab.press("d") }
+  tab.press("d")
+  for name in tab.texts(css(".is-passed .name-line b"))[..3] {
+    tab.press_in("Pick {name}", "enter")
+  }
+
+  expect tab.count(css(".toast")) == 4
   finish_the_day(tab)
   for (width, height) in [(1280, 720), (360, 740), (740, 300)] {
     tab.resize(width, height)

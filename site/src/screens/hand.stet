@@ -1,6 +1,6 @@
 // The notes that the conductor is holding. Pressing one hands it to whoever has been picked.
-import widgets/toasts
 import ../art/banknote { Banknote }
+import ../notices
 import ../picking
 import ../rules/joining { Payment, Plan }
 import ../rules/money { Count, Note, Wad, naira }
@@ -11,7 +11,7 @@ const most_notes_drawn = 5
 
 fn hand_over(note: Note) {
   match picking.people {
-    [] => toasts.show("First pick a passenger who is owed change.")
+    [] => notices.show("First pick a passenger who is owed change.")
     [person] => session.play(:give(Payment { person, notes: Wad.single(note) }))
     else => if session.play(:join(Plan { people: picking.people, top_ups: [], note })) {
       picking.clear()

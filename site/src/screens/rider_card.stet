@@ -1,8 +1,8 @@
 // One passenger on today's trip, with their money and the next thing to do about it.
-import widgets/toasts
 import ../art/banknote { Notes }
 import ../art/portrait { Portrait }
 import ../art/street
+import ../notices
 import ../picking
 import ../rules/cast { Person, Temper }
 import ../rules/game { Game }
@@ -44,10 +44,10 @@ pub view RiderCard(seat: Seat, game: Game) {
   fn pick() {
     match @status {
       :owed => picking.toggle(seat)
-      :waiting_ahead => toasts.show("{@person.label} doesn't board until {seat.ticket.from.label}.")
-      :fare_due => toasts.show("Take {@person.label}'s fare first.")
-      :left_unpaid => toasts.show("{@person.label} has already got off.")
-      :joined | :settled => toasts.show("{@person.label} has no change left to collect.")
+      :waiting_ahead => notices.show("{@person.label} doesn't board until {seat.ticket.from.label}.")
+      :fare_due => notices.show("Take {@person.label}'s fare first.")
+      :left_unpaid => notices.show("{@person.label} has already got off.")
+      :joined | :settled => notices.show("{@person.label} has no change left to collect.")
     }
   }
 

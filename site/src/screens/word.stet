@@ -1,6 +1,6 @@
 // Naming the two regulars whom someone will send word to.
 import widgets/dialog
-import widgets/toasts
+import ../notices
 import ../picking
 import ../rules/cast { Person }
 import ../rules/chronicle { Story }
@@ -14,7 +14,7 @@ import ./wish
 // Someone who would refuse says so at once, before the player has gone to the trouble of choosing.
 pub fn ask(sender: Person) {
   if session.current.objection_of(sender) is some(objection) {
-    toasts.show(refusals.explain_objection(objection), kind: :warning)
+    notices.show(refusals.explain_objection(objection), kind: :warning)
   } else {
     picking.set_sender(sender)
   }
