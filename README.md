@@ -109,6 +109,8 @@ These can still be lost:
 - A game in progress is never dropped without a word. A save from before there were favors replays as
   it did, apart from its verdict, and has the favors that it earned. If a save can't be read, the
   first screen says so.
+- Two who were sent for may be impossible to join for want of notes. That's the game.
+- News that's open stays open until it's closed, even if another tab starts again.
 
 ## Where the brief was silent
 - Change that's never given isn't forgotten. It's added to that passenger's change on their next ride.
@@ -232,6 +234,7 @@ overflow or a count go below zero, that an index is in range, and that a ticket'
 | art/ | The SVG: faces, notes, the bus, the street and the ring of ties |
 | screens/ | The views and their handlers |
 | session.stet, picking.stet | The saved game, and who has been picked |
+| notices.stet | The toasts. The compiler checks that nothing else shows one |
 
 A save is replayed from its moves, so a change to the timetable or the fares changes saved games.
 When you make one, keep the old rules for old saves, or else tell the player that their game can't go
