@@ -9,7 +9,7 @@ import os from "node:os"
 import path from "node:path"
 import { setTimeout as sleep } from "node:timers/promises"
 
-const { SITE, PORT, CHROME, CHROME_PATH } = process.env
+const { SITE, CHROME, CHROME_PATH } = process.env
 const types = { ".html": "text/html", ".js": "text/javascript", ".css": "text/css" }
 const profiles = fs.mkdtempSync(path.join(os.tmpdir(), "crash-"))
 
@@ -39,10 +39,13 @@ function startBrowser(profile) {
   return {
     send(method, params, sessionId) {
       child.stdio[3].write(JSON.stringify({ id: ++lastId, method, params, sessionId }) + "\0")
-      return new Promise(resolve => waiting.set(lastId, message => resolve(message.result)))
+      return Promise.race([
+        new Promise(resolve => waiting.set(lastId, message => resolve(message.result))),
+        sleep(30_000, null, { ref: false }).then(() => assert.fail(`no answer to ${method}`)),
+      ])
     },
     async kill() {
-      process.kill(-child.pid, "SIGKILL")
+      if ((child.exitCode ?? child.signalCode) === null) process.kill(-child.pid, "SIGKILL")
       await exit
     },
   }
@@ -52,7 +55,7 @@ function startBrowser(profile) {
 async function visit(profile, steps) {
   const browser = startBrowser(path.join(profiles, profile))
   try {
-    const url = `http://127.0.0.1:${PORT}/`
+    const url = `http://127.0.0.1:${server.address().port}/`
     const { targetId } = await browser.send("Target.createTarget", { url })
     const { sessionId } = await browser.send("Target.attachToTarget", { targetId, flatten: true })
     return await steps(async (code, ...args) => {
@@ -101,7 +104,7 @@ function eightOldDays() {
   return JSON.stringify({ seed, moves: moves.slice(0, ends[7]) })
 }
 
-await once(server.listen(PORT, "127.0.0.1"), "listening")
+await once(server.listen(0, "127.0.0.1"), "listening")
 try {
   const played = await visit("new", run => playTo(run, 5))
   await visit("new", run => expectSoon(run, standing, played))
