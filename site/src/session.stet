@@ -17,14 +17,14 @@ live store = storage.slot("fortnight", Saved {}, area: :unsent, on.outside_chang
 // Earlier releases kept the game here. It's played from here until its next change, since a copy
 // made on opening could replace a newer game that's still on its way back from a crash.
 live old_store =
-  storage.slot("fortnight", Saved {}, on.outside_change: if not @has_moved { picking.clear() })
+  storage.slot("fortnight", Saved {}, on.outside_change: if not @has_new_save { picking.clear() })
 
-live has_moved = @store.found is not none or @store.is_unreadable
-live found = if @has_moved { @store.found } else { @old_store.found }
+live has_new_save = @store.found is not none or @store.is_unreadable
+live found = if @has_new_save { @store.found } else { @old_store.found }
 live kept = @found else Saved {}
 
 pub live has_started = @found is not none
-pub live is_unreadable = if @has_moved { @store.is_unreadable } else { @old_store.is_unreadable }
+pub live is_unreadable = if @has_new_save { @store.is_unreadable } else { @old_store.is_unreadable }
 pub live current = game.replay(@kept.seed, @kept.moves)
 
 // Notes and favors can be taken back until the bus moves or another fare comes in.

@@ -365,9 +365,7 @@ pub fn Game.is_too_late_for_favor(self, person: Person) -> Bool {
   claim result == (@day == :last_run and (person.need == :company or is_gone))
 
   // Nobody is told to give up on a favor that would be done.
-  claim every request: Request {
-    not (result and @may_call_in(Favor { person, request }))
-  }
+  claim every request: Request { not (result and @may_call_in(Favor { person, request })) }
 
   has_ride_left =
     @trip.seats.any(seat => seat.ticket.person == person and @trip.stop.is_before(seat.ticket.to))
@@ -532,9 +530,8 @@ pub spec fn Game.has_unheard_note(self, couple: Pair) -> Bool {
   is_aboard_with_one = @trip.note_held_by(couple.first) is some(group)
     and @trip.note_held_by(couple.second) == group
     and @trip.note_taken_by(couple.first) is none
-  is_aboard_with_one or any story in @chronicle.stories {
-    story.couple == couple and story.teller is none
-  }
+  is_aboard_with_one
+    or any story in @chronicle.stories { story.couple == couple and story.teller is none }
 }
 
 // What has really happened, whatever the player has heard.

@@ -44,7 +44,8 @@ pub view RiderCard(seat: Seat, game: Game) {
   fn pick() {
     match @status {
       :owed => picking.toggle(seat)
-      :waiting_ahead => notices.show("{@person.label} doesn't board until {seat.ticket.from.label}.")
+      :waiting_ahead =>
+        notices.show("{@person.label} doesn't board until {seat.ticket.from.label}.")
       :fare_due => notices.show("Take {@person.label}'s fare first.")
       :left_unpaid => notices.show("{@person.label} has already got off.")
       :joined | :settled => notices.show("{@person.label} has no change left to collect.")
