@@ -1,5 +1,5 @@
 import test_tabs { BrowserTab, css, wait }
-import ./playing { start_work }
+import ./playing { pick, start_work }
 
 with test_tabs
 
@@ -42,6 +42,18 @@ test "a refusal that's repeated late still has its full time, and only the one b
     and tab.texts(css(".toast button")) == ["×"]
   wait(2s)
   expect tab.count(css(".toast")) == 0
+}
+
+test "a fourth hint crowds out the oldest, and never a warning" {
+  tab = start_work()
+  tab.press("d")
+  pick(tab, ["Pa Coker", "Femi", "Zainab", "Musa"])
+  expect tab.texts(css(".toast")) == [
+    "Musa doesn't board until Maryland. ×",
+    "Take Zainab's fare first. ×",
+    "Take Femi's fare first. ×",
+    "{fares_first} ×",
+  ]
 }
 
 // Each of these is refused before the first fare is taken.

@@ -139,6 +139,22 @@ test "a newer game that can't be read isn't quietly replaced by an older one" {
   expect tab.has_text(css(".lost-game"), "Your saved game can't be read.")
 }
 
+test "an older save that can't be read is no matter, once there's a newer game" {
+  set_time_limit(60s)
+  tab = open_tab("/")
+  tab.store(:unsent, "fortnight", save_of(it => it.day.number() == 3))
+  tab.store(:local, "fortnight", "not a game")
+  tab.reload()
+  expect tab.is_visible("Day 3 of 12") and not tab.screen().contains("can't be read")
+
+  day_four = save_of(it => it.day.number() == 4)
+  tab.store(:unsent, "fortnight", day_four, is_heard: false)
+  tab.click("Take all fares")
+  expect tab.is_visible("Day 4 of 12") and tab.stored(:unsent, "fortnight") == day_four
+  expect tab.count(css(".rider:not(.is-fare_due, .is-waiting_ahead)")) == 0
+  expect tab.is_visible("The game had moved on in another tab. Here's where it stands.")
+}
+
 test "a game from an earlier release stays where it is while nothing can be saved" {
   earlier = save_with(1, [])
   tab = open_earlier(earlier)

@@ -76,11 +76,22 @@ test "the balance still adds up when old debts have been carried in" {
 
 test "the small notes that the akara seller promises are there in the morning" {
   tab = open_saved(it => it.day == :flood and it.trip.is_over(), seed: 2)
-  expect good_name(tab) == "+16" and tab.has_text(css(".opinions"), "spare you ₦100")
+  expect good_name(tab) == "+16"
+  expect tab.has_text(
+    css(".opinions"),
+    "akara seller has heard good things, and will spare you ₦100",
+  )
 
   // The owner provides nothing on that Friday.
   tab.click("On to Friday")
   expect hand(tab) == "1 0 0 0"
+}
+
+test "the last evening looks to Sunday's news, and to no other morning" {
+  set_time_limit(60s)
+  tab = open_saved(it => it.day == :last_run and it.trip.is_over())
+  expect tab.is_visible("You'll hear what came of it on Sunday.")
+  expect tab.is_visible(css(".opinions")) and not tab.screen().contains("akara seller")
 }
 
 test "an evening counts only that day's remarks" {

@@ -1,5 +1,9 @@
 import test_tabs { css }
-import ../playing { account, favor, hand, is_aboard, open_saved, open_with_favor_from, start_work }
+import ../playing {
+  account, favor, hand, is_aboard, open_saved, open_with, open_with_favor_from, pick, save_with,
+  start_work,
+}
+import ../rules/players
 
 with test_tabs
 
@@ -42,6 +46,18 @@ test "Femi says keep the change, and is owed it again once that's taken back" {
   expect favor(tab, "femi") == "Favor used: keep the change" and not tab.is_visible("Pay Femi")
   tab.press("u")
   expect account(tab, "femi") == owed and favor(tab, "femi") == "Owes a favor"
+}
+
+test "Femi is handed part of his change, and his card shows that along with his gift" {
+  set_time_limit(60s)
+  tab = open_with(save_with(1, players.moves_until(1, it => it.is_over)[..102]))
+  expect tab.is_visible("Day 10 of 12")
+  pick(tab, ["Femi"])
+  expect tab.texts(css(".prompt"))
+    == ["Pick someone else for CMS to join with Femi, or press a note to pay it toward the ₦400."]
+  tab.click("Hand over ₦100")
+  tab.click("Keep the change, as Femi's favor")
+  expect account(tab, "femi") == "Got ₦100, and let you keep ₦300"
 }
 
 test "a favor that's refused says why, and changes nothing" {

@@ -104,11 +104,19 @@ test "on the last day there's time for a favor from someone who is aboard or sti
   ]
 }
 
-test "Sunday's news doesn't speak of another meeting" {
+test "Sunday's news doesn't speak of another meeting, though The regulars goes on doing so" {
   set_time_limit(60s)
   tab = open_saved(it => it.day == :last_run and it.trip.is_over())
   tab.click("On to the last Sunday")
+  expect tab.texts(css(".news h3")) == ["Pa Coker on Musa"]
   expect tab.texts(css(".news .story .aside")) == ["They got talking."]
+
+  tab.click("And what do they call me?")
+  expect tab.texts(css(".day dt, .day dd")) == ["Sunday", "At rest"]
+  tab.click("The regulars")
+  story = tab.texts(css(".story h3")).find("Pa Coker on Musa") else panic("it isn't listed")
+  expect tab.texts(css(".story .aside"))[story]
+    == "They got talking. One more meeting would make them friends."
 }
 
 // Plays on to the end, and looks for a moment when nothing but a feud would hold up this favor.

@@ -1,6 +1,6 @@
 import sim { Sim }
 import test_tabs { BrowserTab, css }
-import ../playing { open_saved, open_with, save_with }
+import ../playing { open_saved, open_with, pick, save_with, start_work }
 import ../rules/game
 import ../rules/players
 import ../session { open_old_save }
@@ -42,4 +42,34 @@ test "a screen reader is told just what each passenger's button shows, at any po
     expect shown[0] == person.label
     expect announced(tab, person) == shown[1..].join(". ").replace(" · ", " with ")
   }
+}
+
+fn open_at_maryland_with_no_change_given() -> BrowserTab {
+  tab = start_work()
+  tab.click("Take all fares")
+  tab.click("Drive to Maryland")
+  tab.click("Drive anyway")
+  tab
+}
+
+test "someone who has got off, or has no change coming, says why they can't be picked" {
+  tab = open_at_maryland_with_no_change_given()
+  pick(tab, ["Pa Coker"])
+  expect tab.is_visible("Pa Coker has already got off.")
+  pick(tab, ["Sergeant Bassey"])
+  expect tab.is_visible("Sergeant Bassey has no change left to collect.")
+}
+
+fn looking(tab: BrowserTab, mood: Str) -> List<Text> {
+  tab.texts(css(".rider:has(.who .mood-{mood}) .name-line b"))
+}
+
+test "each face shows how that passenger has been treated" {
+  tab = open_at_maryland_with_no_change_given()
+  tab.click("Take all fares")
+  pick(tab, ["Blessing", "Alhaja Risi"])
+  tab.click("Join them with ₦1,000")
+  expect looking(tab, "cross") == ["Pa Coker", "Alhaja Risi"]
+  expect looking(tab, "glad") == ["Sergeant Bassey", "Musa"]
+  expect looking(tab, "calm") == ["Blessing", "Femi", "Zainab", "Chief Okafor", "Ngozi"]
 }

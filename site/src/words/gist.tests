@@ -1,3 +1,5 @@
+import ../rules/game { Game, send_off }
+
 fn story_of(a: Person, b: Person, before: Stage, group: List<Person>) -> Story {
   couple = ties.pair(a, b)
   chemistry = couple.chemistry_in(group)
@@ -71,4 +73,35 @@ test "every two who can meet have a reason for each step to something that lasts
   }
 
   expect stage.is_lasting
+}
+
+fn last_heard_of(played: Game, a: Person, b: Person) -> Story {
+  played.heard().last_where(story => story.couple == ties.pair(a, b)) else panic("they have met")
+}
+
+test "two who need each other make a truce alone, and then there's no peace to keep" {
+  var played = Game(1)
+  send_off(edit played, [:ekaette, :mama_ejima], times: 2, teller: :ekaette)
+  truce = last_heard_of(played, :ekaette, :mama_ejima)
+  expect truce.after == :truce
+  expect quote(truce, :ekaette) == "I've forgiven Mama Ejima. Small. We even shook hands."
+  expect reason(truce) == "They had quarreled, but each has what the other is looking for."
+
+  send_off(edit played, [:ekaette, :mama_ejima, :musa], teller: :ekaette)
+  expect reason(last_heard_of(played, :ekaette, :mama_ejima))
+    == "One needs work and the other a worker. One more meeting would settle it."
+}
+
+test "the smitten become friends once one of them is courting somebody else" {
+  var played = Game(1)
+  send_off(edit played, [:femi, :zainab], teller: :femi)
+  send_off(edit played, [:zainab, :ibrahim], times: 3, teller: :zainab)
+  expect played.heard().map(it => it.after) == [:smitten, :nodding, :smitten, :courting]
+
+  send_off(edit played, [:femi, :zainab], teller: :femi)
+  story = last_heard_of(played, :femi, :zainab)
+  expect story.after == :friends
+  expect quote(story, :femi)
+    == "Zainab and I had a long talk. Somebody's heart has gone elsewhere, so we'll be friends."
+  expect reason(story) == "It might have been love, but one of them is spoken for."
 }
