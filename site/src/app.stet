@@ -11,6 +11,7 @@ import ./rules/cast { Person }
 import ./rules/days { Day }
 import ./rules/game { Game }
 import ./rules/progress
+import ./saves
 import ./screens/bus { Bus }
 import ./screens/driving
 import ./screens/ending { Ending }
@@ -79,7 +80,7 @@ view Page() {
     if session.has_started {
       <Fortnight game={session.current}/>
     } else {
-      <Welcome is_save_unreadable={session.is_unreadable} on.start={session.start()}/>
+      <Welcome is_save_unreadable={saves.is_unreadable} on.start={session.start()}/>
     }
     if @shows_help { <Help on.close={@shows_help = false}/> }
     if picking.sender is some(sender) {

@@ -5,7 +5,7 @@ import ../rules/days { Day }
 import ../rules/game { Game }
 import ../rules/meeting { Stage }
 import ../rules/players
-import ../session { open_old_save }
+import ../saves { open_old_save }
 import ../words/gist
 
 with test_tabs

@@ -3,7 +3,7 @@ import test_tabs { BrowserTab, css }
 import ../playing { open_saved, open_with, pick, save_with, start_work }
 import ../rules/game
 import ../rules/players
-import ../session { open_old_save }
+import ../saves { open_old_save }
 
 with test_tabs
 
