@@ -1,5 +1,5 @@
 import ./cashbook
-import ./game { Game, board, send_off }
+import ./game { Game, board, finish_the_trip, pocket_the_day, send_off, take_the_fares }
 import ./joining { Payment, Plan }
 import ./money { Count, Wad }
 import ./progress
@@ -19,17 +19,6 @@ fn to_yaba(person: Person, offer: Wad = Wad { thousands: 1 }, old_debt: Count = 
 
 fn Game.ask(edit self, person: Person, request: Request) {
   @play(:favor(Favor { person, request }))
-}
-
-fn Game.take_the_fares(edit self) {
-  @play(:collect(@trip.aboard().filter(it => not it.has_paid).map(it => it.ticket.person)))
-}
-
-fn Game.finish_the_trip(edit self) {
-  while not @trip.is_over() {
-    @take_the_fares()
-    @play(:drive)
-  }
 }
 
 test "Blessing breaks the one note in hand, is still owed her change, and won't do it again" {
@@ -67,7 +56,7 @@ test "Chief breaks a note only after his fare, and only one that's in hand, and 
   expect played == before
 
   played.ask(:chief, :break_note(:thousand))
-  played.finish_the_trip()
+  finish_the_trip(edit played)
   expect played.remarks.is_empty() and played.used_favors.size == 1
 }
 
@@ -141,7 +130,7 @@ test "Zainab's gift is all that she's still owed, old debt included, and counts 
   join = Plan { people: [:zainab, :musa], top_ups: [], note: :thousand }
   expect played.play(:join(join)) fails Refusal.nothing_owed
 
-  played.finish_the_trip()
+  finish_the_trip(edit played)
   expect played.remarks.map(it => (it.person, it.deed.points)) == [(:zainab, 2), (:musa, -4)]
   expect cashbook.balance(played.trip)
     == cashbook.Balance { float: 200, fares: 600, gifts: 300, owed_before: 200, owed_now: 700 }
@@ -149,8 +138,7 @@ test "Zainab's gift is all that she's still owed, old debt included, and counts 
 
   var tickets = List<Ticket>()
   while tickets.is_empty() {
-    played.finish_the_trip()
-    played.play(:close_day)
+    pocket_the_day(edit played)
     tickets = played.trip.seats.map(seat => seat.ticket).filter(it => it.person == :zainab)
   }
 
@@ -163,7 +151,7 @@ test "a gift earns +2 from someone who was handed nothing" {
   played.play(:collect([:femi]))
   expect played.ask(:femi, :break_note(:thousand)) fails Objection.another_kind
   played.ask(:femi, :keep_change)
-  played.finish_the_trip()
+  finish_the_trip(edit played)
   expect played.good_name() == 2 and played.owed_to(:femi) == 0
 }
 
@@ -191,8 +179,7 @@ test "Terna sends word on Saturday, and on Monday the two ride together with som
   expect played.ask(:pa_coker, :send_word(:femi, :zainab)) fails Objection.word_already_sent
   expect played.favor_used_by(:pa_coker) is none and played.sender_for(:ekaette) is none
 
-  played.finish_the_trip()
-  played.play(:close_day)
+  pocket_the_day(edit played)
   tickets = played.trip.seats.map(seat => seat.ticket)
   [one, other] = tickets.filter(it => played.sender_for(it.person) == :terna) else panic("not two")
   expect tickets.size == 11
@@ -200,8 +187,7 @@ test "Terna sends word on Saturday, and on Monday the two ride together with som
   expect one.to == other.to and one.change() > 0 and other.change() > 0
   expect tickets.any(it => it.to == one.to and it.person.temper == :gentle)
 
-  played.finish_the_trip()
-  played.play(:close_day)
+  pocket_the_day(edit played)
   expect played.sender_for(:ekaette) is none
 }
 
@@ -210,16 +196,15 @@ test "word can go to the sender, and can go out on day 11 but not on day 12" {
   board(edit played, [to_yaba(:terna)], day: :empty_banks)
   played.play(:collect([:terna]))
   played.ask(:terna, :send_word(:terna, :pa_coker))
-  played.finish_the_trip()
-  played.play(:close_day)
+  pocket_the_day(edit played)
   expect played.sender_for(:terna) == :terna
 
   while not played.trip.aboard().any(seat => seat.ticket.person == :pa_coker) {
-    played.take_the_fares()
+    take_the_fares(edit played)
     played.play(:drive)
   }
 
-  played.take_the_fares()
+  take_the_fares(edit played)
   expect played.ask(:pa_coker, :send_word(:femi, :zainab)) fails Objection.no_day_left
 }
 
@@ -243,7 +228,7 @@ test "on the last day, it's too late for a favor from whoever isn't riding or ha
 
   board(edit played, [to_yaba(:chief)], day: :last_run)
   expect played.is_too_late_for_favor(:tunde) and not played.is_too_late_for_favor(:chief)
-  played.take_the_fares()
+  take_the_fares(edit played)
   played.play(:drive)
   expect not played.is_too_late_for_favor(:chief)
   played.play(:drive)

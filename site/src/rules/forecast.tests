@@ -1,4 +1,4 @@
-import ./game { send_off }
+import ./game { send_off, tell_news }
 
 fn Game.foresee(self, a: Person, b: Person) -> Forecast { if_sent_for(ties.pair(a, b), @heard()) }
 
@@ -10,7 +10,7 @@ test "a meeting that's untold isn't given away, until one of the two tells of it
 
   send_off(edit played, [:tunde, :chief])
   expect played.foresee(:tunde, :chief) == on_trial
-  send_off(edit played, [], teller: :chief)
+  tell_news(edit played, :chief)
   hired = played.foresee(:tunde, :chief)
   expect hired.before == :hired and hired.granted.is_empty()
 }
@@ -22,6 +22,6 @@ test "nobody is spoken for until the courting has been heard of" {
   send_off(edit played, [:zainab, :ibrahim], times: 3)
   expect played.foresee(:femi, :zainab) == smitten and smitten.after == :courting
 
-  send_off(edit played, [], teller: :ibrahim)
+  tell_news(edit played, :ibrahim)
   expect played.foresee(:femi, :zainab).spoken_for == [:zainab]
 }

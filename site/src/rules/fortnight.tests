@@ -356,8 +356,8 @@ test "word brings the gentle company that the hunch counts on, and the meeting g
   set_time_limit(120s)
   var played = Game(seed), rng = random.new(seed)
   while played.day != :flood { played.play(busybody(played, edit rng)) }
-  game.send_off(edit played, [], teller: couple.first)
-  game.send_off(edit played, [], teller: couple.second)
+  game.tell_news(edit played, couple.first)
+  game.tell_news(edit played, couple.second)
   hunch = forecast.if_sent_for(couple, played.heard())
 
   past = timetable.Past { ties: played.chronicle.ties, sent_for: couple }

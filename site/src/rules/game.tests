@@ -1,10 +1,6 @@
 import ./meeting { Stage }
 import ./money { Note, Wad }
-import ./trip { Refusal, Ticket }
-
-fn Game.collect_all(edit self) {
-  @play(:collect(@trip.aboard().filter(seat => not seat.has_paid).map(seat => seat.ticket.person)))
-}
+import ./trip { Refusal }
 
 fn Game.pay(edit self, person: Person, notes: Wad) { @play(:give(Payment { person, notes })) }
 
@@ -12,40 +8,17 @@ fn Game.join(edit self, people: List<Person>, note: Note) {
   @play(:join(Plan { people, top_ups: [], note }))
 }
 
-// Takes every fare, and gives no change at all.
-fn Game.pocket_the_day(edit self) {
-  while not @trip.is_over() {
-    @collect_all()
-    @play(:drive)
-  }
-
-  @play(:close_day)
-}
-
-// Sets a scene for other tests, in which this group has shared a note, and `teller` has told of it.
-pub fn send_off(edit game: Game, group: [Person], times: Int = 1, teller: Person? = none) {
-  for _ in 0..times { game.chronicle.send_off(:first_day, :cms, :thousand, group) }
-  if teller is some(person) { _ = game.chronicle.hear_from(person) }
-}
-
-// Sets the scene of a morning on which just these passengers ride.
-pub fn board(edit game: Game, tickets: [Ticket], float: Wad = Wad {}, day: Day = :market) {
-  game.day = day
-  game.trip = Trip(float, tickets)
-  for ticket in tickets { game.debts[ticket.person] = ticket.old_debt }
-}
-
 fn model_first_day(seed: Int) -> Game {
   var game = Game(seed)
-  game.collect_all()
+  take_the_fares(edit game)
   game.pay(:pa_coker, Wad { hundreds: 1, two_hundreds: 1 })
   game.join([:femi, :zainab], :thousand)
   game.play(:drive)
-  game.collect_all()
+  take_the_fares(edit game)
   game.join([:blessing, :alhaja], :thousand)
   game.pay(:chief, Wad { hundreds: 1 })
   game.play(:drive)
-  game.collect_all()
+  take_the_fares(edit game)
   game.pay(:ngozi, Wad { two_hundreds: 1 })
   game.play(:drive)
   game
@@ -68,7 +41,7 @@ test "a story stays secret until one of the two pays a fare again" (seed: Int) {
 
   game.play(:close_day)
   while not game.trip.is_over() {
-    game.collect_all()
+    take_the_fares(edit game)
     paid = game.trip.seats.filter(seat => seat.has_paid).map(seat => seat.ticket.person)
     expect game.heard()
       == game.chronicle.stories.filter(story => paid.any(person => story.couple.has(person)))
@@ -81,11 +54,11 @@ test "a story stays secret until one of the two pays a fare again" (seed: Int) {
 test "two groups who get off at one stop each go with their own note" {
   var game = Game(1)
   for _ in 0..2 {
-    game.collect_all()
+    take_the_fares(edit game)
     game.play(:drive)
   }
 
-  game.collect_all()
+  take_the_fares(edit game)
   game.pay(:ngozi, Wad { hundreds: 1 })
   game.join([:chief, :ngozi], :two_hundred)
   game.join([:femi, :zainab], :thousand)
@@ -100,7 +73,7 @@ test "two groups who get off at one stop each go with their own note" {
 
 test "waiting costs the conductor once a passenger's patience runs out" {
   var game = Game(1)
-  game.pocket_the_day()
+  pocket_the_day(edit game)
 
   // Femi is chatty and waits one stop, Chief is proud and waits none, and shy Zainab waits two.
   expect game.remarks.filter(it => it.deed == :kept_waiting).map(it => it.person) == [:femi, :chief]
@@ -109,7 +82,7 @@ test "waiting costs the conductor once a passenger's patience runs out" {
 
 test "unpaid change is added to what the passenger is owed next time" {
   var game = Game(1)
-  game.pocket_the_day()
+  pocket_the_day(edit game)
   expect game.owed_to(:blessing) == 700
   seat = game.trip.seats.first_where(it => it.ticket.person == :blessing) else panic("she rides")
   expect seat.ticket.change() == seat.ticket.offer.value() - seat.ticket.fare + 700
@@ -117,7 +90,7 @@ test "unpaid change is added to what the passenger is owed next time" {
 
 test "a plan that fails partway takes back its top-ups" {
   var game = Game(1)
-  game.collect_all()
+  take_the_fares(edit game)
   before = game
   top_ups: List<Payment> = [Payment { person: :femi, notes: Wad { hundreds: 1 } }]
   expect game.play(:join(Plan {
@@ -140,7 +113,7 @@ test "the game ends after twelve days, and a day only at CMS" {
   expect game.play(:close_day) fails OutOfTurn.still_on_the_road
   for _ in 0..12 {
     expect not game.is_over
-    game.pocket_the_day()
+    pocket_the_day(edit game)
   }
 
   expect game.play(:drive) fails OutOfTurn.fortnight_is_over

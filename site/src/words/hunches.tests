@@ -1,4 +1,4 @@
-import ../rules/game { send_off }
+import ../rules/game { send_off, tell_news }
 
 // The lines for these two, which are the same whichever of them was chosen first.
 fn lines(played: Game, a: Person, b: Person) -> List<Text> {
@@ -78,7 +78,7 @@ test "strangers who have shared a note read the same however it went, until one 
   send_off(edit played, [:chief, other])
   expect lines(played, :chief, other)
     == ["Last heard: Strangers", "They've shared a note since, so wait for their news"]
-  send_off(edit played, [], teller: other)
+  tell_news(edit played, other)
   expect lines(played, :chief, other)[0] == "Now: {outcome}"
 }
 
