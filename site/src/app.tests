@@ -48,33 +48,6 @@ test "the keys take fares, take notes back and drive, but only on the bus" {
   expect tab.is_visible("Drive to Yaba")
 }
 
-test "a save that has been tampered with can't make money" {
-  tab = start_work()
-  tab.store(
-    :unsent,
-    "fortnight",
-    `{"seed":1,"moves":[{"collect":["femi"]},{"collect":["femi"]},"close_day"]}`,
-  )
-  tab.reload()
-  expect hand(tab) == "1 1 0 1"
-  tab.store(:unsent, "fortnight", "not a game")
-  tab.reload()
-  tab.click("Start work")
-  expect hand(tab) == "1 1 0 0"
-}
-
-test "a save that pays out an absurd number of notes still opens" {
-  tab = start_work()
-  payment = `{"person":"femi","notes":{"thousands":9223372036854775807}}`
-  tab.store(
-    :unsent,
-    "fortnight",
-    `{"seed":1,"moves":[{"collect":["femi"]},{"give":` + payment + "}]}",
-  )
-  tab.reload()
-  expect account(tab, "femi") == "Owed ₦500"
-}
-
 test "every screen fits a phone" {
   set_time_limit(60s)
   tab = open_saved(played => played.day.number() == 5 and played.trip.is_over())

@@ -1,9 +1,32 @@
-// Steps and readings that the page's tests share.
+// Steps and readings that the page's tests share. Those for the rules are in rules/game.fakes, and
+// the conductors who play by themselves are in rules/players.tests.
 import json
-import test_tabs { BrowserTab, css, open_tab }
+import test_tabs { BrowserTab, TabStorageArea, css, open_tab }
 import ./rules/cast { Person }
 import ./rules/game { Game, Move }
 import ./rules/players
+import ./saves { Saved }
+
+// Where the game is kept, and where earlier releases kept it. These are written out apart from
+// saves.stet, so that the tests fail if it starts to look elsewhere.
+const save_key = "fortnight"
+
+pub table Place | area: TabStorageArea {
+  current       | :unsent
+  earlier       | :local
+}
+
+// A whole fortnight as the first release saved it, with one day on each line.
+pub const old_save: Str = embed "saved_fortnight.json"
+
+// The tab takes this for another tab's save, unless it's asleep and doesn't hear of it.
+pub fn put_save(tab: BrowserTab, save: Str, place: Place = :current, is_heard: Bool = true) {
+  tab.store(place.area, save_key, save, is_heard: is_heard)
+}
+
+pub fn stored_save(tab: BrowserTab, place: Place = :current) -> Text? {
+  tab.stored(place.area, save_key)
+}
 
 pub fn start_work() -> BrowserTab {
   tab = open_tab("/")
@@ -32,11 +55,17 @@ pub fn open_saved(
   open_with(save_of(is_far_enough, seed: seed, player: player))
 }
 
-pub fn open_with(save: Str) -> BrowserTab {
+pub fn open_with(save: Str, place: Place = :current) -> BrowserTab {
   tab = open_tab("/")
-  tab.store(:unsent, "fortnight", save)
+  put_save(tab, save, place: place)
   tab.reload()
   tab
+}
+
+// Opens the first release's fortnight after this many of its moves.
+pub fn open_old_save(move_count: Size) -> BrowserTab {
+  saved = json.decode<Saved>(old_save)
+  open_with(save_with(saved.seed, saved.moves[..move_count]), place: :earlier)
 }
 
 // How many ₦100, ₦200, ₦500 and ₦1,000 notes the page shows in hand.

@@ -1,7 +1,7 @@
 import test_tabs { css }
 import ../playing {
   account, favor, hand, is_aboard, open_saved, open_with, open_with_favor_from, pick, save_with,
-  start_work,
+  start_work, stored_save,
 }
 import ../rules/players
 
@@ -61,11 +61,11 @@ test "Femi is handed part of his change, and his card shows that along with his 
 }
 
 test "a favor that's refused says why, and changes nothing" {
-  tab = open_saved(it => it.has_earned_favor(:alhaja) and is_aboard(it, :alhaja, false))
-  saved = tab.stored(:unsent, "fortnight")
+  tab = open_saved(it => it.has_earned_favor(:alhaja) and is_aboard(it, :alhaja, has_paid: false))
+  saved = stored_save(tab)
   tab.click("Break ₦500, as Alhaja Risi's favor")
   expect tab.is_visible("Take their fare before you ask a favor.")
-  expect tab.stored(:unsent, "fortnight") == saved and favor(tab, "alhaja") == "Owes a favor"
+  expect stored_save(tab) == saved and favor(tab, "alhaja") == "Owes a favor"
 }
 
 test "someone who isn't aboard shows their favor, with nothing to press" {

@@ -1,23 +1,18 @@
 import test_tabs { BrowserTab, css }
-import ../playing { open_saved, open_with, save_with }
+import ../playing { is_aboard, open_old_save, open_saved, open_with, save_with }
 import ../rules/cast { Person }
 import ../rules/days { Day }
 import ../rules/game { Game }
 import ../rules/meeting { Stage }
 import ../rules/players
-import ../saves { open_old_save }
 import ../words/gist
 
 with test_tabs
 
-fn is_about_to_pay(played: Game, person: Person) -> Bool {
-  played.trip.aboard().any(seat => seat.ticket.person == person and not seat.has_paid)
-}
-
 // The matchmaker joins Blessing to Alhaja on the first day, and again when it can.
 fn open_as_blessing_returns(stage: Stage) -> BrowserTab {
   open_saved(
-    played => is_about_to_pay(played, :blessing)
+    played => is_aboard(played, :blessing, has_paid: false)
       and players.all_stories(played)
         .any(it => it.after == stage and it.couple.has(:blessing) and it.teller is none)
   )
@@ -56,7 +51,7 @@ test "a double click doesn't close the news unread" {
 
 test "the news puts a job before the small talk, and says who now owes a favor" {
   // Terna, Musa and Funke shared a note, and none of them has paid a fare since.
-  tab = open_saved(it => it.day.number() == 8 and is_about_to_pay(it, :funke), seed: 9)
+  tab = open_saved(it => it.day.number() == 8 and is_aboard(it, :funke, has_paid: false), seed: 9)
   expect tab.count(css(".rider:is([data-person=musa], [data-person=funke]) .favor")) == 0
   tab.click("Take Barrister Funke's fare")
   expect tab.texts(css(".news h3")) == ["Barrister Funke on Musa", "Barrister Funke on Terna"]

@@ -1,5 +1,5 @@
 import test_tabs { BrowserTab, css, role }
-import ../playing { account, hand, open_saved, pick, save_of, start_work }
+import ../playing { account, hand, open_saved, pick, put_save, save_of, start_work }
 import ../rules/players
 import ../rules/route { Stop }
 
@@ -75,7 +75,7 @@ test "picks don't last into a day that another tab has played on to" {
     it => it.day.number() == 2 and it.trip.aboard().all(seat => seat.has_paid),
     player: players.troublemaker,
   )
-  tab.store(:unsent, "fortnight", later)
+  put_save(tab, later)
   expect tab.is_visible(css("[data-stop=maryland] .is-owed[data-person=zainab]"))
   expect tab.is_visible(css("[data-stop=cms] .is-owed[data-person=femi]"))
   expect picked(tab).is_empty() and not tab.is_visible(css(".join"))
@@ -94,7 +94,7 @@ test "nobody stays picked once another tab has driven on or started over, howeve
     player: players.troublemaker,
   )
 
-  tab.store(:unsent, "fortnight", later, is_heard: is_heard)
+  put_save(tab, later, is_heard: is_heard)
   if not is_heard { tab.click("Join them with ₦1,000") }
   expect tab.is_visible(css(".is-owed:is([data-person=femi], [data-person=zainab])"))
   expect picked(tab).is_empty()

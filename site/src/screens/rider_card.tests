@@ -1,9 +1,8 @@
 import sim { Sim }
 import test_tabs { BrowserTab, css }
-import ../playing { open_saved, open_with, pick, save_with, start_work }
+import ../playing { open_old_save, open_saved, open_with, pick, save_with, start_work }
 import ../rules/game
 import ../rules/players
-import ../saves { open_old_save }
 
 with test_tabs
 

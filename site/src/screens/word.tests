@@ -1,5 +1,7 @@
 import test_tabs { BrowserTab, css, role }
-import ../playing { favor, finish_the_day, open_saved, open_with, save_of, save_with }
+import ../playing {
+  favor, finish_the_day, open_saved, open_with, put_save, save_of, save_with, stored_save,
+}
 import ../rules/cast { Person }
 import ../rules/game { Game }
 import ../rules/players
@@ -62,7 +64,7 @@ test "word can be called off, and another tab's move calls it off too" {
 
   tab.press("enter")
   expect tab.is_visible(role(:dialog))
-  tab.store(:unsent, "fortnight", save_of(it => it.day == :payday))
+  put_save(tab, save_of(it => it.day == :payday))
   expect not tab.is_visible(role(:dialog))
 }
 
@@ -148,7 +150,7 @@ test "word can go to two for whom it should bring nothing new" {
 test "the hunch fits a phone along with the buttons, and looking at it changes nothing" {
   set_time_limit(60s)
   tab = ask_pa_coker_on_day_7()
-  saved = tab.stored(:unsent, "fortnight")
+  saved = stored_save(tab)
   tab.resize(390, 800)
   choose(tab, "ekaette", "mama_ejima")
   frame = tab.bounding_box(css("dialog.word"))
@@ -159,5 +161,5 @@ test "the hunch fits a phone along with the buttons, and looking at it changes n
   expect parts.all(it => it.y >= frame.y and it.y + it.height <= frame.y + frame.height)
 
   tab.click("Not now")
-  expect favor(tab, "pa_coker") == "Owes a favor" and tab.stored(:unsent, "fortnight") == saved
+  expect favor(tab, "pa_coker") == "Owes a favor" and stored_save(tab) == saved
 }
