@@ -63,16 +63,38 @@ test "a reason that doesn't look ahead loses only its sentence about a later mee
   expect reason(story, looks_ahead: false) == expected and reason(story).starts_with("{expected} ")
 }
 
-test "every two who can meet have a reason for each step to something that lasts" (couple: Pair) {
-  group: List<Person> = [couple.first, couple.second, :musa]
-  var stage = Stage.strangers
-  for _ in 0..5 {
-    story = story_of(couple.first, couple.second, stage, group)
-    stage = story.after
-    expect not reason(story).contains("picked up where")
+// What a reason has to mention to explain this step, for two who have Musa along.
+fn grounds_for(story: Story) -> Str {
+  would_clash = meeting.chemistry(story.couple.first.temper, story.couple.second.temper) == :clash
+  match (story.before, story.after) {
+    (:strangers, _) if would_clash => "would have clashed, but Musa kept the peace."
+    (:strangers, :nodding) => "are slow to talk."
+    (:strangers | :nodding, :friendly) => "They got talking."
+    (:strangers | :nodding, :on_trial) => "One needs work and the other a worker."
+    (:strangers | :nodding, :smitten) => "both looking for love."
+    (:friendly, :friends) => "they had got talking before."
+    (:on_trial, :hired) => "needed the work. The trial went well."
+    (:smitten, :courting) => "were smitten already"
+    (:courting, :engaged) => "were courting already."
+    (:friends, :friends) => "already friends"
+    (:hired, :hired) => "already work together"
+    (:engaged, :engaged) => "already engaged"
+    else => panic("that's no step toward something that lasts")
   }
+}
 
-  expect stage.is_lasting
+test "every two who can meet have a reason for each step to something that lasts" {
+  for couple in ties.pairs_among(Person.all) {
+    group: List<Person> = [couple.first, couple.second, :musa]
+    var stage = Stage.strangers
+    for _ in 0..5 {
+      story = story_of(couple.first, couple.second, stage, group)
+      stage = story.after
+      expect reason(story).contains(grounds_for(story))
+    }
+
+    expect stage.is_lasting
+  }
 }
 
 fn last_heard_of(played: Game, a: Person, b: Person) -> Story {
