@@ -13,7 +13,7 @@ import ./ties { Pair }
 import ./timetable { Past }
 import ./trip { Seat, SharedNote, Trip }
 
-part game/doing_favors
+part game/debts, game/doing_favors
 
 pub type Move =
   | collect(List<Person>)
@@ -371,28 +371,6 @@ fn Game.open_day(edit self, day: Day) {
   prove every couple: Pair { chronicle.meetings(@chronicle.stories, day, couple) == 0 }
 }
 
-// Those who rode today are owed what the trip left them with. Everyone else's debt stands.
-fn carried_over(take debts: Map<Person, Count>, trip: Trip) -> Map<Person, Count> {
-  claim every seat in trip.seats { (result.get(seat.ticket.person) else 0) == seat.owed() }
-  claim every person: Person {
-    (any seat in trip.seats { seat.ticket.person == person })
-      or (result.get(person) else 0) == ((old debts).get(person) else 0)
-  }
-
-  for at, seat in trip.seats {
-    invariant every done in trip.seats[..at] { debts.get(done.ticket.person) == done.owed() }
-    invariant every person: Person {
-      (any done in trip.seats[..at] { done.ticket.person == person })
-        or debts.get(person) == (old debts).get(person)
-    }
-
-    debts[seat.ticket.person] = seat.owed()
-  }
-
-  debts.retain((_, amount) => amount > 0)
-  debts
-}
-
 pub fn Game.good_name(self) -> Int { @remarks.sum(remark => remark.deed.points) }
 
 pub fn Game.prospect(self, couple: Pair) -> Prospect { @chronicle.ties.prospect(couple) }
@@ -420,19 +398,6 @@ pub spec fn Game.has_unheard_note(self, couple: Pair) -> Bool {
 
 // What has really happened, whatever the player has heard.
 pub spec fn Game.history(self) -> Chronicle { @chronicle }
-
-// All that this person is owed right now, from today and from earlier days.
-pub fn Game.owed_to(self, person: Person) -> Int {
-  claim result == @balance(person)
-
-  today = @trip.seats.first_where(seat => seat.ticket.person == person and seat.has_paid)
-  today.map(seat => seat.owed()) else (@debts.get(person) else 0)
-}
-
-// What this person was owed this morning, and what today has added to that.
-spec fn Game.balance(self, person: Person) -> Int {
-  (@debts.get(person) else 0) + @trip.credit(person)
-}
 
 // The stories that the player has heard, oldest first. Views go by these, and never by the ties.
 pub fn Game.heard(self) -> List<Story> {

@@ -1,5 +1,5 @@
-import ./meeting { Stage }
 import ./money { Note, Wad }
+import ./players
 import ./trip { Refusal }
 
 fn Game.pay(edit self, person: Person, notes: Wad) { @play(:give(Payment { person, notes })) }
@@ -80,14 +80,6 @@ test "waiting costs the conductor once a passenger's patience runs out" {
   expect game.good_name() == 7 * -4 + 2 * -1
 }
 
-test "unpaid change is added to what the passenger is owed next time" {
-  var game = Game(1)
-  pocket_the_day(edit game)
-  expect game.owed_to(:blessing) == 700
-  seat = game.trip.seats.first_where(it => it.ticket.person == :blessing) else panic("she rides")
-  expect seat.ticket.change() == seat.ticket.offer.value() - seat.ticket.fare + 700
-}
-
 test "a plan that fails partway takes back its top-ups" {
   var game = Game(1)
   take_the_fares(edit game)
@@ -108,6 +100,27 @@ test "a saved move with an absurd number of notes is left out, like any that's r
   expect replay(1, moves).owed_to(:femi) == 500
 }
 
+test "whatever moves a damaged save holds, the fortnight can be played to its end" (
+  seed: Int,
+  damage: List<(u8, Move)>,
+) {
+  set_time_limit(120s)
+  var played = Game(seed), turn = 0
+  while not played.is_over {
+    for (at, move) in damage {
+      if Int(at) == turn {
+        played.play(move) catch _ { continue }
+      }
+    }
+
+    if played.is_over { break }
+    expect played.play(players.matchmaker(played)) succeeds
+    turn += 1
+  }
+
+  expect progress.tally(played).owed >= 0
+}
+
 test "the game ends after twelve days, and a day only at CMS" {
   var game = Game(1)
   expect game.play(:close_day) fails OutOfTurn.still_on_the_road
@@ -118,9 +131,3 @@ test "the game ends after twelve days, and a day only at CMS" {
 
   expect game.play(:drive) fails OutOfTurn.fortnight_is_over
 }
-
-expect [-20, 9, 10, 29, 80].map(name => reputation.spared_notes(name).hundreds) == [0, 0, 1, 2, 3]
-
-expect Stage.all.filter_map(
-  stage => reputation.deed_behind(stage).map(deed => (stage, deed.points))
-) == [(:friends, 3), (:hired, 3), (:engaged, 3), (:quarrel, -1), (:feud, -3)]

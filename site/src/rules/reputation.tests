@@ -23,3 +23,8 @@ test "the proud and the fiery complain at once, the chatty after a stop, and the
 
   expect complaints_of(person) == expected
 }
+
+expect [-20, 9, 10, 29, 80].map(name => spared_notes(name).hundreds) == [0, 0, 1, 2, 3]
+
+expect Stage.all.filter_map(stage => deed_behind(stage).map(deed => (stage, deed.points)))
+  == [(:friends, 3), (:hired, 3), (:engaged, 3), (:quarrel, -1), (:feud, -3)]
