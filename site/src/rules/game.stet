@@ -1,4 +1,5 @@
 // The whole fortnight. A game is its seed and its moves, so replaying those always rebuilds it.
+// This file makes the moves, and the parts in game/ have the other subjects.
 import json { Json }
 import ./cast { Person }
 import ./chronicle { Chronicle, Story }
@@ -13,7 +14,7 @@ import ./ties { Pair }
 import ./timetable { Past }
 import ./trip { Seat, SharedNote, Trip }
 
-part game/debts, game/doing_favors
+part game/debts, game/doing_favors, game/hearing, game/sending_off
 
 pub type Move =
   | collect(List<Person>)
@@ -83,18 +84,6 @@ pub type Game {
     }
   }
 
-spec fn went_together(today: Trip, couple: Pair) -> Bool {
-  today.note_taken_by(couple.first) is some(group) and today.note_taken_by(couple.second) == group
-}
-
-spec fn is_true_to(story: Story, today: Trip) -> Bool {
-  group = today.note_taken_by(story.couple.first) else return false
-  today.shared_notes.get(group) == SharedNote { note: story.note, stop: story.stop }
-    and every person: Person {
-      story.group.has(person) == (today.note_taken_by(person) == group)
-    }
-}
-
 pub fn Game.new(seed: Int) -> Game {
   claim every person: Person { result.balance(person) == 0 }
   claim result.day == :first_day and result.chronicle.stories.is_empty()
@@ -158,10 +147,6 @@ spec fn Game.is_fair_answer(self, move: Move, is_accepted: Bool) -> Bool {
   }
 }
 
-spec fn may_all_pay(today: Trip, people: [Person]) -> Bool {
-  every at, person in people { today.may_collect(person) and not people[..at].has(person) }
-}
-
 // What each move does, and to whom.
 spec fn Game.has_made(self, before: Game, move: Move) -> Bool {
   is_same_day = @day == before.day and not @is_over
@@ -204,14 +189,6 @@ spec fn Game.has_kept_the_stories(self, before: Game, move: Move) -> Bool {
   }
 }
 
-spec fn have_all_paid(after: Trip, before: Trip, people: [Person]) -> Bool {
-  after.has_stood_still(before)
-    and after.shared_notes == before.shared_notes
-    and every at, seat in before.seats {
-      after.seats[at] == Seat { ..seat, has_paid: seat.has_paid or people.has(seat.ticket.person) }
-    }
-}
-
 // Passengers tell their news as they pay.
 fn Game.collect(edit self, people: [Person]) {
   claim succeeds == may_all_pay(old @trip, people)
@@ -243,20 +220,16 @@ fn after_fares(take today: Trip, people: [Person]) -> Trip {
   today
 }
 
-fn Game.hear_from(edit self, people: [Person]) {
-  claim identical(self, Game { ..old self, chronicle: @chronicle, remarks: @remarks })
-  claim @chronicle.stories.size == old @chronicle.stories.size
-  claim chronicle.is_told_by(@chronicle.stories, old @chronicle.stories, people)
+spec fn may_all_pay(today: Trip, people: [Person]) -> Bool {
+  every at, person in people { today.may_collect(person) and not people[..at].has(person) }
+}
 
-  for at, person in people {
-    invariant chronicle.is_told_by(@chronicle.stories, old @chronicle.stories, people[..at])
-
-    for story in @chronicle.hear_from(person) {
-      if story.after != story.before and reputation.deed_behind(story.after) is some(deed) {
-        @remarks.push(Remark { day: @day, person, deed })
-      }
+spec fn have_all_paid(after: Trip, before: Trip, people: [Person]) -> Bool {
+  after.has_stood_still(before)
+    and after.shared_notes == before.shared_notes
+    and every at, seat in before.seats {
+      after.seats[at] == Seat { ..seat, has_paid: seat.has_paid or people.has(seat.ticket.person) }
     }
-  }
 }
 
 fn Game.share_note(edit self, plan: Plan) {
@@ -290,51 +263,6 @@ fn Game.drive(edit self) {
   @trip.drive()
   @remarks.append(remarks)
   send_off_all(edit @chronicle, @day, @trip)
-}
-
-// Sends off every group whose stop the bus is at.
-fn send_off_all(edit history: Chronicle, day: Day, today: Trip) {
-  claim chronicle.adds_to(history.stories, old history.stories)
-  claim every story in history.stories[old history.stories.size..] { is_fresh(story, day, today) }
-  claim every couple: Pair {
-    chronicle.meetings(history.stories, day, couple)
-      == chronicle.meetings(old history.stories, day, couple)
-        + (if is_leaving(today, couple, today.shared_notes.size) { 1 } else { 0 })
-  }
-
-  for group, shared in today.shared_notes {
-    invariant chronicle.adds_to(history.stories, old history.stories)
-    invariant every story in history.stories[old history.stories.size..] {
-      is_fresh(story, day, today)
-    }
-
-    invariant every couple: Pair {
-      chronicle.meetings(history.stories, day, couple)
-        == chronicle.meetings(old history.stories, day, couple)
-          + (if is_leaving(today, couple, group) { 1 } else { 0 })
-    }
-
-    if shared.stop == today.stop {
-      history.send_off(day, shared.stop, shared.note, today.holders(group))
-    }
-  }
-}
-
-// Whether these two get off at this stop with one of the first `count` shared notes.
-spec fn is_leaving(today: Trip, couple: Pair, count: Int) -> Bool {
-  group = today.note_held_by(couple.first) else return false
-  group < count
-    and today.note_held_by(couple.second) == group
-    and today.shared_notes.get(group)?.stop == today.stop
-}
-
-// Says that this is an untold story of two people who have just got off with one note.
-spec fn is_fresh(story: Story, day: Day, today: Trip) -> Bool {
-  story.day == day
-    and story.teller is none
-    and story.stop == today.stop
-    and is_true_to(story, today)
-    and went_together(today, story.couple)
 }
 
 fn Game.close_day(edit self) {
@@ -372,38 +300,3 @@ fn Game.open_day(edit self, day: Day) {
 }
 
 pub fn Game.good_name(self) -> Int { @remarks.sum(remark => remark.deed.points) }
-
-pub fn Game.prospect(self, couple: Pair) -> Prospect { @chronicle.ties.prospect(couple) }
-
-pub fn Game.has_news(self, person: Person) -> Bool {
-  @chronicle.stories.any(story => story.is_news_from(person))
-}
-
-// This gives nothing away, since the player handed over that note.
-pub fn Game.awaits_news_of(self, couple: Pair) -> Bool {
-  claim result == @has_unheard_note(couple)
-
-  @chronicle.stories.any(story => story.couple == couple and story.teller is none)
-    or @trip.is_carrying_together(couple.first, couple.second)
-}
-
-// These two are aboard with one note, or have got off with one and not told of it.
-pub spec fn Game.has_unheard_note(self, couple: Pair) -> Bool {
-  is_aboard_with_one = @trip.note_held_by(couple.first) is some(group)
-    and @trip.note_held_by(couple.second) == group
-    and @trip.note_taken_by(couple.first) is none
-  is_aboard_with_one
-    or any story in @chronicle.stories { story.couple == couple and story.teller is none }
-}
-
-// What has really happened, whatever the player has heard.
-pub spec fn Game.history(self) -> Chronicle { @chronicle }
-
-// The stories that the player has heard, oldest first. Views go by these, and never by the ties.
-pub fn Game.heard(self) -> List<Story> {
-  claim every story in result { story.teller is not none and @chronicle.stories.has(story) }
-  claim every story in @chronicle.stories { story.teller is none or result.has(story) }
-  claim result == @history().stories.filter(story => story.teller is not none)
-
-  @chronicle.stories.filter(story => story.teller is not none)
-}

@@ -34,43 +34,6 @@ test "the first day can be played without owing anyone" {
   expect game.good_name() == 5
 }
 
-test "a story stays secret until one of the two pays a fare again" (seed: Int) {
-  var game = model_first_day(seed)
-  expect game.chronicle.stories.map(story => story.after) == [:on_trial, :smitten]
-  expect game.heard().is_empty()
-
-  game.play(:close_day)
-  while not game.trip.is_over() {
-    take_the_fares(edit game)
-    paid = game.trip.seats.filter(seat => seat.has_paid).map(seat => seat.ticket.person)
-    expect game.heard()
-      == game.chronicle.stories.filter(story => paid.any(person => story.couple.has(person)))
-    game.play(:drive)
-  }
-
-  expect game.heard().size == 2
-}
-
-test "two groups who get off at one stop each go with their own note" {
-  var game = Game(1)
-  for _ in 0..2 {
-    take_the_fares(edit game)
-    game.play(:drive)
-  }
-
-  take_the_fares(edit game)
-  game.pay(:ngozi, Wad { hundreds: 1 })
-  game.join([:chief, :ngozi], :two_hundred)
-  game.join([:femi, :zainab], :thousand)
-  expect game.chronicle.stories.is_empty()
-
-  game.play(:drive)
-  expect game.chronicle.stories.map(it => (it.couple, it.group, it.note, it.stop, it.after)) == [
-    (ties.pair(:chief, :ngozi), [:chief, :ngozi], :two_hundred, :cms, :quarrel),
-    (ties.pair(:femi, :zainab), [:femi, :zainab], :thousand, :cms, :smitten),
-  ]
-}
-
 test "waiting costs the conductor once a passenger's patience runs out" {
   var game = Game(1)
   pocket_the_day(edit game)
