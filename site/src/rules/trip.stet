@@ -3,6 +3,7 @@
 import ./cast { Person }
 import ./money { Count, Note, Wad }
 import ./route { Stop }
+import ./till { Till }
 
 pub type Refusal =
   | not_aboard
@@ -63,57 +64,6 @@ pub fn Seat.is_aboard_at(self, stop: Stop) -> Bool {
   not stop.is_before(@ticket.from) and stop.is_before(@ticket.to)
 }
 
-// The notes in the conductor's hand, and where all the others came from and went.
-pub type Till {
-  pub readonly float: Wad,
-  pub readonly collected: Wad = Wad {},
-  pub readonly paid_out: Wad = Wad {},
-  pub readonly shared: Wad = Wad {},
-  pub readonly swapped_out: Wad = Wad {},
-  pub readonly swapped_in: Wad = Wad {},
-  pub readonly hand: Wad,
-}
-  // Every note is accounted for, one denomination at a time.
-  claim every note: Note {
-    @float.count(note) + @collected.count(note) + @swapped_in.count(note)
-      == @paid_out.count(note) + @shared.count(note) + @swapped_out.count(note) + @hand.count(note)
-  }
-  // Breaking notes neither makes money nor loses it.
-  claim @swapped_in.value() == @swapped_out.value()
-
-// Says that these notes have come in as a fare, and that nothing else has changed.
-spec fn Till.has_taken(self, before: Till, notes: Wad) -> Bool {
-  (@float, @paid_out, @shared) == (before.float, before.paid_out, before.shared)
-    and (@swapped_out, @swapped_in) == (before.swapped_out, before.swapped_in)
-    and every note: Note {
-      @hand.count(note) == before.hand.count(note) + notes.count(note)
-    }
-}
-
-// Says that these notes have been paid out or shared, and that nothing else has changed.
-pub spec fn Till.has_given(self, before: Till, paid_out: Wad, shared: Wad) -> Bool {
-  (@float, @collected) == (before.float, before.collected)
-    and (@swapped_out, @swapped_in) == (before.swapped_out, before.swapped_in)
-    and every note: Note {
-      @paid_out.count(note) == before.paid_out.count(note) + paid_out.count(note)
-        and @shared.count(note) == before.shared.count(note) + shared.count(note)
-        and @hand.count(note) == before.hand.count(note) - paid_out.count(note) - shared.count(note)
-    }
-}
-
-// Says that this note has been swapped for its pieces, and that nothing else has changed.
-pub spec fn Till.has_broken(self, before: Till, large: Note) -> Bool {
-  pieces = large.broken() else return false
-  (@float, @collected) == (before.float, before.collected)
-    and (@paid_out, @shared) == (before.paid_out, before.shared)
-    and @hand.value() == before.hand.value()
-    and every note: Note {
-      @swapped_out.count(note)
-          == before.swapped_out.count(note) + (if note == large { 1 } else { 0 })
-        and @swapped_in.count(note) == before.swapped_in.count(note) + pieces.count(note)
-    }
-}
-
 pub data SharedNote { note: Note, stop: Stop }
 
 pub type Trip {
@@ -155,10 +105,10 @@ pub type Trip {
 pub fn Trip.new(float: Wad, tickets: [Ticket]) -> Trip {
   proved require every person: Person { seats_of(tickets, person) <= 1 }
   claim result.seats == tickets.map(ticket => Seat { ticket })
-  claim result.till == Till { float, hand: float }
+  claim result.till.has_only(float)
   claim result.stop == :ojota and result.shared_notes.is_empty()
 
-  Trip { seats: tickets.map(ticket => Seat { ticket }), till: Till { float, hand: float } }
+  Trip { seats: tickets.map(ticket => Seat { ticket }), till: Till(float) }
 }
 
 pub spec fn seats_of(tickets: [Ticket], person: Person) -> Int {
@@ -265,8 +215,7 @@ pub fn Trip.collect(edit self, person: Person) {
 
   place = @place_of(person)
   if @seats[place].has_paid { fail Refusal.fare_already_paid }
-  offer = @seats[place].ticket.offer
-  @till = Till { ..@till, collected: @till.collected.plus(offer), hand: @till.hand.plus(offer) }
+  @till.take_in(@seats[place].ticket.offer)
   @seats[place].has_paid = true
 }
 
@@ -292,7 +241,7 @@ pub fn Trip.give(edit self, person: Person, notes: Wad) {
   // This comes first, since a damaged save may name more notes than can be added up.
   if not @till.hand.covers(notes) { fail Refusal.notes_not_in_hand }
   if notes.value() > @seats[place].owed() { fail Refusal.too_much }
-  @till = Till { ..@till, paid_out: @till.paid_out.plus(notes), hand: @till.hand.minus(notes) }
+  @till.pay_out(notes)
   @seats[place].received += notes.value()
 }
 
@@ -305,12 +254,7 @@ pub fn Trip.break_note(edit self, note: Note) {
   pieces = note.broken() else fail Refusal.too_small_to_break
   large = Wad.single(note)
   if not @till.hand.covers(large) { fail Refusal.notes_not_in_hand }
-  @till = Till {
-    ..@till,
-    swapped_out: @till.swapped_out.plus(large),
-    swapped_in: @till.swapped_in.plus(pieces),
-    hand: @till.hand.minus(large).plus(pieces),
-  }
+  @till.swap(large, pieces)
 }
 
 // Turns all that a passenger is still owed into a gift. No note moves.
@@ -370,7 +314,7 @@ pub fn Trip.join(edit self, people: [Person], note: Note) {
   if not @till.hand.covers(notes) { fail Refusal.notes_not_in_hand }
 
   group = @shared_notes.size
-  @till = Till { ..@till, shared: @till.shared.plus(notes), hand: @till.hand.minus(notes) }
+  @till.share_out(notes)
   @seats = with_group(@seats, people, group)
   @shared_notes.push(SharedNote { note, stop })
 }
