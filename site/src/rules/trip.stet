@@ -153,26 +153,6 @@ pub spec fn Trip.has_stood_still(self, before: Trip) -> Bool {
     and every at, seat in before.seats { @seats[at].ticket == seat.ticket }
 }
 
-// Says that these people have been handed this note, and that all the earlier groups stand.
-pub spec fn Trip.has_joined(self, before: Trip, people: [Person], note: Note) -> Bool {
-  group = before.shared_notes.size
-  @has_stood_still(before)
-    and (every person in people { before.has_seat_for(person) })
-    and @shared_notes.size == group + 1
-    and @shared_notes[..group] == before.shared_notes
-    and @shared_notes[group].note == note
-    and @stop.is_before(@shared_notes[group].stop)
-    and every at, seat in before.seats {
-      @seats[at].has_paid == seat.has_paid
-        and @seats[at].gift == seat.gift
-        and if people.has(seat.ticket.person) {
-          seat.share is none and @seats[at].is_in_group(group)
-        } else {
-          @seats[at].share == seat.share
-        }
-    }
-}
-
 pub fn Trip.holders(self, group: Int) -> List<Person> {
   claim every person: Person { result.has(person) == (@note_held_by(person) == group) }
 
@@ -219,6 +199,13 @@ pub fn Trip.collect(edit self, person: Person) {
   @seats[place].has_paid = true
 }
 
+// A fare is taken once, from someone who is on the bus.
+pub spec fn Trip.may_collect(self, person: Person) -> Bool {
+  any seat in @seats {
+    seat.ticket.person == person and seat.is_aboard_at(@stop) and not seat.has_paid
+  }
+}
+
 // Hands a passenger some or all of their change.
 pub fn Trip.give(edit self, person: Person, notes: Wad) {
   claim if fails { identical(self, old self) }
@@ -245,6 +232,16 @@ pub fn Trip.give(edit self, person: Person, notes: Wad) {
   @seats[place].received += notes.value()
 }
 
+// Notes that are in hand may go to someone on the bus, up to what they're owed.
+pub spec fn Trip.may_give(self, person: Person, notes: Wad) -> Bool {
+  @till.hand.covers(notes) and any seat in @seats {
+    seat.ticket.person == person
+      and seat.is_aboard_at(@stop)
+      and seat.owed() > 0
+      and notes.value() <= seat.owed()
+  }
+}
+
 // Swaps a note in hand for smaller ones. No passenger's account changes.
 pub fn Trip.break_note(edit self, note: Note) {
   claim succeeds == (old self).may_break(note)
@@ -257,6 +254,10 @@ pub fn Trip.break_note(edit self, note: Note) {
   @till.swap(large, pieces)
 }
 
+pub spec fn Trip.may_break(self, note: Note) -> Bool {
+  note is :five_hundred | :thousand and @till.hand.count(note) >= 1
+}
+
 // Turns all that a passenger is still owed into a gift. No note moves.
 pub fn Trip.keep_change(edit self, person: Person) {
   claim succeeds == (old self).may_keep_change(person)
@@ -266,6 +267,12 @@ pub fn Trip.keep_change(edit self, person: Person) {
   place = @place_of(person)
   if @seats[place].owed() == 0 { fail Refusal.nothing_owed }
   @seats[place].gift += @seats[place].owed()
+}
+
+pub spec fn Trip.may_keep_change(self, person: Person) -> Bool {
+  any seat in @seats {
+    seat.ticket.person == person and seat.is_aboard_at(@stop) and seat.owed() > 0
+  }
 }
 
 // Says that this person's change has become a gift, and that no other account has changed.
@@ -287,6 +294,11 @@ pub fn Trip.drive(edit self) {
   next = @stop.next() else fail Refusal.end_of_the_line
   if @aboard().any(seat => not seat.has_paid) { fail Refusal.fares_uncollected }
   @stop = next
+}
+
+// The bus moves once everyone aboard has paid, whatever change is still owed.
+pub spec fn Trip.may_drive(self) -> Bool {
+  @stop != :cms and every seat in @seats { seat.has_paid or not seat.is_aboard_at(@stop) }
 }
 
 // Hands several passengers one note, in place of all the change that they're owed.
@@ -317,6 +329,38 @@ pub fn Trip.join(edit self, people: [Person], note: Note) {
   @till.share_out(notes)
   @seats = with_group(@seats, people, group)
   @shared_notes.push(SharedNote { note, stop })
+}
+
+// The brief's rule for joining, which `join` follows in both what it accepts and what it refuses.
+pub spec fn Trip.may_join(self, people: [Person], note: Note) -> Bool {
+  members = @seats.filter(seat => is_chosen(seat, people))
+  members.size >= 2
+    and (every person in people { @has_seat_for(person) })
+    and @till.hand.count(note) >= 1
+    and members.sum(seat => seat.owed()) == note.value
+    and every seat in members {
+      seat.is_aboard_at(@stop) and seat.owed() > 0 and seat.ticket.to == members[0].ticket.to
+    }
+}
+
+// Says that these people have been handed this note, and that all the earlier groups stand.
+pub spec fn Trip.has_joined(self, before: Trip, people: [Person], note: Note) -> Bool {
+  group = before.shared_notes.size
+  @has_stood_still(before)
+    and (every person in people { before.has_seat_for(person) })
+    and @shared_notes.size == group + 1
+    and @shared_notes[..group] == before.shared_notes
+    and @shared_notes[group].note == note
+    and @stop.is_before(@shared_notes[group].stop)
+    and every at, seat in before.seats {
+      @seats[at].has_paid == seat.has_paid
+        and @seats[at].gift == seat.gift
+        and if people.has(seat.ticket.person) {
+          seat.share is none and @seats[at].is_in_group(group)
+        } else {
+          @seats[at].share == seat.share
+        }
+    }
 }
 
 // Puts these people in a new group, and leaves the other groups as they were.
@@ -372,48 +416,4 @@ fn is_chosen(seat: Seat, people: [Person]) -> Bool { people.has(seat.ticket.pers
 
 fn Seat.joined(self, group: Int) -> Seat {
   Seat { ..self, share: Share { group, amount: @owed() } }
-}
-
-// A fare is taken once, from someone who is on the bus.
-pub spec fn Trip.may_collect(self, person: Person) -> Bool {
-  any seat in @seats {
-    seat.ticket.person == person and seat.is_aboard_at(@stop) and not seat.has_paid
-  }
-}
-
-// Notes that are in hand may go to someone on the bus, up to what they're owed.
-pub spec fn Trip.may_give(self, person: Person, notes: Wad) -> Bool {
-  @till.hand.covers(notes) and any seat in @seats {
-    seat.ticket.person == person
-      and seat.is_aboard_at(@stop)
-      and seat.owed() > 0
-      and notes.value() <= seat.owed()
-  }
-}
-
-pub spec fn Trip.may_break(self, note: Note) -> Bool {
-  note is :five_hundred | :thousand and @till.hand.count(note) >= 1
-}
-
-pub spec fn Trip.may_keep_change(self, person: Person) -> Bool {
-  any seat in @seats {
-    seat.ticket.person == person and seat.is_aboard_at(@stop) and seat.owed() > 0
-  }
-}
-
-// The bus moves once everyone aboard has paid, whatever change is still owed.
-pub spec fn Trip.may_drive(self) -> Bool {
-  @stop != :cms and every seat in @seats { seat.has_paid or not seat.is_aboard_at(@stop) }
-}
-
-// The brief's rule for joining, which `join` follows in both what it accepts and what it refuses.
-pub spec fn Trip.may_join(self, people: [Person], note: Note) -> Bool {
-  members = @seats.filter(seat => is_chosen(seat, people))
-  members.size >= 2
-    and (every person in people { @has_seat_for(person) })
-    and @till.hand.count(note) >= 1
-    and members.sum(seat => seat.owed()) == note.value
-    and every seat in members {
-      seat.is_aboard_at(@stop) and seat.owed() > 0 and seat.ticket.to == members[0].ticket.to
-    }
 }
