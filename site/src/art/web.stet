@@ -48,7 +48,7 @@ pub view Web(heard: [Story], selected: Person?, on.select: Person) {
       </svg>
       for person in Person.all {
         (x, y) = place(person)
-        is_granted = progress.wish_granted_by(heard, person) is not none
+        is_granted = progress.is_wish_granted(heard, person)
         <button
           class="plain knot"
           class.is-granted={is_granted}

@@ -22,6 +22,8 @@ pub table Day | weekday: Str | sky: Sky | surcharge: Count | exact: Count | hund
 
 pub fn Day.next(self) -> Day? { Day.all.get(Int(self) + 1) }
 
+pub fn Day.is_last(self) -> Bool { @next() is none }
+
 pub fn Day.number(self) -> Int { Int(self) + 1 }
 
 // The small notes that the bus's owner provides in the morning.

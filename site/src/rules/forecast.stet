@@ -72,8 +72,7 @@ internal fn if_sent_for(couple: Pair, heard: [Story]) -> Forecast {
     has_gentle_company,
     spoken_for: if couple.prospect() == :romance { taken } else { [] },
     granted: both.filter(
-      person => after == progress.goal(person.need)
-        and progress.wish_granted_by(heard, person) is none
+      person => after == progress.goal(person.need) and not progress.is_wish_granted(heard, person)
     ),
   }
 }

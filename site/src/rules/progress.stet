@@ -39,6 +39,10 @@ pub fn wish_granted_by(heard: [Story], person: Person) -> Person? {
   story.couple.other(person)
 }
 
+pub fn is_wish_granted(heard: [Story], person: Person) -> Bool {
+  heard.any(story => fulfills(story, person))
+}
+
 // A story that has just been heard, and those whose wish it's the first word of.
 pub data News { story: Story, granted: List<Person> }
 
@@ -49,7 +53,7 @@ pub fn news_since(before: [Story], heard: [Story]) -> List<News> {
   }
 
   fresh = heard.filter(story => not before.has(story))
-  wishing = Person.all.filter(person => wish_granted_by(before, person) is none)
+  wishing = Person.all.filter(person => not is_wish_granted(before, person))
   fresh
     .map(story => News {
       story,
@@ -72,7 +76,7 @@ pub fn tally(game: Game) -> Tally {
   heard = game.heard()
   stages = latest(heard).map(story => story.after)
   Tally {
-    wishes: Person.all.count(person => wish_granted_by(heard, person) is not none),
+    wishes: Person.all.count(person => is_wish_granted(heard, person)),
     jobs: stages.count(stage => stage == :hired),
     engagements: stages.count(stage => stage == :engaged),
     friendships: stages.count(stage => stage == :friends),

@@ -30,7 +30,7 @@ pub action drive() {
   trip = session.current.trip
   stranded = facing(trip, :left_unpaid)
   if @unpaid.is_empty() and not stranded.is_empty() {
-    afterward = if session.current.day.next() is none {
+    afterward = if session.current.day.is_last() {
       "there's no next ride to put it right"
     } else {
       "they'll ask for it when they next ride"

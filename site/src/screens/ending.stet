@@ -40,7 +40,7 @@ pub view Ending(game: Game, on.browse, on.restart) {
 }
 
 view Fate(person: Person, heard: [Story]) {
-  live is_granted = progress.wish_granted_by(heard, person) is not none
+  live is_granted = progress.is_wish_granted(heard, person)
 
   <li class.is-granted={@is_granted} data-person={person.name}>
     <Portrait person={person} mood={if @is_granted { :glad } else { :calm }}/>

@@ -36,7 +36,7 @@ view GoneTogether(game: Game) {
     for stop in route.destinations { <Outings game={game} stop={stop}/> }
     if game.trip.shared_notes.is_empty() {
       <p class="aside">"You joined nobody today, so there will be nothing to hear about."</p>
-    } else if game.day.next() is none {
+    } else if game.day.is_last() {
       <p class="aside">"You'll hear what came of it on Sunday."</p>
     } else {
       <p class="aside">"You'll hear what came of it when one of them rides again."</p>
@@ -65,7 +65,7 @@ view Opinions(game: Game) {
         </li>
       }
     </ul>
-    if game.day.next() is none { return }
+    if game.day.is_last() { return }
     <p class="aside">
       if @spared > 0 {
         "The akara seller has heard good things, and will spare you {naira(@spared)} in small notes tomorrow."

@@ -10,7 +10,7 @@ pub fn as_it_stands(person: Person, heard: [Story]) -> Text {
 }
 
 pub view Wish(person: Person, heard: [Story]) {
-  <span class="wish" class.is-granted={progress.wish_granted_by(heard, person) is not none}>
+  <span class="wish" class.is-granted={progress.is_wish_granted(heard, person)}>
     {as_it_stands(person, heard)}
   </span>
 }

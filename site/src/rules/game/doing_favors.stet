@@ -5,7 +5,7 @@ part of game
 pub fn Game.has_earned_favor(self, person: Person) -> Bool {
   claim result == is_heard_granted(@chronicle.stories, person)
 
-  progress.wish_granted_by(@heard(), person) is not none
+  progress.is_wish_granted(@heard(), person)
 }
 
 spec fn is_heard_granted(stories: [Story], person: Person) -> Bool {
@@ -30,7 +30,7 @@ pub fn Game.objection_of(self, person: Person) -> Objection? {
   // This comes after the fare, since until then a feud or a truce may be untold.
   if @chronicle.ties.rival_of(person) is some(rival) { return :in_feud(rival) }
   if favors.kind_for(person.need) == :send_word {
-    if @day.next() is none { return :no_day_left }
+    if @day.is_last() { return :no_day_left }
     if favors.word_sent_on(@used_favors, @day) is not none { return :word_already_sent }
   }
 
@@ -108,7 +108,7 @@ pub fn Game.is_too_late_for_favor(self, person: Person) -> Bool {
 
   has_ride_left =
     @trip.seats.any(seat => seat.ticket.person == person and @trip.stop.is_before(seat.ticket.to))
-  @day.next() is none and (favors.kind_for(person.need) == :send_word or not has_ride_left)
+  @day.is_last() and (favors.kind_for(person.need) == :send_word or not has_ride_left)
 }
 
 // Who sent for this person to ride today, if anyone did.
