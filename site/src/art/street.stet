@@ -1,6 +1,7 @@
 // The picture at the top of the page: the bus at its stop, and whoever has just got off.
 import ../rules/days { Sky }
 import ../rules/money
+import ../rules/reputation
 import ../rules/route { Stop }
 import ../rules/trip { Seat, Trip }
 import ./banknote { Banknote }
@@ -11,8 +12,8 @@ import ./portrait { Figure, Mood }
 
 pub fn mood_of(seat: Seat, stop: Stop) -> Mood {
   if seat.owed() > 0 {
-    has_run_out = Int(stop) - Int(seat.ticket.from) > seat.ticket.person.temper.patience
-    return if has_run_out or not seat.is_aboard_at(stop) { :cross } else { :calm }
+    is_fed_up = reputation.is_out_of_patience(seat, stop) or not seat.is_aboard_at(stop)
+    return if is_fed_up { :cross } else { :calm }
   }
 
   if seat.share is not none and seat.ticket.person.temper.minds_sharing { return :cross }

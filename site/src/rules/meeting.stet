@@ -23,6 +23,17 @@ pub table Stage | label: Str         | tone: Tone  | is_lasting: Bool {
 // Whether two people at this stage have promised each other what only one person can be given.
 pub fn Stage.is_commitment(self) -> Bool { self is :hired | :courting | :engaged }
 
+// Whether a clash makes any difference at this stage. It makes none once two are on speaking terms.
+pub fn Stage.is_open_to_clash(self) -> Bool {
+  claim every hope: Prospect {
+    if not result { next_stage(self, :clash, hope) == next_stage(self, :calmed, hope) }
+  }
+
+  claim result == (next_stage(self, :clash, :nothing).tone == :trouble)
+
+  self is :strangers | :quarrel | :feud
+}
+
 // The other claims go by these columns and by `is_commitment`, so this names the stages they mean.
 pub proof fn what_the_stages_mean(stage: Stage) {
   claim (stage.tone == :work) == (stage is :on_trial | :hired)

@@ -39,18 +39,21 @@ pub fn deed_on_reaching(seat: Seat, next: Stop) -> Deed? {
       and (seat.received > 0 or seat.gift > 0))
   claim result is none | some(:kept_waiting | :left_unpaid | :made_to_share | :paid_properly)
 
-  temper = seat.ticket.person.temper
   if seat.ticket.to != next {
-    stops_waited = Int(next) - Int(seat.ticket.from)
-    return if seat.owed() > 0 and stops_waited > temper.patience { :kept_waiting } else { none }
+    return if seat.owed() > 0 and is_out_of_patience(seat, next) { :kept_waiting } else { none }
   }
 
   if seat.owed() > 0 { return :left_unpaid }
   if seat.share is not none {
-    return if temper.minds_sharing { :made_to_share } else { none }
+    return if seat.ticket.person.temper.minds_sharing { :made_to_share } else { none }
   }
 
   if seat.received > 0 or seat.gift > 0 { :paid_properly } else { none }
+}
+
+// Whether, by this stop, the passenger has ridden further than they will without their change.
+pub fn is_out_of_patience(seat: Seat, stop: Stop) -> Bool {
+  Int(stop) - Int(seat.ticket.from) > seat.ticket.person.temper.patience
 }
 
 // How many stops each temperament rides without its change, and says nothing. This is the rule in

@@ -10,7 +10,7 @@ import ../words/people
 pub view Outings(game: Game, stop: Stop) {
   for group, shared in game.trip.shared_notes key group {
     if shared.stop != stop { continue }
-    members = game.trip.group(group).map(seat => seat.ticket.person)
+    members = game.trip.holders(group)
     <div class="outing">
       <div class="faces">
         for person in members { <Portrait person={person}/> }

@@ -167,8 +167,7 @@ view ChangeDue(seat: Seat, trip: Trip) {
 
 view SharedPart(seat: Seat, trip: Trip) {
   share = seat.share else return
-  others =
-    trip.group(share.group).map(it => it.ticket.person).filter(it => it != seat.ticket.person)
+  others = trip.holders(share.group).filter(it => it != seat.ticket.person)
 
   <span class="account">"Has {naira(share.amount)} of this, with {people.names(others)}"</span>
   <Notes wad={Wad.single(trip.shared_notes[share.group].note)}/>

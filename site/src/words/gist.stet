@@ -104,7 +104,7 @@ pub fn reason(story: Story, looks_ahead: Bool = true) -> Text {
   }
 
   if story.chemistry == :calmed
-      and story.before is :strangers | :quarrel | :feud
+      and story.before.is_open_to_clash()
       and ties.peacemaker(story.group) is some(keeper) {
     return "{tempers} would have clashed, but {keeper.label} kept the peace."
   }

@@ -24,7 +24,7 @@ pub fn hunches_about(group: [Person], game: Game) -> List<Hunch> {
 fn hunch(couple: Pair, stage: Stage, prospect: Prospect, group: [Person]) -> Hunch {
   both = "{couple.first.label} and {couple.second.label}"
   chemistry = couple.chemistry_in(group)
-  if stage != :strangers and stage.tone != :trouble {
+  if not stage.is_open_to_clash() {
     return Hunch { text: "{both} have met before: {stage.label.lower_ascii()}." }
   }
 
