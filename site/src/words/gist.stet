@@ -80,9 +80,11 @@ table in_character(stage: Stage, temper: Temper) -> List<Text> {
   :feud     | :proud  => ["You will not mention @ to me again. My family has been informed."]
   :feud     | _       => ["You joined me with @ AGAIN? This matter will reach our grandchildren!"]
 
-  _         | :chatty => ["@ and I have settled it. I did most of the talking, but it's settled."]
-  _         | :shy    => ["@ said sorry. Quietly, but I heard it."]
-  _         | :proud  => ["@ and I have agreed that it was all the conductor's fault. It's a start."]
+  :truce    | :chatty => ["@ and I have settled it. I did most of the talking, but it's settled."]
+  :truce    | :shy    => ["@ said sorry. Quietly, but I heard it."]
+  :truce    | :proud  => ["@ and I have agreed that it was all the conductor's fault. It's a start."]
+  // This is the truce of the gentle and the fiery. No other stage comes this far, since work and
+  // love have their own words, and no meeting leaves two people strangers.
   _         | _       => ["I've forgiven @. Small. We even shook hands."]
 }
 
@@ -96,31 +98,37 @@ table no_news(stage: Stage) -> Str {
 // Says which needs, temperaments or earlier meetings led to this. If it looks ahead, it may add
 // what a later meeting would bring.
 pub fn reason(story: Story, looks_ahead: Bool = true) -> Text {
-  (first, second) = (story.couple.first.temper, story.couple.second.temper)
-  tempers = if first == second {
-    "Two {first.name} people"
-  } else {
-    "{first.label} and {second.name}"
-  }
+  if third_party_cause(story) is some(cause) { return cause }
 
+  cause = usual_cause(story)
+  if looks_ahead and next_meeting(story.after) is some(hope) { "{cause} {hope}" } else { cause }
+}
+
+// Where a third person decided how it went, the reason says that and no more.
+fn third_party_cause(story: Story) -> Text? {
   if story.chemistry == :calmed
       and story.before.is_open_to_clash()
       and ties.peacemaker(story.group) is some(keeper) {
-    return "{tempers} would have clashed, but {keeper.label} kept the peace."
+    return "{tempers(story.couple)} would have clashed, but {keeper.label} kept the peace."
   }
 
-  ahead = if looks_ahead and next_meeting(story.after) is some(hope) { " {hope}" } else { "" }
+  if story.after is :friendly | :friends and story.couple.prospect() == :romance {
+    return "It might have been love, but one of them is spoken for."
+  }
+
+  none
+}
+
+fn usual_cause(story: Story) -> Text {
   match story.after {
-    :quarrel => "{tempers} clash, and nobody gentle was there."
+    :quarrel => "{tempers(story.couple)} clash, and nobody gentle was there."
     :feud => "They had fallen out before, and nobody gentle was there."
-    :nodding => "{tempers} are slow to talk.{ahead}"
+    :nodding => "{tempers(story.couple)} are slow to talk."
     :truce => "They had quarreled, but each has what the other is looking for."
-    :friendly | :friends if story.couple.prospect() == :romance =>
-      "It might have been love, but one of them is spoken for."
-    :friendly => "They got talking.{ahead}"
-    :on_trial => "One needs work and the other a worker.{ahead}"
-    :smitten => "They're both looking for love.{ahead}"
-    :courting => "They both hope to marry, were smitten already, and neither was spoken for.{ahead}"
+    :friendly => "They got talking."
+    :on_trial => "One needs work and the other a worker."
+    :smitten => "They're both looking for love."
+    :courting => "They both hope to marry, were smitten already, and neither was spoken for."
     :hired if story.before == :hired =>
       "They already work together, so there was nothing to settle."
     :engaged if story.before == :engaged => "They're already engaged, so there was nothing to ask."
@@ -139,6 +147,11 @@ table next_meeting(stage: Stage) -> Str? {
   :smitten  => "Another meeting could make it serious."
   :courting => "One more meeting might bring a ring."
   else      => none
+}
+
+fn tempers(couple: Pair) -> Text {
+  (first, second) = (couple.first.temper, couple.second.temper)
+  if first == second { "Two {first.name} people" } else { "{first.label} and {second.name}" }
 }
 
 fn reason_for_job(couple: Pair) -> Text {
