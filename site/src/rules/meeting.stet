@@ -26,7 +26,9 @@ pub fn Stage.is_commitment(self) -> Bool { self is :hired | :courting | :engaged
 // Whether a clash makes any difference at this stage. It makes none once two are on speaking terms.
 pub fn Stage.is_open_to_clash(self) -> Bool {
   claim every hope: Prospect {
-    if not result { next_stage(self, :clash, hope) == next_stage(self, :calmed, hope) }
+    if not result {
+      next_stage(self, :clash, hope) == next_stage(self, :calmed, hope)
+    }
   }
 
   claim result == (next_stage(self, :clash, :nothing).tone == :trouble)

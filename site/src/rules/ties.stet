@@ -70,8 +70,7 @@ pub fn Pair.chemistry_in(self, group: [Person]) -> Chemistry {
 
 // Whether the two would clash at this stage, with nobody there to keep the peace.
 pub fn Pair.would_fight(self, stage: Stage) -> Bool {
-  meeting.chemistry(@first.temper, @second.temper) == :clash
-    and stage.is_open_to_clash()
+  meeting.chemistry(@first.temper, @second.temper) == :clash and stage.is_open_to_clash()
 }
 
 pub fn peacemaker(group: [Person]) -> Person? {
