@@ -8,7 +8,7 @@ import ../rules/progress
 import ../words/lives
 import ../words/people
 import ../words/verdict
-import ./wish { Wish }
+import ./facts { Wish }
 
 pub view Ending(game: Game, on.browse, on.restart) {
   live tally = progress.tally(game)

@@ -5,8 +5,8 @@ import ../rules/cast { Temper }
 import ../rules/reputation { Deed }
 import ../words/people
 import ../words/verdict
+import ./facts { TemperTag }
 import ./keys
-import ./rider_card { TemperTag }
 
 fn points(deed: Deed) -> Text { people.signed(deed.points) }
 

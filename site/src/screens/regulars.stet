@@ -9,10 +9,9 @@ import ../rules/money { naira }
 import ../words/lives
 import ../words/people
 import ../words/thanks
+import ./facts { TemperTag, Wish }
 import ./favor { FavorStatus }
-import ./rider_card { TemperTag }
 import ./story_card { StoryCard }
-import ./wish { Wish }
 
 pub view Regulars(game: Game) {
   var selected: Person? = none

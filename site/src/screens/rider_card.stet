@@ -4,18 +4,16 @@ import ../art/portrait { Portrait }
 import ../art/street
 import ../notices
 import ../picking
-import ../rules/cast { Person, Temper }
 import ../rules/game { Game }
 import ../rules/joining { Payment }
-import ../rules/meeting { Stage }
 import ../rules/money { Wad, naira }
 import ../rules/progress
 import ../rules/trip { Seat, Trip }
 import ../session
 import ../words/people
+import ./facts { Fact, FactTag }
 import ./favor { FavorRow }
 import ./news
-import ./wish { Wish }
 
 type Status = waiting_ahead | fare_due | owed | joined | settled | left_unpaid
 
@@ -30,16 +28,7 @@ fn status_of(seat: Seat, trip: Trip) -> Status {
 pub view RiderCard(seat: Seat, game: Game) {
   live person = seat.ticket.person
   live status = status_of(seat, game.trip)
-  live sent_for = game.sender_for(@person).map(sender => "Sent for by {sender.label}")
-  live ties = ties_at_stop(seat, game)
-
-  // The button's label hides its text from a screen reader, so this says all of that again.
-  live description = {
-    var facts: List<Text> = [@person.temper.label, wish.as_it_stands(@person, game.heard())]
-    if @sent_for is some(words) { facts.push(words) }
-    facts += @ties.map(tie => "{tie.stage.label} with {tie.other.label}")
-    facts.join(". ")
-  }
+  live shown = facts_about(seat, game)
 
   fn pick() {
     match @status {
@@ -56,21 +45,15 @@ pub view RiderCard(seat: Seat, game: Game) {
     <button
       class="who plain"
       aria-label="Pick {@person.label}"
-      aria-description={@description}
+      aria-description={facts.read_aloud(@shown)}
       aria-pressed={picking.people.has(@person)}
       aria-disabled={@status != :owed}
       on.click={pick()}
     >
       <Portrait person={@person} mood={street.mood_of(seat, game.trip.stop)}/>
       <span class="about">
-        <span class="name-line"><b>{@person.label}</b> <TemperTag temper={@person.temper}/></span>
-        <Wish person={@person} heard={game.heard()}/>
-        if @sent_for is some(words) { <span class="sent-for">{words}</span> }
-        for tie in @ties key tie.other {
-          <span class="tie tone-{tie.stage.tone.name}">
-            "{tie.stage.label} · {tie.other.label}"
-          </span>
-        }
+        <span class="name-line"><b>{@person.label}</b> <FactTag fact={@shown[0]}/></span>
+        for i, fact in @shown[1..] key i { <FactTag fact={fact}/> }
       </span>
     </button>
     if @status == :fare_due and game.has_news(@person) { <span class="has-news">"Has news"</span> }
@@ -79,17 +62,25 @@ pub view RiderCard(seat: Seat, game: Game) {
   </li>
 }
 
-data Tie { other: Person, stage: Stage }
+// All that the button says besides the name, which the first of these stands beside. The button's
+// label hides its text from a screen reader, so this list is both drawn and given as its
+// description.
+fn facts_about(seat: Seat, game: Game) -> List<Fact> {
+  person = seat.ticket.person
+  var known: List<Fact> = [facts.temperament(person.temper), facts.wish(person, game.heard())]
+  if game.sender_for(person) is some(sender) { known.push(facts.sent_for_by(sender)) }
+  known + ties_at_stop(seat, game)
+}
 
 // Recalls how a passenger who may yet be joined stands with the others who get off at their stop.
-fn ties_at_stop(seat: Seat, game: Game) -> List<Tie> {
+fn ties_at_stop(seat: Seat, game: Game) -> List<Fact> {
   if status_of(seat, game.trip) is :joined | :settled | :left_unpaid { return [] }
   person = seat.ticket.person
   near = game.trip.seats.filter(it => it.ticket.to == seat.ticket.to).map(it => it.ticket.person)
   progress.latest(game.heard())
     .filter(story => story.couple.has(person) and not story.after.is_lasting)
-    .map(story => Tie { other: story.couple.other(person), stage: story.after })
-    .filter(tie => near.has(tie.other))
+    .filter(story => near.has(story.couple.other(person)))
+    .map(story => facts.tie(story.after, story.couple.other(person)))
 }
 
 view Money(seat: Seat, trip: Trip) {
@@ -122,10 +113,6 @@ view Money(seat: Seat, trip: Trip) {
       :left_unpaid => <span class="account">"Left, still owed {naira(seat.owed())}"</span>
     }
   </div>
-}
-
-pub view TemperTag(temper: Temper) {
-  <span class="temper temper-{temper.name}" data-tip={people.nature(temper)}>{temper.label}</span>
 }
 
 // Take is on the left and Pay on the right, so that a double click can't do both.

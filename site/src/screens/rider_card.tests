@@ -1,6 +1,7 @@
 import sim { Sim }
 import test_tabs { BrowserTab, css }
 import ../playing { open_old_save, open_saved, open_with, pick, save_with, start_work }
+import ../rules/cast { Person }
 import ../rules/game
 import ../rules/players
 

@@ -9,7 +9,7 @@ import ../rules/game { Game }
 import ../session
 import ../words/hunches
 import ../words/refusals
-import ./wish
+import ./facts
 
 // Someone who would refuse says so at once, before the player has gone to the trouble of choosing.
 pub fn ask(sender: Person) {
@@ -66,5 +66,5 @@ view Choice(label: Str, edit person: Person?, heard: [Story]) {
 }
 
 fn describe(person: Person, heard: [Story]) -> Text {
-  "{person.label} ({person.temper.name}): {wish.as_it_stands(person, heard)}"
+  "{person.label} ({person.temper.name}): {facts.wish(person, heard).text}"
 }
