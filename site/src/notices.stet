@@ -4,6 +4,7 @@ import widgets/toasts { Kind }
 const most_hints = 3
 
 // The latest notices that aren't warnings, oldest first. One too many crowds out the oldest.
+// The widget keeps only its plain toasts to three, and these have a button, so it's done here.
 var hints: List<Text> = []
 
 // A repeat takes the place of the notice that's showing, and gets its full time.

@@ -4,6 +4,7 @@ import ./money { Count, Wad }
 pub type Sky = dawn | clear | haze | rain
 
 // `surcharge` is added to every fare, and `exact` is how many passengers bring the right money.
+// Those who are brought together never do, so after word has gone out it can be fewer.
 pub table Day | weekday: Str | sky: Sky | surcharge: Count | exact: Count | hundreds: Count
     | two_hundreds: Count {
   first_day     | "Monday"    | :dawn  | 0   | 2 | 1 | 1

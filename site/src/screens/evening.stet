@@ -23,7 +23,7 @@ pub view Evening(game: Game) {
     </header>
     <div class="stack">
       <GoneTogether game={game}/>
-      <Favors game={game}/>
+      <FavorsDone game={game}/>
     </div>
     <Opinions game={game}/>
     <Accounts trip={game.trip}/>
@@ -76,7 +76,7 @@ view Opinions(game: Game) {
   </section>
 }
 
-view Favors(game: Game) {
+view FavorsDone(game: Game) {
   live today = game.used_favors.filter(used => used.day == game.day).map(used => used.favor)
 
   if @today.is_empty() { return }

@@ -28,7 +28,7 @@ view GroupOffer(game: Game, group: [Seat]) {
     "{@amounts.map(amount => naira(amount)).join(" + ")} = " <b>{naira(@amounts.sum())}</b>
   </p>
   <ul class="hunches">
-    for hunch in hunches.hunches_about(@members, game) key hunch.text {
+    for hunch in hunches.on_the_bus(@members, game) key hunch.text {
       <li class.bad={hunch.is_trouble}>{hunch.text}</li>
     }
   </ul>

@@ -31,7 +31,7 @@ pub view Regulars(game: Game) {
           empty="You've heard nothing about {person.label} yet."
         />
       } else {
-        <Favors game={game}/>
+        <FavorsEarned game={game}/>
         <h2>"The gist so far"</h2>
         <Stories
           stories={@heard}
@@ -60,7 +60,7 @@ view Profile(person: Person, game: Game) {
   </section>
 }
 
-view Favors(game: Game) {
+view FavorsEarned(game: Game) {
   live grateful = Person.all.filter(person => game.has_earned_favor(person))
 
   if @grateful.is_empty() { return }

@@ -42,7 +42,7 @@ pub view WordDialog(sender: Person, game: Game) {
       // This is there while it's empty too, or a screen reader would miss the first lines.
       <div class="word-hunch" aria-live="polite" aria-atomic="true">
         if (@one, @other) is (some(a), some(b)) {
-          for line in hunches.before_word(a, b, game) { <p>{line}</p> }
+          for line in hunches.for_send_word(a, b, game) { <p>{line}</p> }
         }
       </div>
       <footer>

@@ -9,12 +9,14 @@ import ./people
 
 pub data Hunch { text: Text, is_trouble: Bool = false }
 
-// One hunch for each two of the group. Warnings come first, since a phone shows only three lines.
-pub fn hunches_about(group: [Person], game: Game) -> List<Hunch> {
+// One hunch for each two who are picked. Warnings come first, since a phone shows only three lines.
+pub fn on_the_bus(group: [Person], game: Game) -> List<Hunch> {
   claim every later in 1..result.size {
     result[later - 1].is_trouble or not result[later].is_trouble
   }
 
+  // The prospect goes by the ties. That gives nothing away, since only those who have paid can be
+  // picked, and they've told all their news.
   heard = game.heard()
   ties.pairs_among(group)
     .map(couple => hunch(couple, progress.stage_of(heard, couple), game.prospect(couple), group))
@@ -44,8 +46,8 @@ fn hunch(couple: Pair, stage: Stage, prospect: Prospect, group: [Person]) -> Hun
   }
 }
 
-// The lines of the hunch about sending word to these two.
-pub fn before_word(one: Person, other: Person, game: Game) -> List<Text> {
+// The lines that show in the Send word dialog, once these two have been chosen.
+pub fn for_send_word(one: Person, other: Person, game: Game) -> List<Text> {
   if one == other { return [] }
   couple = ties.pair(one, other)
   likely = forecast.about(couple, game) else return [

@@ -2,8 +2,8 @@ import ../rules/game { send_off, tell_news }
 
 // The lines for these two, which are the same whichever of them was chosen first.
 fn lines(played: Game, a: Person, b: Person) -> List<Text> {
-  expect before_word(a, b, played) == before_word(b, a, played)
-  before_word(a, b, played)
+  expect for_send_word(a, b, played) == for_send_word(b, a, played)
+  for_send_word(a, b, played)
 }
 
 test "two fiery people need someone gentle to start a job trial, and nobody to finish it" {
@@ -99,12 +99,12 @@ test "a note that one of them shared with somebody else changes no line" {
 test "one person chosen twice has no lines" { expect lines(Game(1), :femi, :femi).is_empty() }
 
 test "on the bus, each two strangers get a hunch, and someone gentle keeps the peace" {
-  expect hunches_about([:ekaette, :mama_ejima, :musa], Game(1)) == [
+  expect on_the_bus([:ekaette, :mama_ejima, :musa], Game(1)) == [
     Hunch { text: "Musa and Ekaette should get on." },
     Hunch { text: "Musa and Mama Ejima should get on." },
     Hunch { text: "Musa will keep the peace between Ekaette and Mama Ejima." },
   ]
-  expect hunches_about([:tunde, :chief], Game(1))
+  expect on_the_bus([:tunde, :chief], Game(1))
     == [Hunch { text: "Tunde and Chief Okafor will be slow to talk." }]
 }
 
@@ -112,8 +112,8 @@ test "on the bus, a quarrel is a warning unless the two need each other" {
   var played = Game(1)
   send_off(edit played, [:ekaette, :mama_ejima], teller: :ekaette)
   send_off(edit played, [:chief, :alhaja], teller: :chief)
-  expect hunches_about([:ekaette, :mama_ejima], played)
+  expect on_the_bus([:ekaette, :mama_ejima], played)
     == [Hunch { text: "Ekaette and Mama Ejima have quarreled, but they need each other." }]
-  expect hunches_about([:chief, :alhaja], played)
+  expect on_the_bus([:chief, :alhaja], played)
     == [Hunch { text: "Chief Okafor and Alhaja Risi are still at odds.", is_trouble: true }]
 }
