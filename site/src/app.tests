@@ -1,5 +1,5 @@
 import test_tabs { BrowserTab, css, open_tab }
-import ./playing { account, hand, open_saved, pick, start_work }
+import ./playing { account, finish_the_day, good_name, hand, open_saved, pick, start_work }
 
 with test_tabs
 
@@ -24,6 +24,38 @@ test "the driver's advice follows the player through the first day" {
   tab.click("Drive to Maryland")
   tab.click("Take all fares")
   expect advises(tab, "Alhaja needs a tailor")
+}
+
+test "the first day in README.md plays as it's shown there" {
+  set_time_limit(60s)
+  tab = start_work()
+  tab.click("Take all fares")
+  expect ["pa_coker", "femi", "zainab", "blessing"].map(person => account(tab, person))
+    == ["Owed ₦300", "Owed ₦500", "Owed ₦500", "Owed ₦700"]
+  tab.click("Pay Pa Coker")
+  pick(tab, ["Femi", "Zainab"])
+  expect tab.is_visible("Femi and Zainab should get on.")
+  for press in ["Join them with ₦1,000", "Drive to Maryland", "Take all fares"] { tab.click(press) }
+  expect account(tab, "alhaja") == "Owed ₦300"
+  pick(tab, ["Blessing", "Alhaja Risi"])
+  for press in [
+    "Join them with ₦1,000",
+    "Pay Chief Okafor",
+    "Drive to Yaba",
+    "Take Ngozi's fare",
+    "Pay Ngozi",
+    "Drive to CMS",
+  ] {
+    tab.click(press)
+  }
+
+  expect good_name(tab) == "+5"
+
+  tab.click("On to Tuesday")
+  finish_the_day(tab)
+  tab.click("The regulars")
+  expect tab.count(css(`.thread[data-tie="blessing alhaja on_trial"]`)) == 1
+  expect tab.count(css(`.thread[data-tie="femi zainab smitten"]`)) == 1
 }
 
 test "the keys take fares, take notes back and drive, but only on the bus" {
