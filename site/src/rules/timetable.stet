@@ -191,6 +191,7 @@ fn choose_parties(past: Past, edit rng: Rng) -> List<List<Person>> {
   prove every party in parties[chosen.size..] { party.size == 0 }
   prove every person: Person { invitations(parties[chosen.size..], person) == 0 }
   prove every person: Person { invitations(parties, person) <= 1 }
+  prove if past.sent_for is some(couple) { couple.is_among(parties[0]) }
   rng.shuffle(edit parties)
   parties
 }
